@@ -1,0 +1,14 @@
+# Notes
+
+## Open questions about the spec
+- **When does evidence conflict?** If one dissenting neighbor were enough, every real rotation would be flagged, since its two sides disagree. So a reading stands if it would still win with all the evidence against it counted twice. Otherwise the value is flagged.
+- **How sharp are "sharp opposing winds"?** The spec gives no number. I chose 20 m/s between touching cells.
+
+## Rules that must always hold
+1. A speed only ever changes by a whole multiple of twice the radar's limit.
+2. An empty cell stays empty, and a measured one is never dropped or moved.
+3. A value with conflicting evidence comes back exactly as I sent it, and flagged.
+4. A flagged value is never used to correct a neighbor, in its own beam or a later one.
+5. A small, real rotation isn't smoothed away.
+6. The server never makes up an impossible wind.
+7. Nobody else's beams, and no line of mine that was refused, change my results.
