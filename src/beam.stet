@@ -1,0 +1,34 @@
+// What a radar measures, and what the server says about each value.
+
+// Numbers are exact decimals, so that a speed comes back exactly as it was sent.
+pub type Number = Decimal(6)
+
+// In m/s, and positive away from the radar. No wind on Earth has been measured near these bounds.
+pub type Speed = Number where -200 <= it <= 200
+
+// The fastest speed that the radar can measure, or its Nyquist velocity.
+pub type Limit = Number where 1 <= it <= 150
+
+pub type Bearing = Number where 0 <= it <= 360      // degrees clockwise from north
+pub type Elevation = Number where -90 <= it <= 90   // degrees above the horizon
+pub type Start = Number where 0 <= it <= 1_000_000  // meters to the middle of the first cell
+pub type Step = Number where 0 < it <= 10_000       // meters from one cell to the next
+
+pub const max_cells = 4096
+
+// Where a beam's cells are.
+pub data Aim { azimuth: Bearing, elevation: Elevation, start: Start, step: Step }
+
+// An empty cell's speed is none.
+pub data Beam { aim: Aim, limit: Limit, speeds: List<Speed?> }
+
+pub type Confidence = high | low
+
+pub type Cell = empty | flagged(Speed) | trusted(Speed, Confidence)
+
+pub fn Cell.speed(self) -> Speed? {
+  match self {
+    :empty => none
+    :flagged(speed) | :trusted(speed, _) => speed
+  }
+}

@@ -1,0 +1,67 @@
+// These tests run the real main on a simulated network and clock.
+import server/scenarios { checkpoint, send_sigterm, wait, write_bytes }
+
+fn with_server(scenario: fn()) {
+  scenarios.run(main, settings: ["--listen", "127.0.0.1:8090"], scenario)
+}
+
+// Sends text on the named connection, which stays open, and returns what arrives within a second.
+fn send(connection: Str, text: Str) -> Text {
+  write_bytes(connection, text, 1s).bytes().utf8_lossy()
+}
+
+fn beam_line(azimuth: Int, cells: Str) -> Text {
+  "beam az={azimuth} el=0 start=1000 step=250 limit=25 {cells}\n"
+}
+
+fn answer(azimuth: Int, speeds: Str, marks: Str) -> Text {
+  "beam az={azimuth} el=0\nspeeds {speeds}\nmarks {marks}\nend\n"
+}
+
+test "a beam comes back, however its line was split" with scenarios {
+  with_server(() => {
+    line = beam_line(90, "1.50 . -3")
+    expect send("a", line[..20]) == ""
+    expect send("a", line[20..]) == answer(90, "1.5 . -3", "?.?")
+  })
+}
+
+test "a wrong beam is refused, and the stream goes on" with scenarios {
+  with_server(() => {
+    expect send("a", beam_line(90, "99") + "\r\n" + beam_line(91, "."))
+      == "error cell 0 is beyond the limit\n" + answer(91, ".", ".")
+  })
+}
+
+test "quit, an unknown command and an endless line close the connection" with scenarios {
+  (line, last_words) = each(
+    ("quit", "bye\n"),
+    ("hello", "error unknown command\n"),
+    ("1".repeat(65_537), "error the line is too long\n"),
+  )
+  with_server(() => {
+    reply = write_bytes("a", "{line}\n{beam_line(90, "1")}", 1s)
+    expect reply.bytes() == last_words
+    expect reply.is_closed()
+  })
+}
+
+test "a radar may pause for up to 15 minutes" with scenarios {
+  with_server(() => {
+    expect send("a", beam_line(90, ".")) == answer(90, ".", ".")
+    wait(14m)
+    expect send("a", "") == ""
+    wait(1m)
+    expect send("a", "") == "error silent for too long\n"
+  })
+}
+
+test "a shutdown doesn't wait for an idle client" with scenarios {
+  with_server(() => {
+    expect send("a", beam_line(90, ".")) == answer(90, ".", ".")
+    since = checkpoint()
+    send_sigterm()
+    expect since.exit_codes() == [0]
+    expect checkpoint().at - since.at < 1000
+  })
+}

@@ -1,0 +1,52 @@
+// Reads the lines that a client sends.
+import ./beam { Aim, Beam, Bearing, Elevation, Limit, Number, Speed, Start, Step, max_cells }
+
+pub type Request = beam(Beam) | quit
+
+// The line is a command, but something in it is wrong.
+pub data Invalid { reason: Text }
+
+// Radars round their speeds, which can put one slightly past the limit.
+const rounding_allowance: Number = 1
+
+// Returns none if the line isn't a command at all.
+pub fn parse(line: [u8]) -> Request? fails Invalid {
+  words = (try line.utf8()).words().list()
+  match words {
+    ["beam", ..] => :beam(parse_beam(words[1..]))
+    ["quit"] => :quit
+    else => none
+  }
+}
+
+fn parse_beam(words: [Str]) -> Beam {
+  [azimuth, elevation, start, step, limit_field, _, ..] =
+    words else refuse("expected beam az=A el=E start=S step=D limit=L and at least one cell")
+  aim = Aim {
+    azimuth: Bearing.of(field(azimuth, "az")) else refuse("az must be from 0 to 360"),
+    elevation: Elevation.of(field(elevation, "el")) else refuse("el must be from -90 to 90"),
+    start: Start.of(field(start, "start")) else refuse("start must be from 0 to 1000000"),
+    step: Step.of(field(step, "step")) else refuse("step must be above 0 and at most 10000"),
+  }
+
+  limit = Limit.of(field(limit_field, "limit")) else refuse("limit must be from 1 to 150")
+  cells = words[5..]
+  if cells.size > max_cells { refuse("a beam has at most {max_cells} cells") }
+  Beam { aim, limit, speeds: List.filled_by(cells.size, at => parse_cell(cells[at], at, limit)) }
+}
+
+fn parse_cell(word: Str, at: Int, limit: Limit) -> Speed? {
+  if word == "." { return none }
+  speed = Number.read(word) else refuse("cell {at} must be . or a number with at most 6 decimals")
+  fastest = limit + rounding_allowance
+  if speed < -fastest or speed > fastest { refuse("cell {at} is beyond the limit") }
+  speed
+}
+
+// Reads a word such as `az=12.5`.
+fn field(word: Str, name: Str) -> Number {
+  value = word.strip_prefix("{name}=") else refuse("expected {name}=")
+  Number.read(value) else refuse("{name} must be a number with at most 6 decimals")
+}
+
+fn refuse(reason: Str) -> never { fail Invalid { reason } }

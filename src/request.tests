@@ -1,0 +1,44 @@
+const header = "beam az=10 el=0.5 start=2000 step=250 limit=25"
+
+fn refusal(line: Str) -> Text {
+  _ = parse(line) catch e { return e.reason }
+  "accepted"
+}
+
+test "a beam is read exactly" {
+  aim = Aim { azimuth: 10, elevation: 0.5, start: 2000, step: 250 }
+  speeds: List<Speed?> = [1.5, none, -0.000001, 26]
+  expect parse("{header} 1.5  . -0.000001\t26") == some(:beam(Beam { aim, limit: 25, speeds }))
+}
+
+test "a line that isn't a command is told apart from a wrong one" {
+  expect parse(each("hello", "BEAM", "quit now")) is none
+  expect parse([0xff, 0xfe]) is none
+}
+
+test "a wrong field is named" {
+  (good, bad, reason) = each(
+    ("az=10", "az=360.1", "az must be from 0 to 360"),
+    ("az=10", "az=nan", "az must be a number with at most 6 decimals"),
+    ("az=10", "10", "expected az="),
+    ("el=0.5", "el=-91", "el must be from -90 to 90"),
+    ("start=2000", "start=-1", "start must be from 0 to 1000000"),
+    ("step=250", "step=0", "step must be above 0 and at most 10000"),
+    ("limit=25", "limit=0", "limit must be from 1 to 150"),
+    ("limit=25", "limit=151", "limit must be from 1 to 150"),
+  )
+  expect refusal("{header.replace(good, bad)} 1") == reason
+}
+
+test "a wrong cell is refused, and never rounded or emptied" {
+  expect refusal("{header} 1 {each("26.01", "-999", "9223372036854")}")
+    == "cell 1 is beyond the limit"
+  expect refusal("{header} {each("nan", "1.0000001", "-")}")
+    == "cell 0 must be . or a number with at most 6 decimals"
+}
+
+test "a beam has from 1 to 4096 cells" {
+  expect refusal(header).starts_with("expected beam ")
+  expect refusal(header + " 1".repeat(4096)) == "accepted"
+  expect refusal(header + " 1".repeat(4097)) == "a beam has at most 4096 cells"
+}

@@ -1,0 +1,46 @@
+// Handles one connection, which is one radar's stream. Connections share nothing.
+import net
+import tasks
+import server/listener
+import ./reply
+import ./request
+import ./unfold { unfold }
+
+const max_line_size = 64 << 10  // The longest beam fits, with every decimal written.
+
+pub const options: listener.Options = listener.Options {
+  idle_timeout: 15m,  // A radar may pause between scans.
+  read_timeout: 60s,
+  shutdown_timeout: 4s,
+  files_per_connection: 0,
+  memory_per_connection: 1 << 20,
+  limits: tasks.Limits { cpu: :per_slice(10s), memory: 32 << 20 },
+}
+
+pub fn handle_connection(edit connection: listener.Connection) {
+  loop {
+    connection.mark_idle()
+    line = connection.read_line(max_line_size)
+    if line.trim().is_empty() { continue }
+    parsed = request.parse(line) catch e {
+      connection.send("error {e.reason}\n")
+      continue
+    }
+
+    // The client may be speaking some other protocol, so this closes the connection.
+    command = parsed else return connection.send("error unknown command\n")
+    match command {
+      :beam(beam) => connection.send(reply.beam_text(beam.aim, unfold(beam)))
+      :quit => return connection.send("bye\n")
+    }
+  }
+}
+
+pub fn send_goodbye(socket: net.Conn, reason: listener.EndReason) {
+  match reason {
+    :full => _ = Net.write(socket, "error the server is full\n")
+    :too_long => _ = Net.write(socket, "error the line is too long\n")
+    :idle => _ = Net.write(socket, "error silent for too long\n")
+    :draining | :stopped(_) | :closed | :aborted => {}
+  }
+}
