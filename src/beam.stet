@@ -3,8 +3,10 @@
 // Numbers are exact decimals, so that a speed comes back exactly as it was sent.
 pub type Number = Decimal(6)
 
-// In m/s, and positive away from the radar. No wind on Earth has been measured near these bounds.
-pub type Speed = Number where -200 <= it <= 200
+pub const max_speed: Number = 200  // No wind on Earth has been measured near this.
+
+// In m/s, and positive away from the radar.
+pub type Speed = Number where -max_speed <= it <= max_speed
 
 // The fastest speed that the radar can measure, or its Nyquist velocity.
 pub type Limit = Number where 1 <= it <= 150
@@ -18,6 +20,8 @@ pub const max_cells = 4096
 
 // Where a beam's cells are.
 pub data Aim { azimuth: Bearing, elevation: Elevation, start: Start, step: Step }
+
+pub fn Aim.range_of(self, cell: Size) -> Number { @start + @step * cell }
 
 // An empty cell's speed is none.
 pub data Beam { aim: Aim, limit: Limit, speeds: List<Speed?> }

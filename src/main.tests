@@ -10,6 +10,11 @@ fn send(connection: Str, text: Str) -> Text {
   write_bytes(connection, text, 1s).bytes().utf8_lossy()
 }
 
+// Gives the named connection a profile whose wind blows out along a beam that points east.
+fn start(connection: Str, west_wind: Int = 0) {
+  expect send(connection, "wind 0:270:{west_wind}\n") == "ok\n"
+}
+
 fn beam_line(azimuth: Int, cells: Str) -> Text {
   "beam az={azimuth} el=0 start=1000 step=250 limit=25 {cells}\n"
 }
@@ -20,14 +25,25 @@ fn answer(azimuth: Int, speeds: Str, marks: Str) -> Text {
 
 test "a beam comes back, however its line was split" with scenarios {
   with_server(() => {
-    line = beam_line(90, "1.50 . -3")
+    start("a", west_wind: 25)
+    line = beam_line(90, "21.50 . -23")
     expect send("a", line[..20]) == ""
-    expect send("a", line[20..]) == answer(90, "1.5 . -3", "?.?")
+    expect send("a", line[20..]) == answer(90, "21.5 . 27", "L.L")
+  })
+}
+
+test "a beam needs a profile, and goes by the latest" with scenarios {
+  with_server(() => {
+    expect send("a", beam_line(90, "-10")) == "error send wind before the first beam\n"
+    start("a")
+    start("a", west_wind: 40)
+    expect send("a", beam_line(90, "-10")) == answer(90, "40", "L")
   })
 }
 
 test "a wrong beam is refused, and the stream goes on" with scenarios {
   with_server(() => {
+    start("a")
     expect send("a", beam_line(90, "99") + "\r\n" + beam_line(91, "."))
       == "error cell 0 is beyond the limit\n" + answer(91, ".", ".")
   })
@@ -48,7 +64,7 @@ test "quit, an unknown command and an endless line close the connection" with sc
 
 test "a radar may pause for up to 15 minutes" with scenarios {
   with_server(() => {
-    expect send("a", beam_line(90, ".")) == answer(90, ".", ".")
+    start("a")
     wait(14m)
     expect send("a", "") == ""
     wait(1m)
@@ -58,7 +74,7 @@ test "a radar may pause for up to 15 minutes" with scenarios {
 
 test "a shutdown doesn't wait for an idle client" with scenarios {
   with_server(() => {
-    expect send("a", beam_line(90, ".")) == answer(90, ".", ".")
+    start("a")
     since = checkpoint()
     send_sigterm()
     expect since.exit_codes() == [0]

@@ -1,7 +1,8 @@
 // Reads the lines that a client sends.
 import ./beam { Aim, Beam, Bearing, Elevation, Limit, Number, Speed, Start, Step, max_cells }
+import ./profile { Height, Level, Profile, Strength, is_rising }
 
-pub type Request = beam(Beam) | quit
+pub type Request = wind(Profile) | beam(Beam) | quit
 
 // The line is a command, but something in it is wrong.
 pub data Invalid { reason: Text }
@@ -13,9 +14,27 @@ const rounding_allowance: Number = 1
 pub fn parse(line: [u8]) -> Request? fails Invalid {
   words = (try line.utf8()).words().list()
   match words {
+    ["wind", ..] => :wind(parse_profile(words[1..]))
     ["beam", ..] => :beam(parse_beam(words[1..]))
     ["quit"] => :quit
     else => none
+  }
+}
+
+fn parse_profile(words: [Str]) -> Profile {
+  levels = words.map(word => parse_level(word))
+  if levels.is_empty() { refuse("expected wind and at least one level") }
+  if not is_rising(levels) { refuse("each level must be higher than the one before") }
+  Profile { levels }
+}
+
+fn parse_level(word: Str) -> Level {
+  [some(height), some(from), some(strength)] = word.split(':').map(part => Number.read(part))
+    else refuse("a level must be HEIGHT:FROM:SPEED, in numbers with at most 6 decimals")
+  Level {
+    height: Height.of(height) else refuse("a level's height must be from -100000 to 100000"),
+    from: Bearing.of(from) else refuse("a level's direction must be from 0 to 360"),
+    strength: Strength.of(strength) else refuse("a level's speed must be from 0 to 150"),
   }
 }
 

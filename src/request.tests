@@ -42,3 +42,17 @@ test "a beam has from 1 to 4096 cells" {
   expect refusal(header + " 1".repeat(4096)) == "accepted"
   expect refusal(header + " 1".repeat(4097)) == "a beam has at most 4096 cells"
 }
+
+test "a profile is a rising list of levels" {
+  levels: List<Level> = [
+    Level { height: 0, from: 180, strength: 5 },
+    Level { height: 1500, from: 270, strength: 22.5 },
+  ]
+  expect parse("wind 0:180:5 1500:270:22.5") == some(:wind(Profile { levels }))
+  expect refusal("wind") == "expected wind and at least one level"
+  expect refusal("wind 5:0:0 {each(4, 5)}:0:0") == "each level must be higher than the one before"
+  expect refusal("wind {each("0:0", "0:0:0:0", "0::0")}").starts_with("a level must be HEIGHT")
+  expect refusal("wind 100001:0:0") == "a level's height must be from -100000 to 100000"
+  expect refusal("wind 0:361:0") == "a level's direction must be from 0 to 360"
+  expect refusal("wind 0:0:-1") == "a level's speed must be from 0 to 150"
+}

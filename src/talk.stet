@@ -2,6 +2,7 @@
 import net
 import tasks
 import server/listener
+import ./profile { Profile }
 import ./reply
 import ./request
 import ./unfold { unfold }
@@ -18,6 +19,7 @@ pub const options: listener.Options = listener.Options {
 }
 
 pub fn handle_connection(edit connection: listener.Connection) {
+  var profile: Profile? = none
   loop {
     connection.mark_idle()
     line = connection.read_line(max_line_size)
@@ -30,7 +32,17 @@ pub fn handle_connection(edit connection: listener.Connection) {
     // The client may be speaking some other protocol, so this closes the connection.
     command = parsed else return connection.send("error unknown command\n")
     match command {
-      :beam(beam) => connection.send(reply.beam_text(beam.aim, unfold(beam)))
+      :wind(latest) => {
+        profile = latest
+        connection.send("ok\n")
+      }
+      :beam(beam) => {
+        if profile is some(wind) {
+          connection.send(reply.beam_text(beam.aim, unfold(beam, wind)))
+        } else {
+          connection.send("error send wind before the first beam\n")
+        }
+      }
       :quit => return connection.send("bye\n")
     }
   }

@@ -1,0 +1,33 @@
+import ./helpers { beam_of, shown, west_wind }
+import ./profile { Strength }
+
+fn alone(cells: Str, wind: Strength, limit: Limit = 25) -> Text {
+  shown(unfold(beam_of(90, cells, limit), west_wind(wind)))
+}
+
+test "the profile places a lone value, however often it was wrapped" {
+  expect alone("-20", 0) == "-20?"
+  expect alone("-10", 0) == "-10"
+  expect alone("-20", 28) == "30"
+  expect alone("1.25", 52, limit: 8.3) == "51.05"
+}
+
+test "a wind that grows along the beam is followed far from the profile" {
+  expect alone("0 1 0 2 5 9 -7 -3 1 . . 5 9 -7", 0, limit: 10)
+    == "0 1 0 2 5 9 13 17 21 . . 25 29 33"
+}
+
+test "a link doesn't cross a wide gap" {
+  expect alone("15 24 {". ".repeat(8)}-24", 0).ends_with(" 26")
+  expect alone("15 24 {". ".repeat(9)}-24", 0).ends_with(" -24?")
+}
+
+test "a value that is far from everything, whichever way it's read, is flagged" {
+  expect alone("1 2 -22 1 2", 0) == "1 2 -22? 1 2"
+}
+
+test "an empty beam stays empty" { expect alone(". . .", 30) == ". . ." }
+
+test "an impossible wind is flagged" {
+  expect alone("150 -120 -90", 150, limit: 150) == "150 180 -90?"
+}
