@@ -23,6 +23,18 @@ pub data Aim { azimuth: Bearing, elevation: Elevation, start: Start, step: Step 
 
 pub fn Aim.range_of(self, cell: Size) -> Number { @start + @step * cell }
 
+// Returns which of a beam's `size` cells covers a distance from the radar.
+pub fn Aim.cell_at(self, range: Number, size: Size) -> Size? {
+  cell = (2 * (range - @start).units + @step.units).floor_div(2 * @step.units)
+  if 0 <= cell < size { cell } else { none }
+}
+
+// Returns the shorter turn from another beam to this one, in degrees clockwise.
+pub fn Aim.turn_from(self, other: Aim) -> Number {
+  turn = @azimuth - other.azimuth
+  if turn > 180 { turn - 360 } else if turn < -180 { turn + 360 } else { turn }
+}
+
 // An empty cell's speed is none.
 pub data Beam { aim: Aim, limit: Limit, speeds: List<Speed?> }
 
@@ -35,4 +47,8 @@ pub fn Cell.speed(self) -> Speed? {
     :empty => none
     :flagged(speed) | :trusted(speed, _) => speed
   }
+}
+
+pub fn Cell.trusted_speed(self) -> Speed? {
+  if self is :trusted(speed, _) { speed } else { none }
 }

@@ -1,6 +1,7 @@
 // Works out which folds the profile and the neighbors back, and how strongly.
 import ./ballot { Evidence, Link, Vote, no_link }
-import ./beam { Beam, Limit, Speed }
+import ./beam { Beam, Confidence, Limit, Speed }
+import ./history { Trace }
 import ./profile { Profile }
 
 // The profile is rough, and is wrong in the same way for many cells in a row. So it places a
@@ -8,15 +9,20 @@ import ./profile { Profile }
 const profile_weight = 1
 const link_weight = 800
 
+// A stretch that runs smoothly into the wind at both its ends keeps to that wind against three
+// earlier beams, unless it's dozens of cells long. That is what preserves a small rotation.
+const beam_weight = 16
+
 // How many empty cells a link can cross.
 const max_gap = 8
 
 // Returns the evidence about each cell that isn't empty, in order.
-pub fn gather(beam: Beam, profile: Profile) -> List<Evidence> {
+pub fn gather(beam: Beam, profile: Profile, neighbors: [Trace]) -> List<Evidence> {
   var row = List<Evidence>(), previous: (Int, Speed)? = none
   for at, cell in beam.speeds {
     speed = cell else continue
-    votes: List<Vote> = [vote(speed, profile.speed_at(beam.aim, at), beam.limit, profile_weight)]
+    var votes = beam_votes(beam, at, speed, neighbors)
+    votes.push(vote(speed, profile.speed_at(beam.aim, at), beam.limit, profile_weight))
 
     var link = no_link
     if previous is some((before, neighbor)) and at - before - 1 <= max_gap {
@@ -29,6 +35,17 @@ pub fn gather(beam: Beam, profile: Profile) -> List<Evidence> {
   }
 
   row
+}
+
+// Confidence is high if an earlier beam backs the fold, and none backs another.
+pub fn confidence(beam: Beam, at: Size, speed: Speed, fold: Int, neighbors: [Trace]) -> Confidence {
+  votes = beam_votes(beam, at, speed, neighbors).filter(cast => cast.weight > 0)
+  if votes.size > 0 and votes.all(cast => cast.fold == fold) { :high } else { :low }
+}
+
+fn beam_votes(beam: Beam, at: Size, speed: Speed, neighbors: [Trace]) -> List<Vote> {
+  range = beam.aim.range_of(at)
+  neighbors.filter_map(trace => vote(speed, try trace.wind_at(range), beam.limit, beam_weight))
 }
 
 // A witness backs the fold that brings `speed` nearest to it, more strongly the nearer that is. It

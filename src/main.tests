@@ -1,4 +1,5 @@
 // These tests run the real main on a simulated network and clock.
+import tasks
 import server/scenarios { checkpoint, send_sigterm, wait, write_bytes }
 
 fn with_server(scenario: fn()) {
@@ -38,6 +39,31 @@ test "a beam needs a profile, and goes by the latest" with scenarios {
     start("a")
     start("a", west_wind: 40)
     expect send("a", beam_line(90, "-10")) == answer(90, "40", "L")
+  })
+}
+
+test "earlier beams correct a later one, through errors and profiles, until a reset"
+    with scenarios {
+  with_server(() => {
+    start("a", west_wind: 40)
+    expect send("a", beam_line(90, "-10")) == answer(90, "40", "L")
+    start("a")
+    for _ in 0..3 { expect send("a", beam_line(90, "0 x")).starts_with("error ") }
+    expect send("a", beam_line(91, "-9")) == answer(91, "41", "H")
+    expect send("a", "reset\n" + beam_line(92, "-9")) == "ok\n" + answer(92, "-9", "L")
+  })
+}
+
+test "radars that stream at once don't affect each other" with scenarios {
+  with_server(() => {
+    replies = simulate(only: [], () => tasks.map_index(3, i => {
+      start("radar-{i}", west_wind: 50 * i)
+      send("radar-{i}", beam_line(90, "1")) + send("radar-{i}", beam_line(91, "2"))
+    }))
+
+    for i, reply in replies {
+      expect reply == answer(90, "{50 * i + 1}", "L") + answer(91, "{50 * i + 2}", "H")
+    }
   })
 }
 

@@ -2,7 +2,7 @@
 import ./beam { Aim, Beam, Bearing, Elevation, Limit, Number, Speed, Start, Step, max_cells }
 import ./profile { Height, Level, Profile, Strength, is_rising }
 
-pub type Request = wind(Profile) | beam(Beam) | quit
+pub type Request = wind(Profile) | beam(Beam) | reset | quit
 
 // The line is a command, but something in it is wrong.
 pub data Invalid { reason: Text }
@@ -16,6 +16,7 @@ pub fn parse(line: [u8]) -> Request? fails Invalid {
   match words {
     ["wind", ..] => :wind(parse_profile(words[1..]))
     ["beam", ..] => :beam(parse_beam(words[1..]))
+    ["reset"] => :reset
     ["quit"] => :quit
     else => none
   }

@@ -2,10 +2,10 @@
 import net
 import tasks
 import server/listener
-import ./profile { Profile }
+import ./beam { Beam }
 import ./reply
 import ./request
-import ./unfold { unfold }
+import ./stream { Stream }
 
 const max_line_size = 64 << 10  // The longest beam fits, with every decimal written.
 
@@ -19,7 +19,7 @@ pub const options: listener.Options = listener.Options {
 }
 
 pub fn handle_connection(edit connection: listener.Connection) {
-  var profile: Profile? = none
+  var stream = Stream()
   loop {
     connection.mark_idle()
     line = connection.read_line(max_line_size)
@@ -32,20 +32,23 @@ pub fn handle_connection(edit connection: listener.Connection) {
     // The client may be speaking some other protocol, so this closes the connection.
     command = parsed else return connection.send("error unknown command\n")
     match command {
-      :wind(latest) => {
-        profile = latest
+      :wind(profile) => {
+        stream.set_profile(profile)
         connection.send("ok\n")
       }
-      :beam(beam) => {
-        if profile is some(wind) {
-          connection.send(reply.beam_text(beam.aim, unfold(beam, wind)))
-        } else {
-          connection.send("error send wind before the first beam\n")
-        }
+      :beam(beam) => connection.send(answer_beam(edit stream, beam))
+      :reset => {
+        stream.forget_beams()
+        connection.send("ok\n")
       }
       :quit => return connection.send("bye\n")
     }
   }
+}
+
+fn answer_beam(edit stream: Stream, beam: Beam) -> Text {
+  cells = stream.add(beam) else return "error send wind before the first beam\n"
+  reply.beam_text(beam.aim, cells)
 }
 
 pub fn send_goodbye(socket: net.Conn, reason: listener.EndReason) {

@@ -2,7 +2,7 @@ import ./helpers { beam_of, shown, west_wind }
 import ./profile { Strength }
 
 fn alone(cells: Str, wind: Strength, limit: Limit = 25) -> Text {
-  shown(unfold(beam_of(90, cells, limit), west_wind(wind)))
+  shown(unfold(beam_of(90, cells, limit), west_wind(wind), History()))
 }
 
 test "the profile places a lone value, however often it was wrapped" {
@@ -30,4 +30,34 @@ test "an empty beam stays empty" { expect alone(". . .", 30) == ". . ." }
 
 test "an impossible wind is flagged" {
   expect alone("150 -120 -90", 150, limit: 150) == "150 180 -90?"
+}
+
+// Unfolds a beam in a calm profile, after beams that had these steady, trusted winds.
+fn after(winds: [Speed], cells: Str) -> List<Cell> {
+  beam = beam_of(90, cells)
+  var history = History()
+  for wind in winds {
+    history.remember(beam.aim, List.filled(beam.speeds.size, Cell.trusted(wind, :low)))
+  }
+
+  unfold(beam, west_wind(0), history)
+}
+
+test "earlier beams outweigh the rough profile" {
+  expect after([38], "-10 . -9") == [:trusted(40, :high), :empty, :trusted(41, :high)]
+}
+
+test "earlier beams that disagree leave a value alone and flagged" {
+  expect shown(after([38, -8], "-10 . -9")) == "-10? . -9?"
+  expect shown(after([38, 38, -8], "-10 . -9")) == "-10? . -9?"
+}
+
+test "a faint dissent only lowers the confidence" {
+  expect after([40, 40, 2], "-10") == [:trusted(40, :low)]
+}
+
+test "a small dip that joins the wind around it isn't taken for a wrap" {
+  calm = "10 ".repeat(20)
+  cells = "{calm}0 -11 -22 -24 -22 -11 0 {calm}".trim()
+  expect shown(after([10, 20, 24], cells)) == cells
 }
