@@ -1,3 +1,4 @@
+import random
 import ./helpers { beam_of, shown, west_wind }
 import ./profile { Strength }
 
@@ -60,4 +61,41 @@ test "a small dip that joins the wind around it isn't taken for a wrap" {
   calm = "10 ".repeat(20)
   cells = "{calm}0 -11 -22 -24 -22 -11 0 {calm}".trim()
   expect shown(after([10, 20, 24], cells)) == cells
+}
+
+test "the neighbors of a flagged value are linked across it" {
+  expect alone("0 1 2 10 20 -20 -10 17 -9 -8", 0) == "0 1 2 10 20 30 40 17? 41 42"
+}
+
+// A drifting wind, with gaps, noise and jumps, as the radar would wrap it.
+fn rough_beam(edit rng: random.Rng, azimuth: Int, limit: Limit) -> Beam {
+  var wind = rng.between(-20, 20), beam = beam_of(Number(azimuth), "", limit)
+  for _ in 0..40 {
+    wind += if rng.chance(0.15) { rng.between(-30, 30) } else { rng.between(-3, 3) }
+    wrapped = (Number(wind) + limit).units.floor_mod(2 * limit.units) - limit.units
+    beam.speeds.push(if rng.chance(0.2) { none } else { Number.units(wrapped) })
+  }
+
+  beam
+}
+
+test "a stream comes out the same if its flagged values were never sent" (seed: u32) {
+  var rng = random.new(seed), full = History(), blanked = History()
+  limit = Number.units(rng.between(4_000_000, 30_000_000))
+  for azimuth in 90..95 {
+    var beam = rough_beam(edit rng, azimuth, limit)
+    var cells = unfold(beam, west_wind(5), full)
+    full.remember(beam.aim, cells)
+
+    for at, edit cell in cells {
+      if cell is :flagged(speed) {
+        expect beam.speeds[at] == some(speed)
+        beam.speeds[at] = none
+        cell = :empty
+      }
+    }
+
+    expect unfold(beam, west_wind(5), blanked) == cells
+    blanked.remember(beam.aim, cells)
+  }
 }
