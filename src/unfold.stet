@@ -3,6 +3,7 @@ import ./ballot
 import ./beam { Beam, Cell, Limit, Number, Speed, max_speed }
 import ./evidence
 import ./history { History, Trace }
+import ./noise
 import ./profile { Profile }
 
 pub fn unfold(beam: Beam, profile: Profile, history: History) -> List<Cell> {
@@ -27,19 +28,30 @@ fn with_flags(beam: Beam, cells: [Cell]) -> List<Cell> {
   })
 }
 
+// Noise takes no part in the ballot, so the cells on its two sides are linked across it.
 fn judge(beam: Beam, profile: Profile, neighbors: [Trace]) -> List<Cell> {
-  measured = List.filled_by(beam.speeds.size, at => at).filter(at => beam.speeds[at] is not none)
+  is_noise = noise.find(beam)
+  speeds = List.filled_by(beam.speeds.size, at => if is_noise[at] { none } else { beam.speeds[at] })
+  row = evidence.gather(Beam { ..beam, speeds }, profile, neighbors)
   reach = max_speed.units / (2 * beam.limit.units) + 1
-  folds = ballot.settle(evidence.gather(beam, profile, neighbors), reach)
+  settled = ballot.settle(row, reach)
 
-  var cells = List.filled(beam.speeds.size, Cell.empty)
-  for index, at in measured {
-    speed = beam.speeds[at] else panic("it was measured")
-    cells[at] = if folds[index] is some(fold) and restore(speed, beam.limit, fold) is some(real) {
-      :trusted(real, evidence.confidence(beam, at, speed, fold, neighbors))
-    } else {
-      :flagged(speed)
+  var cells = List<Cell>(), next = 0
+  for at, cell in beam.speeds {
+    speed = cell else {
+      cells.push(:empty)
+      continue
     }
+
+    fold = if is_noise[at] { none } else { settled[next] }
+    if not is_noise[at] { next += 1 }
+    cells.push(
+      if fold is some(count) and restore(speed, beam.limit, count) is some(real) {
+        :trusted(real, evidence.confidence(beam, at, speed, count, neighbors))
+      } else {
+        :flagged(speed)
+      }
+    )
   }
 
   cells

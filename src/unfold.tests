@@ -65,6 +65,7 @@ test "a small dip that joins the wind around it isn't taken for a wrap" {
 
 test "the neighbors of a flagged value are linked across it" {
   expect alone("0 1 2 10 20 -20 -10 17 -9 -8", 0) == "0 1 2 10 20 30 40 17? 41 42"
+  expect alone("0 8 16 22 0 -23 -21", 0) == "0 8 16 22 0? 27 29"
 }
 
 // A drifting wind, with gaps, noise and jumps, as the radar would wrap it.

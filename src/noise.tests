@@ -1,0 +1,27 @@
+import random
+import ./beam { Number }
+import ./helpers { beam_of }
+
+fn found(cells: Str) -> Text {
+  find(beam_of(90, cells)).map(is_noise => if is_noise { "x" } else { "-" }).join("")
+}
+
+test "a speck is noise, but a wrap, a front and a small peak aren't" {
+  expect found("22 0 -23") == "-x-"
+  expect found("24 -24 24") == "---"
+  expect found("0 0 20 20") == "----"
+  expect found("0 15 0") == "---"
+  expect found("0 . 20 . 0") == "-----"
+}
+
+test "a steep, steady rise isn't noise" { expect not found("0 10 20 -20 -10 ".repeat(5)).has('x') }
+
+test "a tornado in a smooth wind isn't noise" {
+  expect not found("{"0 ".repeat(10)}8 22 -12 22 8 {"0 ".repeat(10)}").has('x')
+}
+
+test "nearly all of a random stretch is noise" {
+  var rng = random.new(1), beam = beam_of(90, "")
+  for _ in 0..2000 { beam.speeds.push(Number(rng.between(-25, 24))) }
+  expect find(beam).count(is_noise => is_noise) > 1900
+}
