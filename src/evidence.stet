@@ -1,6 +1,6 @@
 // Works out which folds the profile and the neighbors back, and how strongly.
 import ./ballot { Evidence, Link, Vote, no_link }
-import ./beam { Beam, Confidence, Limit, Speed }
+import ./beam { Beam, Confidence, Limit, Number, Speed }
 import ./history { Trace }
 import ./profile { Profile }
 
@@ -13,25 +13,25 @@ const link_weight = 800
 // earlier beams, unless it's dozens of cells long. That is what preserves a small rotation.
 const beam_weight = 16
 
-// How many empty cells a link can cross.
-const max_gap = 8
-
 // Returns the evidence about each cell that isn't empty, in order.
 pub fn gather(beam: Beam, profile: Profile, neighbors: [Trace]) -> List<Evidence> {
-  var row = List<Evidence>(), previous: (Int, Speed)? = none
+  var row = List<Evidence>(), previous: (Int, Number)? = none
   for at, cell in beam.speeds {
     speed = cell else continue
+    predicted = profile.speed_at(beam.aim, at)
     var votes = beam_votes(beam, at, speed, neighbors)
-    votes.push(vote(speed, profile.speed_at(beam.aim, at), beam.limit, profile_weight))
+    votes.push(vote(speed, predicted, beam.limit, profile_weight))
 
+    // The wind is expected to depart from the profile as much as it did at the last measured cell.
+    // That fades across a gap, but it helps to place a new echo where the profile is far off.
     var link = no_link
-    if previous is some((before, neighbor)) and at - before - 1 <= max_gap {
-      backed = vote(speed, neighbor, beam.limit, link_weight / (at - before))
+    if previous is some((before, departure)) {
+      backed = vote(speed, predicted + departure, beam.limit, link_weight / (at - before))
       link = Link { shift: backed.fold, weight: backed.weight }
     }
 
     row.push(Evidence { votes, link })
-    previous = (at, speed)
+    previous = (at, speed - predicted)
   }
 
   row
@@ -50,7 +50,7 @@ fn beam_votes(beam: Beam, at: Size, speed: Speed, neighbors: [Trace]) -> List<Vo
 
 // A witness backs the fold that brings `speed` nearest to it, more strongly the nearer that is. It
 // has no say once the next fold is only twice as far, which is at two thirds of the limit.
-fn vote(speed: Speed, witness: Speed, limit: Limit, weight: Size) -> Vote {
+fn vote(speed: Speed, witness: Number, limit: Limit, weight: Size) -> Vote {
   span = 2 * limit.units
   difference = witness.units - speed.units
   fold = (difference + limit.units).floor_div(span)

@@ -1,6 +1,6 @@
 import random
 import ./helpers { beam_of, shown, west_wind }
-import ./profile { Strength }
+import ./profile { Level, Strength }
 
 fn alone(cells: Str, wind: Strength, limit: Limit = 25) -> Text {
   shown(unfold(beam_of(90, cells, limit), west_wind(wind), History()))
@@ -18,9 +18,18 @@ test "a wind that grows along the beam is followed far from the profile" {
     == "0 1 0 2 5 9 13 17 21 . . 25 29 33"
 }
 
-test "a link doesn't cross a wide gap" {
-  expect alone("15 24 {". ".repeat(8)}-24", 0).ends_with(" 26")
-  expect alone("15 24 {". ".repeat(9)}-24", 0).ends_with(" -24?")
+test "a link fades across a gap, until it's gone" {
+  expect alone("15 24 {". ".repeat(each(8, 9, 799))}-24", 0).ends_with(" 26")
+  expect alone("15 24 {". ".repeat(800)}-24", 0).ends_with(" -24?")
+}
+
+test "a link across a gap allows for the profile's change with height" {
+  levels: List<Level> = [
+    Level { height: 10, from: 270, strength: 0 },
+    Level { height: 100, from: 270, strength: 45 },
+  ]
+  beam = beam_of(90, "1 2 1 {". ".repeat(200)}-4")
+  expect shown(unfold(beam, Profile { levels }, History())).ends_with(" 46")
 }
 
 test "a value that is far from everything, whichever way it's read, is flagged" {
