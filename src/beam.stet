@@ -35,6 +35,14 @@ pub fn Aim.turn_from(self, other: Aim) -> Number {
   if turn > 180 { turn - 360 } else if turn < -180 { turn + 360 } else { turn }
 }
 
+// How far apart two beams may point, in degrees, and still be neighbors.
+const max_turn: Number = 5
+const max_tilt: Number = 2
+
+pub fn Aim.is_near(self, other: Aim) -> Bool {
+  @turn_from(other).abs() <= max_turn and (@elevation - other.elevation).abs() <= max_tilt
+}
+
 // An empty cell's speed is none.
 pub data Beam { aim: Aim, limit: Limit, speeds: List<Speed?> }
 

@@ -3,10 +3,6 @@ import ./beam { Aim, Cell, Number, Speed }
 
 const max_beams = 3
 
-// How far apart two beams may point, in degrees, and still be neighbors.
-const max_turn: Number = 5
-const max_tilt: Number = 2
-
 // A beam is remembered by the median of this many cells on each side. So a small rotation or a
 // speck of noise doesn't speak for the next beam, where the wind may really be the opposite.
 const window = 8
@@ -26,10 +22,7 @@ pub fn History.remember(edit self, aim: Aim, cells: [Cell]) {
 
 // Returns the remembered beams that point close to `aim`.
 pub fn History.near(self, aim: Aim) -> List<Trace> {
-  @traces.filter(
-    trace => aim.turn_from(trace.aim).abs() <= max_turn
-      and (aim.elevation - trace.aim.elevation).abs() <= max_tilt
-  )
+  @traces.filter(trace => aim.is_near(trace.aim))
 }
 
 // Returns the trusted wind around a distance from the radar, if there was any.

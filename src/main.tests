@@ -20,8 +20,8 @@ fn beam_line(azimuth: Int, cells: Str) -> Text {
   "beam az={azimuth} el=0 start=1000 step=250 limit=25 {cells}\n"
 }
 
-fn answer(azimuth: Int, speeds: Str, marks: Str) -> Text {
-  "beam az={azimuth} el=0\nspeeds {speeds}\nmarks {marks}\nend\n"
+fn answer(azimuth: Int, speeds: Str, marks: Str, notes: Str = "") -> Text {
+  "beam az={azimuth} el=0\nspeeds {speeds}\nmarks {marks}\n{notes}end\n"
 }
 
 test "a beam comes back, however its line was split" with scenarios {
@@ -51,6 +51,26 @@ test "earlier beams correct a later one, through errors and profiles, until a re
     for _ in 0..3 { expect send("a", beam_line(90, "0 x")).starts_with("error ") }
     expect send("a", beam_line(91, "-9")) == answer(91, "41", "H")
     expect send("a", "reset\n" + beam_line(92, "-9")) == "ok\n" + answer(92, "-9", "L")
+  })
+}
+
+test "a wrapped rotation is restored and noted, where an ambiguous one is left alone"
+    with scenarios {
+  with_server(() => {
+    start("a", west_wind: 10)
+    _ = send("a", beam_line(90, "10 8 -2 -12 -2 8 10"))
+    expect send("a", beam_line(91, "10 12 24 -14 24 12 10")) == answer(
+      91,
+      "10 12 24 36 24 12 10",
+      "HHHLHHH",
+      "note counterclockwise first=2 last=4 from=-12 to=36 sure\n",
+    )
+
+    start("b")
+    _ = send("b", beam_line(90, ". 22 ."))
+    expect send("b", beam_line(91, ". -22 ."))
+      == answer(91, ". -22 .", ".?.", "note clockwise first=1 last=1 from=22 to=-22 unsure\n")
+    expect send("b", "reset\n" + beam_line(92, ". 22 .")) == "ok\n" + answer(92, ". 22 .", ".?.")
   })
 }
 

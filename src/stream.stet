@@ -2,19 +2,35 @@
 import ./beam { Beam, Cell }
 import ./history { History }
 import ./profile { Profile }
+import ./shear { Note, Unfolded }
 import ./unfold { unfold }
 
-pub type Stream { profile: Profile? = none, history: History = History() }
+// `previous` has flagged values in it, so it's only for the notes.
+pub type Stream {
+  profile: Profile? = none,
+  history: History = History(),
+  previous: Unfolded? = none,
+}
+
+pub data Answer { cells: List<Cell>, notes: List<Note> }
 
 pub fn Stream.new() -> Stream { Stream {} }
 
 pub fn Stream.set_profile(edit self, take profile: Profile) { @profile = profile }
 
-pub fn Stream.forget_beams(edit self) { @history = History() }
+pub fn Stream.forget_beams(edit self) {
+  @history = History()
+  @previous = none
+}
 
 // Returns none, and changes nothing, if there is no profile yet.
-pub fn Stream.add(edit self, beam: Beam) -> List<Cell>? {
-  cells = unfold(beam, try @profile, @history)
+pub fn Stream.add(edit self, beam: Beam) -> Answer? {
+  profile = try @profile
+  cells = unfold(beam, profile, @history)
+  unfolded = Unfolded { aim: beam.aim, cells }
+  notes = shear.notes(unfolded, @previous, profile)
+
   @history.remember(beam.aim, cells)
-  cells
+  @previous = unfolded
+  Answer { cells, notes }
 }

@@ -47,8 +47,8 @@ pub fn handle_connection(edit connection: listener.Connection) {
 }
 
 fn answer_beam(edit stream: Stream, beam: Beam) -> Text {
-  cells = stream.add(beam) else return "error send wind before the first beam\n"
-  reply.beam_text(beam.aim, cells)
+  answer = stream.add(beam) else return "error send wind before the first beam\n"
+  reply.beam_text(beam.aim, answer.cells, answer.notes)
 }
 
 pub fn send_goodbye(socket: net.Conn, reason: listener.EndReason) {
