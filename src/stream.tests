@@ -1,0 +1,113 @@
+// Streams made-up storms through a radar that wraps them, and compares the result with the truth.
+import random
+import ./beam { Aim, Limit, Number, Speed }
+import ./helpers { beam_of, shown, west_wind }
+
+fn stream_in(profile: Profile) -> Stream {
+  var stream = Stream()
+  stream.set_profile(profile)
+  stream
+}
+
+fn Stream.answer(edit self, beam: Beam) -> Answer { @add(beam) else panic("it has a profile") }
+
+fn wrap(speed: Speed, limit: Limit) -> Speed {
+  Number.units((speed + limit).units.floor_mod(2 * limit.units) - limit.units)
+}
+
+// A counterclockwise Rankine vortex 30 km east of the radar, in a west wind of 30 m/s. Behind a
+// front at 50 km, the wind drops by `front`. `junk` is the share of cells that are random.
+data Storm { radius: F64, peak: F64, front: F64 = 0.0, jitter: F64 = 0.0, junk: F64 = 0.0 }
+
+fn Storm.speed(self, azimuth: F64, range: F64) -> F64 {
+  (east, north) = (azimuth.to_radians().sin(), azimuth.to_radians().cos())
+  (x, y) = (range * east - 30_050.0, range * north - 130.0)
+  distance = (x * x + y * y).sqrt()
+  spin = @peak * if distance < @radius { distance / @radius } else { @radius / distance }
+  wind = if range * east > 50_000.0 { 30.0 - @front } else { 30.0 }
+  wind * east + spin * (x * north - y * east) / distance
+}
+
+// Junk isn't counted here, since it has no true speed.
+data Score { right: Int = 0, flagged: Int = 0, wrong: Int = 0, rotations: List<Note> = [] }
+
+// Scans 30° of the storm, with a profile that is 5 m/s too weak.
+fn scan(storm: Storm, limit: Limit, is_empty: fn(Int, Int) -> Bool) -> Score {
+  var stream = stream_in(west_wind(25)), rng = random.new(7), score = Score {}
+  for turn in 0..60 {
+    aim = Aim { azimuth: 75 + Number.units(500_000 * turn), elevation: 0, start: 1000, step: 250 }
+    var beam = Beam { aim, limit, speeds: [] }, truth = List<Speed?>()
+    for at in 0..300 {
+      is_junk = rng.chance(storm.junk)
+      noise = if is_junk { 100.0 * rng.float() } else { storm.jitter * rng.normal() }
+      exact = storm.speed(F64(aim.azimuth), F64(aim.range_of(at))) + noise
+      speed: Speed = Number.from_float(exact, :half_even) else panic("it's a wind")
+      beam.speeds.push(if is_empty(turn, at) { none } else { wrap(speed, limit) })
+      truth.push(if is_junk { none } else { speed })
+    }
+
+    answer = stream.answer(beam)
+    score.rotations += answer.notes.filter(note => note.is_sure and note.kind is :counterclockwise)
+    for at, cell in answer.cells {
+      real = truth[at] else continue
+      match cell {
+        :empty => {}
+        :flagged(_) => score.flagged += 1
+        :trusted(speed, _) => if speed == real { score.right += 1 } else { score.wrong += 1 }
+      }
+    }
+  }
+
+  score
+}
+
+test "a clean storm is restored exactly, from a tornado to a mesocyclone" {
+  (radius, peak, limit) = each<(F64, F64, Limit)>(
+    (300.0, 35.0, 25),
+    (500.0, 45.0, 25),
+    (2500.0, 40.0, 25),
+    (1000.0, 25.0, 12),
+    (2500.0, 25.0, 8),
+  )
+  score = scan(Storm { radius, peak }, limit, (_, _) => false)
+  expect (score.right, score.flagged, score.wrong) == (18_000, 0, 0)
+}
+
+test "a tornado is noted where it is, and an even wind has no notes" {
+  notes = scan(Storm { radius: 300.0, peak: 35.0 }, 25, (_, _) => false).rotations
+  expect notes.size > 0 and notes.all(note => 113 <= note.first and note.last <= 119)
+  expect scan(Storm { radius: 300.0, peak: 0.0 }, 25, (_, _) => false).rotations.is_empty()
+}
+
+test "a noisy, patchy storm is restored, with few flags" {
+  storm = Storm { radius: 1500.0, peak: 30.0, front: 8.0, jitter: 1.5, junk: 0.03 }
+  score =
+    scan(storm, each<Limit>(15, 25), (turn, at) => (at + turn) % 50 < 12 or at * turn % 11 == 3)
+  expect score.wrong == 0
+  expect 100 * score.flagged < score.right
+}
+
+// This is the harm that a plain unfolder does: it makes one side of a couplet match the other.
+test "a small couplet that was never wrapped is never changed" {
+  (peak, length, width) = (each(10..=25), each(1, 2, 4, 8), each(1..=3))
+  edge = each(0, peak / 2)
+  var stream = stream_in(west_wind(0))
+  for turn, sign in [0, 0, 0] + List.filled(width, -1) + List.filled(width, 1) + [0] {
+    couplet = "{sign * edge} {"{sign * peak} ".repeat(length)}{sign * edge}"
+    beam = beam_of(Number(turn), "{"0 ".repeat(12)}{couplet}{" 0".repeat(12)}")
+    expect stream.answer(beam).cells.map(cell => cell.speed()) == beam.speeds
+  }
+}
+
+test "the limit may change from beam to beam" {
+  var stream = stream_in(west_wind(40))
+  limits: List<Limit> = [25, 8.3, 30, 12]
+  for turn, limit in limits {
+    beam = Beam {
+      ..beam_of(Number(90 + turn), "", limit),
+      speeds: [wrap(41, limit), wrap(43, limit)],
+    }
+
+    expect shown(stream.answer(beam).cells) == "41 43"
+  }
+}
