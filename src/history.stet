@@ -9,15 +9,32 @@ const window = 8
 
 pub data Trace { aim: Aim, winds: List<Speed?> }
 
-pub type History { traces: List<Trace> = [] }
+pub fn Trace.of(aim: Aim, cells: [Cell]) -> Trace {
+  Trace { aim, winds: medians(cells.map(cell => cell.trusted_speed())) }
+}
+
+// A beam is remembered just as it would be if its flagged cells were empty.
+pub proof fn flagged_values_leave_no_trace(aim: Aim, cells: [Cell], blanked: [Cell]) {
+  require blanked.size == cells.size
+  require every at, cell in cells {
+    blanked[at] == if cell is :flagged(_) { :empty } else { cell }
+  }
+
+  claim Trace.of(aim, cells) == Trace.of(aim, blanked)
+
+  prove cells.map(cell => cell.trusted_speed()) == blanked.map(cell => cell.trusted_speed())
+}
+
+pub type History { pub readonly traces: List<Trace> = [] }
   claim @traces.size <= max_beams
 
 pub fn History.new() -> History { History {} }
 
 pub fn History.remember(edit self, aim: Aim, cells: [Cell]) {
-  trace = Trace { aim, winds: medians(cells.map(cell => cell.trusted_speed())) }
+  claim @traces == (old @traces).last_items(max_beams - 1) + [Trace.of(aim, cells)]
+
   if @traces.size == max_beams { _ = @traces.remove(0) }
-  @traces.push(trace)
+  @traces.push(Trace.of(aim, cells))
 }
 
 // Returns the remembered beams that point close to `aim`.

@@ -1,9 +1,9 @@
 // All that the server knows about one client's radar.
 import ./beam { Beam, Cell }
-import ./history { History }
+import ./history { History, Trace }
 import ./profile { Profile }
 import ./shear { Note, Unfolded }
-import ./unfold { unfold }
+import ./unfold { is_faithful, unfold }
 
 // `previous` has flagged values in it, so it's only for the notes.
 pub type Stream {
@@ -25,6 +25,18 @@ pub fn Stream.forget_beams(edit self) {
 
 // Returns none, and changes nothing, if there is no profile yet.
 pub fn Stream.add(edit self, beam: Beam) -> Answer? {
+  claim if result is some(answer) { is_faithful(answer.cells, beam) }
+
+  // Earlier beams reach a correction only through the history, which gains only this beam's trace.
+  claim if old @profile is some(wind) {
+    result is some(answer)
+      and answer.cells == unfold(beam, wind, old @history)
+      and @history.traces
+        == (old @history.traces).last_items(2) + [Trace.of(beam.aim, answer.cells)]
+  } else {
+    result is none and identical(self, old self)
+  }
+
   profile = try @profile
   cells = unfold(beam, profile, @history)
   unfolded = Unfolded { aim: beam.aim, cells }

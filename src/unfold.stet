@@ -6,19 +6,71 @@ import ./history { History, Trace }
 import ./noise
 import ./profile { Profile }
 
+// An empty cell stays empty, a flagged value stays as it was, and a trusted one moves by a whole
+// multiple of twice the limit.
+spec fn is_faithful_cell(cell: Cell, measured: Speed?, limit: Limit) -> Bool {
+  match cell {
+    :empty => measured is none
+    :flagged(speed) => measured == some(speed)
+    :trusted(speed, _) =>
+      measured is some(raw) and (speed.units - raw.units) % (2 * limit.units) == 0
+  }
+}
+
+pub spec fn is_faithful(cells: [Cell], beam: Beam) -> Bool {
+  cells.size == beam.speeds.size
+    and every at in 0..cells.size { is_faithful_cell(cells[at], beam.speeds[at], beam.limit) }
+}
+
 pub fn unfold(beam: Beam, profile: Profile, history: History) -> List<Cell> {
+  claim is_faithful(result, beam)
+
+  // A conflict in the beam as it was sent is never cleared by a later round.
+  claim every at, cell in judge(beam, profile, history.near(beam.aim)) {
+    if cell is :flagged(_) { result[at] is :flagged(_) }
+  }
+
+  // Each trusted value is just what it would be if the flagged cells had been sent empty.
+  claim every at, cell in judge(without_flagged(beam, result), profile, history.near(beam.aim)) {
+    cell == if result[at] is :flagged(_) { :empty } else { result[at] }
+  }
+
   neighbors = history.near(beam.aim)
 
   // A value that ends up flagged has had a say in its round. So the rest are judged again without
   // it, until a round flags nothing. Only that round's corrections are used.
   var rest = beam
   loop {
+    invariant rest.aim == beam.aim and rest.limit == beam.limit
+    invariant rest.speeds.size == beam.speeds.size
+    invariant every at, speed in rest.speeds { speed is none or speed == beam.speeds[at] }
+    invariant identical(rest, beam) or every at, cell in judge(beam, profile, neighbors) {
+      if cell is :flagged(_) { rest.speeds[at] is none }
+    }
+
     cells = judge(rest, profile, neighbors)
-    if not cells.any(cell => cell is :flagged(_)) { return with_flags(beam, cells) }
-    rest.speeds = List.filled_by(cells.size, at => {
-      if cells[at] is :flagged(_) { none } else { rest.speeds[at] }
-    })
+    if not cells.any(cell => cell is :flagged(_)) {
+      marked = with_flags(beam, cells)
+      prove identical(without_flagged(beam, marked), rest)
+      return marked
+    }
+
+    rest = without_flagged(rest, cells)
   }
+}
+
+fn without_flagged(beam: Beam, cells: [Cell]) -> Beam {
+  require cells.size == beam.speeds.size
+
+  claim never panics
+  claim result.aim == beam.aim and result.limit == beam.limit and result.speeds.size == cells.size
+  claim every at, speed in result.speeds {
+    speed == if cells[at] is :flagged(_) { none } else { beam.speeds[at] }
+  }
+
+  speeds =
+    List.filled_by(cells.size, at => if cells[at] is :flagged(_) { none } else { beam.speeds[at] })
+  Beam { ..beam, speeds }
 }
 
 // Puts back the values that were set aside, as they were measured.
@@ -30,6 +82,8 @@ fn with_flags(beam: Beam, cells: [Cell]) -> List<Cell> {
 
 // Noise takes no part in the ballot, so the cells on its two sides are linked across it.
 fn judge(beam: Beam, profile: Profile, neighbors: [Trace]) -> List<Cell> {
+  claim is_faithful(result, beam)
+
   is_noise = noise.find(beam)
   speeds = List.filled_by(beam.speeds.size, at => if is_noise[at] { none } else { beam.speeds[at] })
   row = evidence.gather(Beam { ..beam, speeds }, profile, neighbors)
@@ -38,6 +92,9 @@ fn judge(beam: Beam, profile: Profile, neighbors: [Trace]) -> List<Cell> {
 
   var cells = List<Cell>(), next = 0
   for at, cell in beam.speeds {
+    invariant cells.size == at
+    invariant every done in 0..at { is_faithful_cell(cells[done], beam.speeds[done], beam.limit) }
+
     speed = cell else {
       cells.push(:empty)
       continue
@@ -59,5 +116,7 @@ fn judge(beam: Beam, profile: Profile, neighbors: [Trace]) -> List<Cell> {
 
 // Returns none if no real wind is that fast.
 fn restore(speed: Speed, limit: Limit, fold: Int) -> Speed? {
+  claim if result is some(real) { (real.units - speed.units) % (2 * limit.units) == 0 }
+
   Speed.of(Number.units(speed.units + fold * 2 * limit.units))
 }
