@@ -1,4 +1,5 @@
 // Handles one connection, which is one radar's stream. Connections share nothing.
+import cores
 import net
 import tasks
 import server/listener
@@ -46,9 +47,18 @@ pub fn handle_connection(edit connection: listener.Connection) {
   }
 }
 
+// A beam usually takes milliseconds, but one whose flags spread a few cells in each round can take
+// seconds. So the work is done on a helper thread, where it doesn't hold up other radars.
 fn answer_beam(edit stream: Stream, beam: Beam) -> Text {
-  answer = stream.add(beam) else return "error send wind before the first beam\n"
-  reply.beam_text(beam.aim, answer.cells, answer.notes)
+  (advanced, text) = cores.compute(() => advance(copy stream, beam))
+    else fail listener.EndReason.aborted  // The connection was canceled.
+  stream = advanced
+  text
+}
+
+fn advance(take stream: Stream, beam: Beam) -> (Stream, Text) {
+  answer = stream.add(beam) else return (stream, "error send wind before the first beam\n")
+  (stream, reply.beam_text(beam.aim, answer.cells, answer.notes))
 }
 
 pub fn send_goodbye(socket: net.Conn, reason: listener.EndReason) {

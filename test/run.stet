@@ -1,0 +1,81 @@
+// Tries the built server on real sockets, with the largest beams and many radars at once.
+import exec
+import net
+import settings
+import tasks
+import server/listener
+
+type Client { socket: net.Conn, lines: listener.Connection }
+
+fn connect(port: net.Port, wind: Str) -> Client {
+  socket = net.connect("127.0.0.1", port)
+  lines = listener.wrap_outgoing(socket.id(), 60s)
+  var client = Client { socket, lines }
+  client.lines.send("wind {wind}\n")
+  if client.read_line() != "ok" { panic("the profile was refused") }
+  client
+}
+
+fn Client.read_line(edit self) -> Text { @lines.read_line(1 << 20).utf8_lossy() }
+
+fn Client.send_beam(edit self, limit: Int, cells: Str) {
+  @lines.send("beam az=90 el=0 start=0 step=30 limit={limit} {cells}\n")
+  @lines.flush()
+}
+
+// Reads a beam's reply, and returns its speeds.
+fn Client.read_speeds(edit self) -> Text {
+  if not @read_line().starts_with("beam ") { panic("the beam was refused") }
+  speeds = @read_line()
+  while @read_line() != "end" {}
+  speeds.trim_prefix("speeds ")
+}
+
+// Each radar has its own wind, and the smallest limit, which takes the most memory.
+fn stream_largest_beams(port: net.Port, radar: Int) {
+  var client = connect(port, "0:270:{2 * radar + 2}")
+  for _ in 0..10 {
+    client.send_beam(1, "-0.000001 ".repeat(4096))
+    if client.read_speeds() != "{2 * radar + 1}.999999 ".repeat(4096).trim() {
+      panic("radar {radar} got wrong speeds")
+    }
+  }
+}
+
+// These speeds are on the edge of being noise, so the flags spread slowly from the beam's end.
+fn slowest_beam() -> Text {
+  pattern = [
+    "-0.065668", "-0.274017", "0.455125", "-0.115623", "0.053973", "-0.185575", "-0.230099",
+    "0.094525", "0.012823", "0.082111",
+  ]
+  List.filled_by(4094, at => pattern[at % pattern.size]).join(" ")
+}
+
+fn check_that_a_slow_beam_holds_nobody_up(port: net.Port) {
+  var slow = connect(port, "0:0:0"), quick = connect(port, "0:0:0")
+  start = Clock.monotonic()
+  slow.send_beam(1, slowest_beam())
+  _ = tasks.sleep(20ms)
+  quick.send_beam(25, "1 2")
+  if quick.read_speeds() != "1 2" { panic("the quick radar got wrong speeds") }
+  quick_time = Clock.monotonic() - start
+
+  if slow.read_speeds() != slowest_beam() { panic("the slow beam was changed") }
+  slow_time = Clock.monotonic() - start
+  Console.print("quick beam: {quick_time}, slow beam: {slow_time}")
+  if quick_time > 1s and quick_time > slow_time / 2 { panic("the quick radar had to wait") }
+}
+
+fn main() {
+  program = Env.get("PROGRAM") else panic("PROGRAM isn't set")
+  port = settings.port("PORT") else panic("PORT isn't set")
+  command = exec.any_program(program, ["--listen", "127.0.0.1:{port}"])
+  :started(server) = exec.start(command, exec.Start { output: :pipe, error: :inherit })
+    else panic("the server didn't start")
+  if Exec.stream(server, :output)?.next() is none { panic("the server didn't start") }
+
+  _ = tasks.map_index(50, radar => stream_largest_beams(port, radar))
+  check_that_a_slow_beam_holds_nobody_up(port)
+
+  if exec.stop(server, :term, 10s) is not :exited(0) { panic("the server didn't stop cleanly") }
+}
