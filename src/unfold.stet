@@ -80,38 +80,37 @@ fn with_flags(beam: Beam, cells: [Cell]) -> List<Cell> {
   })
 }
 
-// Noise takes no part in the ballot, so the cells on its two sides are linked across it.
+// One round, which flags each value that has no settled fold.
 fn judge(beam: Beam, profile: Profile, neighbors: [Trace]) -> List<Cell> {
   claim is_faithful(result, beam)
 
+  folds = settled_folds(beam, profile, neighbors)
+  List.filled_by(beam.speeds.size, at => verdict(beam, at, folds[at], neighbors))
+}
+
+// Noise takes no part in the ballot, so the cells on its two sides are linked across it.
+fn settled_folds(beam: Beam, profile: Profile, neighbors: [Trace]) -> List<Int?> {
   is_noise = noise.find(beam)
   speeds = List.filled_by(beam.speeds.size, at => if is_noise[at] { none } else { beam.speeds[at] })
   row = evidence.gather(Beam { ..beam, speeds }, profile, neighbors)
   reach = max_speed.units / (2 * beam.limit.units) + 1
-  settled = ballot.settle(row, reach)
 
-  var cells = List<Cell>(), next = 0
-  for at, cell in beam.speeds {
-    invariant cells.size == at
-    invariant every done in 0..at { is_faithful_cell(cells[done], beam.speeds[done], beam.limit) }
-
-    speed = cell else {
-      cells.push(:empty)
-      continue
-    }
-
-    fold = if is_noise[at] { none } else { settled[next] }
-    if not is_noise[at] { next += 1 }
-    cells.push(
-      if fold is some(count) and restore(speed, beam.limit, count) is some(real) {
-        :trusted(real, evidence.confidence(beam, at, speed, count, neighbors))
-      } else {
-        :flagged(speed)
-      }
-    )
+  // The ballot has a result for each cell that took part, in order.
+  var results = Deque.of(ballot.settle(row, reach)), folds = List<Int?>()
+  for speed in speeds {
+    folds.push(if speed is none { none } else { results.pop_front() else panic("it took part") })
   }
 
-  cells
+  folds
+}
+
+fn verdict(beam: Beam, at: Size, settled: Int?, neighbors: [Trace]) -> Cell {
+  claim is_faithful_cell(result, beam.speeds[at], beam.limit)
+
+  speed = beam.speeds[at] else return :empty
+  fold = settled else return :flagged(speed)
+  real = restore(speed, beam.limit, fold) else return :flagged(speed)
+  :trusted(real, evidence.confidence(beam, at, speed, fold, neighbors))
 }
 
 // Returns none if no real wind is that fast.
