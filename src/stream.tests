@@ -2,6 +2,7 @@
 import random
 import ./beam { Aim, Limit, Number, Speed }
 import ./helpers { beam_of, shown, west_wind }
+import ./profile { Level }
 
 fn stream_in(profile: Profile) -> Stream {
   var stream = Stream()
@@ -109,5 +110,19 @@ test "the limit may change from beam to beam" {
     }
 
     expect shown(stream.answer(beam).cells) == "41 43"
+  }
+}
+
+// The generated aims, limits and speeds reach the ends of their ranges.
+test "any stream is answered with whole folds" (level: Level, beams: List<Beam>, is_steady: Bool) {
+  var stream = stream_in(Profile { levels: [level] })
+  for drawn in beams {
+    beam = if is_steady { Beam { ..drawn, aim: beams[0].aim } } else { drawn }
+    cells = stream.answer(beam).cells
+    expect cells.map(cell => cell is :empty) == beam.speeds.map(speed => speed is none)
+    for at, cell in cells {
+      sent = beam.speeds[at] else continue
+      expect cell.speed().map(speed => wrap(speed, beam.limit)) == some(wrap(sent, beam.limit))
+    }
   }
 }
