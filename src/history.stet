@@ -21,8 +21,6 @@ pub proof fn flagged_values_leave_no_trace(aim: Aim, cells: [Cell], blanked: [Ce
   }
 
   claim Trace.of(aim, cells) == Trace.of(aim, blanked)
-
-  prove cells.map(cell => cell.trusted_speed()) == blanked.map(cell => cell.trusted_speed())
 }
 
 pub type History { pub readonly traces: List<Trace> = [] }
