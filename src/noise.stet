@@ -7,8 +7,8 @@ import ./beam { Beam, Limit, Speed }
 const window = 8
 const min_steps = 8
 
-// Coherence is 1 if all the steps are alike, and about 0.25 if the speeds are random.
-const min_coherence = 0.45
+// Coherence is 1 if all the steps are alike, and about 0.3 if the speeds are random.
+const min_coherence = 0.55
 
 // Returns whether each cell is noise.
 pub fn find(beam: Beam) -> List<Bool> {
@@ -38,7 +38,8 @@ fn distance(a: Speed, b: Speed, limit: Limit) -> Int {
 data Step { x: F64, y: F64 }
 
 fn step_to(beam: Beam, at: Size) -> Step? {
-  if at == 0 { return none }
+  // A speck says nothing about the stretch around it.
+  if at == 0 or is_speck(beam, at - 1) or is_speck(beam, at) { return none }
   angle = pi * (F64(try beam.speeds[at]) - F64(try beam.speeds[at - 1])) / F64(beam.limit)
   Step { x: angle.cos(), y: angle.sin() }
 }

@@ -20,6 +20,10 @@ test "a tornado in a smooth wind isn't noise" {
   expect not found("{"0 ".repeat(10)}8 22 -12 22 8 {"0 ".repeat(10)}").has('x')
 }
 
+test "a speck doesn't make a rotation near it look like noise" {
+  expect found("10 8 -2 -12 -2 8 10 . 11 -14 11") == "---------x-"
+}
+
 test "nearly all of a random stretch is noise" {
   var rng = random.new(1), beam = beam_of(90, "")
   for _ in 0..2000 { beam.speeds.push(Number(rng.between(-25, 24))) }

@@ -44,10 +44,7 @@ fn stream_largest_beams(port: net.Port, radar: Int) {
 
 // These speeds are on the edge of being noise, so the flags spread slowly from the beam's end.
 fn slowest_beam() -> Text {
-  pattern = [
-    "-0.065668", "-0.274017", "0.455125", "-0.115623", "0.053973", "-0.185575", "-0.230099",
-    "0.094525", "0.012823", "0.082111",
-  ]
+  pattern = "0 0.43 -0.12 0.01 0.14 -0.21 -0.15 -0.18 0.02 -0.3".words().list()
   List.filled_by(4094, at => pattern[at % pattern.size]).join(" ")
 }
 
