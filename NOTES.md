@@ -12,3 +12,12 @@
 5. A small, real rotation isn't smoothed away.
 6. The server never makes up an impossible wind.
 7. Nobody else's beams, and no line of mine that was refused, change my results.
+
+## Other rules
+- The profile is sent once and stays in force, and a beam before the first profile is refused.
+- A measured speed may be up to 1 m/s past the limit, since radars round. One that's further out, such as -999 for "missing", gets the beam refused.
+- Only those of the last three beams that point within 5° in azimuth and 2° in elevation are neighbors. They're matched by distance, so the spacing and the limit may change from beam to beam.
+- A rotation is only noted if the radar turned more than it tilted.
+- The profile is blended between its levels, and is that of the nearest level beyond them.
+- Blank lines are ignored.
+- A connection is closed after 15 minutes of silence, or a minute of it partway through a line. It's reset if one beam takes 10 seconds of processor time.

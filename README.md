@@ -1,3 +1,80 @@
 # Unfolding Radar Winds
 
-A TCP server that restores the wrapped wind speeds in a weather radar's beams.
+A TCP server that restores the wrapped wind speeds in a weather radar's beams. You stream in one beam at a time, and each comes straight back with corrected speeds, a confidence mark for every cell, and notes on sharp opposing winds.
+
+    stet build
+    tmp/main --listen 127.0.0.1:9000
+
+It saves nothing and has no sign-in. Each connection is one radar's stream. Try it from bash:
+
+```bash
+exec 3<>/dev/tcp/127.0.0.1/9000
+cat >&3 <<END
+wind 0:270:10 3000:250:30
+beam az=90 el=0.5 start=20000 step=250 limit=25 10 8 -2 -12 -2 8 10 . 11 12 11
+beam az=91 el=0.5 start=20000 step=250 limit=25 10 12 24 -14 24 12 10 . 11 -14 11
+quit
+END
+cat <&3
+```
+
+The second beam's first -14 is a wrapped 36, on one side of a rotation. Its other -14 fits no better as 36, so it's left alone and flagged.
+
+```
+ok
+beam az=90 el=0.5
+speeds 10 8 -2 -12 -2 8 10 . 11 12 11
+marks LLLLLLL.LLL
+end
+beam az=91 el=0.5
+speeds 10 12 24 36 24 12 10 . 11 -14 11
+marks HHHLHHH.H?H
+note counterclockwise first=2 last=4 from=-12 to=36 sure
+note clockwise first=9 last=9 from=12 to=-14 unsure
+note converging first=8 last=9 from=11 to=-14 unsure
+note diverging first=9 last=10 from=-14 to=11 unsure
+end
+bye
+```
+
+## The protocol
+Send one command on each line, and read the replies as you go. Speeds are in m/s, and positive away from the radar. Distances are in meters and angles in degrees. Numbers are exact, with at most 6 decimals.
+
+| Command | What it does | Reply |
+|-|-|-|
+| `wind HEIGHT:FROM:SPEED …` | Sets the wind profile for the beams that follow, as levels that rise above the radar. FROM is where the wind comes from. Calm is `wind 0:0:0`. | `ok` |
+| `beam az=A el=E start=S step=D limit=L CELL …` | Unfolds a beam of 1 to 4096 cells. The first is centered at S, and they're D apart. L is the radar's limit, from 1 to 150. A cell is a speed, or `.` if it's empty. | lines up to `end` |
+| `reset` | Forgets the earlier beams, and keeps the profile. | `ok` |
+| `quit` | Closes the connection. | `bye` |
+
+A wrong `wind` or `beam` gets `error REASON` and changes nothing. An unknown command, or a line over 64 KiB, gets an error and closes the connection.
+
+| Mark | The cell is |
+|-|-|
+| `H` | trusted. An earlier beam backs it, and none backs another reading. |
+| `L` | trusted, but it rests on its own beam or the profile, or an earlier beam dissents. |
+| `?` | flagged, and left as it was sent. The evidence conflicts, or backs no reading. |
+| `.` | empty. |
+
+A note marks touching cells whose winds differ by 20 m/s or more, and lie on both sides of calm or of the profile's wind. It's `clockwise` or `counterclockwise` (seen from above) between this beam and the last, and `converging` or `diverging` along the beam. It covers the cells `first` to `last`, counted from 0. `from` and `to` are its sharpest pair, with the earlier beam or the nearer cell first. It's `unsure` if it involves flagged values.
+
+## How it decides
+Specks and random stretches are flagged first. Then three kinds of evidence are weighed over the whole beam at once: each cell's neighbors along the beam, the trusted winds of the last three beams, and, far more weakly, the profile. Earlier beams speak only through a running median, so one side of a small rotation isn't bent to match the other. A reading stands if it would win even with the evidence against it counted twice. If anything is flagged, the rest is weighed again without it.
+
+A beam of 4096 cells takes 3 to 30 ms. A contrived one can take seconds, on a thread where it doesn't block other radars.
+
+Some winds can't be told from their wraps. An echo with no trusted neighbors is placed by the profile, so if that is off by more than 4/3 of the limit, the echo can be a whole fold wrong, and later beams will agree with it. A real jump that large between touching cells can be misread too.
+
+## What's proved and what's tested
+Proved, for every beam that gets an answer:
+- Each value changes only by a whole multiple of twice the limit, and a flagged one doesn't change.
+- Empty cells stay empty, and no measured cell is emptied or moved.
+- Each trusted value and its mark are what they would be if the flagged cells had been sent empty. A beam is remembered for later corrections as if they had been empty too.
+- A value that's flagged when the whole beam is first weighed stays flagged.
+
+Those are about the beam as it was parsed, and the cells before they're written out. Reading and writing the lines is only tested. So are:
+- Which values conflict. The weighing is compared with trying every choice of folds.
+- That the right fold is chosen and small rotations survive, on made-up storms whose true winds are known. It hasn't been tried on a real radar's data.
+- The marks, the notes, and that connections don't affect each other.
+
+That no speed comes back beyond 200 m/s is checked on every value. Such a reading is flagged instead.
