@@ -20,4 +20,5 @@
 - A rotation is only noted if the radar turned more than it tilted.
 - The profile is blended between its levels, and is that of the nearest level beyond them.
 - Blank lines are ignored.
-- A connection is closed after 15 minutes of silence, or a minute of it partway through a line. It's reset if one beam takes 10 seconds of processor time.
+- A connection is closed after 15 minutes of silence, or a minute of it partway through a line.
+- A beam that takes 10 seconds of processor time gets an error, and changes nothing.

@@ -49,9 +49,17 @@ pub fn handle_connection(edit connection: listener.Connection) {
 
 // A beam usually takes milliseconds, but one whose flags spread a few cells in each round can take
 // seconds. So the work is done on a helper thread, where it doesn't hold up other radars.
-fn answer_beam(edit stream: Stream, beam: Beam) -> Text {
-  (advanced, text) = cores.compute(() => advance(copy stream, beam))
-    else fail listener.EndReason.aborted  // The connection was canceled.
+// The listener's limit on each time slice doesn't reach that thread, so the work has its own.
+fn answer_beam(edit stream: Stream, beam: Beam, max_cpu: Duration = 10s) -> Text {
+  outcome = tasks.isolated(
+    limits: tasks.Limits { cpu: :total(max_cpu) },
+    () => cores.compute(() => advance(copy stream, beam)),
+  ) catch stop {
+    if stop.reason is :cpu { return "error the beam took too long\n" }
+    fail listener.EndReason.stopped(stop.reason)
+  }
+
+  (advanced, text) = outcome else fail listener.EndReason.aborted  // The connection was canceled.
   stream = advanced
   text
 }

@@ -1,0 +1,16 @@
+import sim
+import ./helpers { beam_of, west_wind }
+
+test "a beam that takes too long is refused, and changes nothing" {
+  sim.allow_panics(2)  // The limit stops the helper thread, and then the task that waits for it.
+  var stream = Stream()
+  stream.set_profile(west_wind(0))
+  before = stream
+
+  // These speeds are on the edge of being noise, so the flags spread slowly from the beam's end.
+  cells = "0 0.43 -0.12 0.01 0.14 -0.21 -0.15 -0.18 0.02 -0.3 ".repeat(409) + "0 0.43 -0.12 0.01"
+  slow = beam_of(90, cells, limit: 1)
+  expect answer_beam(edit stream, slow, max_cpu: 50ms) == "error the beam took too long\n"
+  expect stream == before
+  expect answer_beam(edit stream, beam_of(90, "1")).starts_with("beam ")
+}
