@@ -74,6 +74,34 @@ test "a wrapped rotation is restored and noted, where an ambiguous one is left a
   })
 }
 
+test "the README's example gets its answer" with scenarios {
+  with_server(() => {
+    lines = """
+      wind 0:270:10 3000:250:30
+      beam az=90 el=0.5 start=20000 step=250 limit=25 10 8 -2 -12 -2 8 10 . 11 12 11
+      beam az=91 el=0.5 start=20000 step=250 limit=25 10 12 24 -14 24 12 10 . 11 -14 11
+      quit
+      """
+    replies = """
+      ok
+      beam az=90 el=0.5
+      speeds 10 8 -2 -12 -2 8 10 . 11 12 11
+      marks LLLLLLL.LLL
+      end
+      beam az=91 el=0.5
+      speeds 10 12 24 36 24 12 10 . 11 -14 11
+      marks HHHLHHH.H?H
+      note counterclockwise first=2 last=4 from=-12 to=36 sure
+      note clockwise first=9 last=9 from=12 to=-14 unsure
+      note converging first=8 last=9 from=11 to=-14 unsure
+      note diverging first=9 last=10 from=-14 to=11 unsure
+      end
+      bye
+      """
+    expect send("a", "{lines}\n") == "{replies}\n"
+  })
+}
+
 test "radars that stream at once don't affect each other" with scenarios {
   with_server(() => {
     replies = simulate(only: [], () => tasks.map_index(3, i => {

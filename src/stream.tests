@@ -2,7 +2,7 @@
 import random
 import ./beam { Aim, Limit, Number, Speed }
 import ./helpers { beam_of, shown, west_wind }
-import ./profile { Level }
+import ./profile { Level, Strength }
 
 fn stream_in(profile: Profile) -> Stream {
   var stream = Stream()
@@ -125,4 +125,72 @@ test "any stream is answered with whole folds" (level: Level, beams: List<Beam>,
       expect cell.speed().map(speed => wrap(speed, beam.limit)) == some(wrap(sent, beam.limit))
     }
   }
+}
+
+// Sends three beams of a steady west wind, and then the given ones, a degree apart.
+fn after_steady(wind: Strength, limit: Limit, beams: [Str]) -> List<Answer> {
+  steady = "{wind} ".repeat(beams[0].words().count())
+  var stream = stream_in(west_wind(wind)), answers = List<Answer>()
+  for turn in 0..3 + beams.size {
+    var beam = beam_of(Number(87 + turn), if turn < 3 { steady } else { beams[turn - 3] }, limit)
+    beam.aim.start = 20_000
+    answers.push(stream.answer(beam))
+  }
+
+  answers.split_off(3)
+}
+
+// Each cell has its true speed or is flagged as it was sent, and both ends are trusted.
+fn expect_right_or_flagged(cells: [Cell], sent: Str, truth: Str) {
+  words = shown(cells)
+  for at, word in words.words().list() {
+    if word != "{sent.words().list()[at]}?" { expect word == truth.words().list()[at] }
+  }
+
+  expect cells.size == truth.words().count()
+  expect cells[0] is :trusted(_, _) and cells[cells.size - 1] is :trusted(_, _)
+}
+
+test "a steep core isn't trusted a whole fold wrong" {
+  (wind, limit, sent, truth) = each<(Strength, Limit, Str, Str)>(
+    (0, 32, "0 2 5 10 16 22 -18 -12 -18 22 16 10 5 2 0", "0 2 5 10 16 22 46 52 46 22 16 10 5 2 0"),
+    (
+      10,
+      16,
+      "10 11 13 15 -15 -11 1 8 8 3 -10 -15 15 13 11 10",
+      "10 11 13 15 17 21 33 40 40 35 22 17 15 13 11 10",
+    ),
+    (
+      0,
+      25,
+      "0 1 2 4 8 14 18 -10 -9 -8 -7 -6 -5 -5 -6 -7 -8 -9 -10 18 14 8 4 2 1 0",
+      "0 1 2 4 8 14 18 40 41 42 43 44 45 45 44 43 42 41 40 18 14 8 4 2 1 0",
+    ),
+  )
+  expect_right_or_flagged(after_steady(wind, limit, [sent])[0].cells, sent, truth)
+}
+
+test "a steep core that never wrapped isn't turned around" {
+  sent = "20 18 15 12 8 3 -18 -22 -18 3 8 12 15 18 20"
+  expect shown(after_steady(20, 25, [sent])[0].cells).replace("?", "") == sent
+}
+
+test "a counterclockwise tornado gets no sure clockwise note" {
+  sent: List<Str> = [
+    "10 9 8 6 2 -5 -26 -30 -26 -5 2 6 8 9 10",
+    "10 10 10 10 10 12 15 16 15 12 10 10 10 10 10",
+    "10 11 12 14 18 26 -14 -2 -14 26 18 14 12 11 10",
+  ]
+  answers = after_steady(10, 32, sent)
+  expect shown(answers[0].cells) == sent[0]
+  expect shown(answers[1].cells) == sent[1]
+  truth = "10 11 12 14 18 26 50 62 50 26 18 14 12 11 10"
+  expect_right_or_flagged(answers[2].cells, sent[2], truth)
+  expect not answers[2].notes.any(note => note.is_sure and note.kind is :clockwise)
+}
+
+test "a gentle core is restored, with no flags and no notes" {
+  answer = after_steady(0, 25, ["0 0 0 0 8 16 24 -18 -12 -18 24 16 8 0 0 0 0"])[0]
+  expect shown(answer.cells) == "0 0 0 0 8 16 24 32 38 32 24 16 8 0 0 0 0"
+  expect answer.notes.is_empty()
 }
