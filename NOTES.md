@@ -12,6 +12,7 @@
 5. A small, real rotation isn't smoothed away.
 6. The server never makes up an impossible wind.
 7. Nobody else's beams, and no line of mine that was refused, change my results.
+8. A run of 1 to 16 touching cells that joins the trusted wind at both its ends, in steps smaller than the limit, is never trusted with any other reading.
 
 ## Other rules
 - The profile is sent once and stays in force, and a beam before the first profile is refused.

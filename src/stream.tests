@@ -16,13 +16,20 @@ fn wrap(speed: Speed, limit: Limit) -> Speed {
   Number.units((speed + limit).units.floor_mod(2 * limit.units) - limit.units)
 }
 
-// A counterclockwise Rankine vortex 30 km east of the radar, in a west wind of 30 m/s. Behind a
-// front at 50 km, the wind drops by `front`. `junk` is the share of cells that are random.
-data Storm { radius: F64, peak: F64, front: F64 = 0.0, jitter: F64 = 0.0, junk: F64 = 0.0 }
+// A counterclockwise Rankine vortex `center` meters east of the radar, in a west wind of 30 m/s.
+// Behind a front at 50 km, the wind drops by `front`. `junk` is the share of cells that are random.
+data Storm {
+  radius: F64,
+  peak: F64,
+  center: F64 = 30_050.0,
+  front: F64 = 0.0,
+  jitter: F64 = 0.0,
+  junk: F64 = 0.0,
+}
 
 fn Storm.speed(self, azimuth: F64, range: F64) -> F64 {
   (east, north) = (azimuth.to_radians().sin(), azimuth.to_radians().cos())
-  (x, y) = (range * east - 30_050.0, range * north - 130.0)
+  (x, y) = (range * east - @center, range * north - 130.0)
   distance = (x * x + y * y).sqrt()
   spin = @peak * if distance < @radius { distance / @radius } else { @radius / distance }
   wind = if range * east > 50_000.0 { 30.0 - @front } else { 30.0 }
@@ -78,6 +85,11 @@ test "a tornado is noted where it is, and an even wind has no notes" {
   notes = scan(Storm { radius: 300.0, peak: 35.0 }, 25, (_, _) => false).rotations
   expect notes.size > 0 and notes.all(note => 113 <= note.first and note.last <= 119)
   expect scan(Storm { radius: 300.0, peak: 0.0 }, 25, (_, _) => false).rotations.is_empty()
+}
+
+test "a violent tornado is never trusted with a wrong speed, wherever it is" {
+  storm = Storm { radius: 300.0, peak: 60.0, center: 10_000.0 + 1030.0 * F64(each(0..30)) }
+  expect scan(storm, 32, (_, _) => false).wrong == 0
 }
 
 test "a noisy, patchy storm is restored, with few flags" {
@@ -193,4 +205,31 @@ test "a gentle core is restored, with no flags and no notes" {
   answer = after_steady(0, 25, ["0 0 0 0 8 16 24 -18 -12 -18 24 16 8 0 0 0 0"])[0]
   expect shown(answer.cells) == "0 0 0 0 8 16 24 32 38 32 24 16 8 0 0 0 0"
   expect answer.notes.is_empty()
+}
+
+// Returns a core of 1 to 16 cells in a steady wind. It wanders in steps of any size below the
+// limit.
+fn draw_core(edit rng: random.Rng, wind: Strength, limit: Limit) -> List<Speed> {
+  loop {
+    var speeds = List<Speed>.filled(12, wind), speed: Number = wind
+    for _ in 0..rng.between(1, 16) {
+      speed += Number.units(rng.between(1 - limit.units, limit.units - 1))
+      speeds.push(Speed.of(speed) else break)
+    }
+
+    if (speed - wind).abs() < limit { return speeds + List<Speed>.filled(12, wind) }
+  }
+}
+
+fn written(speeds: [Speed]) -> Text {
+  speeds.map(speed => speed.text().without_trailing_zeros()).join(" ")
+}
+
+test "any short core whose steps are below the limit is right or flagged" (seed: u32) {
+  var rng = random.new(seed)
+  limit = Number.units(rng.between(8_000_000, 40_000_000))
+  wind = Number(rng.between(0, 7))
+  truth = draw_core(edit rng, wind, limit)
+  sent = written(truth.map(speed => wrap(speed, limit)))
+  expect_right_or_flagged(after_steady(wind, limit, [sent])[0].cells, sent, written(truth))
 }
