@@ -5,6 +5,7 @@ import ./evidence
 import ./history { History, Trace }
 import ./noise
 import ./profile { Profile }
+import ./runs
 
 // An empty cell stays empty, a flagged value stays as it was, and a trusted one moves by a whole
 // multiple of twice the limit.
@@ -79,13 +80,21 @@ pub fn unfold(beam: Beam, profile: Profile, history: History) -> List<Cell> {
     }
 
     cells = judge(rest, profile, neighbors)
-    if not cells.any(cell => cell is :flagged(_)) {
-      marked = with_flags(beam, cells)
+    if cells.any(cell => cell is :flagged(_)) {
+      rest = without_flagged(rest, cells)
+      continue
+    }
+
+    // A round can't see a run that has values set aside in it. Those mustn't correct its other
+    // cells, so a cell that strays from such a run is set aside too.
+    marked = with_flags(beam, cells)
+    checked = runs.flag_strays(beam, marked)
+    if checked == marked {
       prove identical(without_flagged(beam, marked), rest)
       return marked
     }
 
-    rest = without_flagged(rest, cells)
+    rest = without_flagged(rest, checked)
   }
 }
 

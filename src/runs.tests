@@ -1,0 +1,45 @@
+import ./beam { Number, Speed }
+import ./helpers { beam_of, shown }
+
+// Takes cells as `shown` writes them, and the beam that a radar with a limit of 25 sent for them.
+fn judged(words: Str) -> (Beam, List<Cell>) {
+  var beam = beam_of(90, words.replace("?", "")), cells = List<Cell>()
+  for at, word in words.words().list() {
+    speed: Speed = beam.speeds[at] else {
+      cells.push(:empty)
+      continue
+    }
+
+    cells.push(if word.ends_with("?") { :flagged(speed) } else { :trusted(speed, :low) })
+    beam.speeds[at] = Number.units((speed + 25).units.floor_mod(50_000_000) - 25_000_000)
+  }
+
+  (beam, cells)
+}
+
+fn flagged(words: Str) -> Text {
+  (beam, cells) = judged(words)
+  shown(flag_strays(beam, cells))
+}
+
+test "a run of up to 16 cells is flagged as sent if it strays, and a longer one is left" {
+  size = each(1, 2, 16)
+  expect flagged("0 {"30 ".repeat(size)}0") == "0 {"-20? ".repeat(size)}0"
+  expect flagged("0 {"30 ".repeat(17)}0") == "0 {"30 ".repeat(17)}0"
+}
+
+test "a run may have flagged values in it, but its ends are trusted" {
+  expect flagged("0 20? -10 20? 0") == "0 20? -10? 20? 0"
+  expect flagged("0? 30 0") == "0? 30 0"
+}
+
+test "a step has to be smaller than the limit" {
+  expect flagged("0 25.000001 0") == "0 -24.999999? 0"
+  words = each("0 25 0", "0 -25 0", "0 25 30 0", "0 30 25 0")
+  expect flagged(words) == words
+}
+
+test "a gap, a beam's end, or a reading that misses the far end leaves a run alone" {
+  words = each("0 30 . 30 0", "0 . 30 0", "30 30 0", "0 30 30", "0 30 50")
+  expect flagged(words) == words
+}
