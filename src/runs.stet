@@ -1,12 +1,35 @@
 // Holds a short run of cells to the trusted wind at both its ends.
 //
 // The ballot gives a steep step no weight, so earlier beams can pull a tornado's core a whole fold
-// away. But each step can be read in at most one way that is smaller than the limit. If those steps
-// lead from one trusted speed to another close by, no other reading of the cells between is
-// trusted.
+// away. But a step has at most one reading that is smaller than the limit. If such steps lead from
+// one trusted speed to another close by, the cells between are only trusted with that reading.
 import ./beam { Beam, Cell }
 
 const max_run = 16
+
+// Returns the fold that puts a stray back in its run, wherever a row of strays lies between two
+// cells that are on one track and aren't strays themselves. So neither a flagged value nor an end
+// that is in doubt corrects anything.
+pub fn restored_folds(beam: Beam, cells: [Cell]) -> List<Int?> {
+  require cells.size == beam.speeds.size
+
+  line = line_of(beam)
+  tracks = tracks_of(line, cells)
+  var folds = List<Int?>.filled(cells.size, none), first = 0
+  for last in 1..cells.size {
+    if is_stray(tracks, last) { continue }
+    if tracks[first] is some(track) and tracks[last] == some(track) {
+      for at in first + 1..last {
+        sent = beam.speeds[at] else panic("a stray was measured")
+        folds[at] = (line[at].speed + track.offset - sent.units) / (2 * beam.limit.units)
+      }
+    }
+
+    first = last
+  }
+
+  folds
+}
 
 // Flags each trusted cell that strays from a run. The run may have flagged values in it.
 pub fn flag_strays(beam: Beam, cells: [Cell]) -> List<Cell> {

@@ -43,3 +43,31 @@ test "a gap, a beam's end, or a reading that misses the far end leaves a run alo
   words = each("0 30 . 30 0", "0 . 30 0", "30 30 0", "0 30 30", "0 30 50")
   expect flagged(words) == words
 }
+
+// Writes a dash for a cell that's left as it is.
+fn restored(words: Str) -> Text {
+  (beam, cells) = judged(words)
+  restored_folds(beam, cells).map(fold => if fold is some(n) { "{n}" } else { "-" }).join(" ")
+}
+
+test "a run of up to 16 strays is restored, however many folds away they are" {
+  expect restored("20 -10 10 30 10 -10 20") == "- 1 1 2 1 1 -"
+  expect restored("0 {"30 ".repeat(16)}0") == "- {"0 ".repeat(16)}-"
+  expect restored("0 {"30 ".repeat(17)}0") == "- {"- ".repeat(17)}-"
+}
+
+test "a flagged value restores nothing" {
+  expect restored("0 20? -10 20 0") == "- - - - -"
+  expect restored("0? 30 0") == "- - -"
+}
+
+test "the wind between two cores isn't bent to match them" {
+  core = "30 ".repeat(each(1, 8, 16))
+  words = "0 {core}0 0 {core}0"
+  expect restored(words) == "- {"0 ".repeat(words.words().count() - 2)}-"
+}
+
+test "runs that contradict each other are flagged, and neither is restored" {
+  expect restored("30 0 30 0") == "- - - -"
+  expect flagged("30 0 30 0") == "30 0? -20? 0"
+}

@@ -233,3 +233,10 @@ test "any short core whose steps are below the limit is right or flagged" (seed:
   sent = written(truth.map(speed => wrap(speed, limit)))
   expect_right_or_flagged(after_steady(wind, limit, [sent])[0].cells, sent, written(truth))
 }
+
+test "a steep core is restored, and marked low since the earlier beams dissent" {
+  answer = after_steady(0, 32, ["0 2 5 10 16 22 -18 -12 -18 22 16 10 5 2 0"])[0]
+  expect shown(answer.cells) == "0 2 5 10 16 22 46 52 46 22 16 10 5 2 0"
+  expect answer.cells[6..9].all(cell => cell is :trusted(_, :low))
+  expect answer.notes.is_empty()
+}

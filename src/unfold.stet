@@ -85,8 +85,8 @@ pub fn unfold(beam: Beam, profile: Profile, history: History) -> List<Cell> {
       continue
     }
 
-    // A round can't see a run that has values set aside in it. Those mustn't correct its other
-    // cells, so a cell that strays from such a run is set aside too.
+    // A round can't restore a run that has flagged values in it, or one whose ends are in doubt.
+    // So the cells that still stray from their runs are set aside too.
     marked = with_flags(beam, cells)
     checked = runs.flag_strays(beam, marked)
     if checked == marked {
@@ -124,7 +124,13 @@ fn judge(beam: Beam, profile: Profile, neighbors: [Trace]) -> List<Cell> {
   claim is_faithful(result, beam)
 
   folds = settled_folds(beam, profile, neighbors)
-  List.filled_by(beam.speeds.size, at => verdict(beam, at, folds[at], neighbors))
+  cells = List.filled_by(beam.speeds.size, at => verdict(beam, at, folds[at], neighbors))
+
+  // A short run outranks the ballot.
+  restored = runs.restored_folds(beam, cells)
+  List.filled_by(cells.size, at => {
+    if restored[at] is none { cells[at] } else { verdict(beam, at, restored[at], neighbors) }
+  })
 }
 
 // Noise takes no part in the ballot, so the cells on its two sides are linked across it.
