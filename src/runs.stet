@@ -83,8 +83,8 @@ fn is_stray(tracks: [Track?], at: Size) -> Bool {
   own = tracks[at] else return false
   for first in max(at - max_run, 0)..at {
     track = tracks[first] else continue
-    ends = tracks[at + 1..min(first + max_run + 2, tracks.size)]
-    if track != own and ends.has(track) { return true }
+    if track == own { continue }
+    if tracks[at + 1..min(first + max_run + 2, tracks.size)].has(track) { return true }
   }
 
   false

@@ -125,6 +125,7 @@ fn judge(beam: Beam, profile: Profile, neighbors: [Trace]) -> List<Cell> {
 
   folds = settled_folds(beam, profile, neighbors)
   cells = List.filled_by(beam.speeds.size, at => verdict(beam, at, folds[at], neighbors))
+  if cells.any(cell => cell is :flagged(_)) { return cells }  // Its corrections won't be used.
 
   // A short run outranks the ballot.
   restored = runs.restored_folds(beam, cells)
