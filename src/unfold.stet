@@ -5,7 +5,7 @@ import ./evidence
 import ./history { History, Trace }
 import ./noise
 import ./profile { Profile }
-import ./runs
+import ./runs { keeps_short_runs }
 
 // An empty cell stays empty, a flagged value stays as it was, and a trusted one moves by a whole
 // multiple of twice the limit.
@@ -21,35 +21,6 @@ spec fn is_faithful_cell(cell: Cell, measured: Speed?, limit: Limit) -> Bool {
 pub spec fn is_faithful(cells: [Cell], beam: Beam) -> Bool {
   cells.size == beam.speeds.size
     and every at in 0..cells.size { is_faithful_cell(cells[at], beam.speeds[at], beam.limit) }
-}
-
-// Between the trusted cells `first` and `last` is a run of 1 to 16 cells, none of them empty.
-// `reading`, in a Number's units, leads through it from one's speed to the other's, in steps
-// smaller than the limit.
-spec fn joins_ends(reading: [Int], first: Int, last: Int, cells: [Cell], beam: Beam) -> Bool {
-  reading.size == cells.size == beam.speeds.size
-    and 0 <= first
-    and last < cells.size
-    and 1 <= last - first - 1 <= 16
-    and cells[first] is :trusted(from, _)
-    and reading[first] == from.units
-    and cells[last] is :trusted(to, _)
-    and reading[last] == to.units
-    and every at in first..=last {
-      beam.speeds[at] is some(raw) and (reading[at] - raw.units) % (2 * beam.limit.units) == 0
-    }
-    and every at in first..last { (reading[at + 1] - reading[at]).abs() < beam.limit.units }
-}
-
-// A short run that joins the trusted wind at both its ends is never trusted with another reading.
-pub spec fn keeps_short_runs(cells: [Cell], beam: Beam) -> Bool {
-  every reading: [Int], first: Int, last: Int {
-    if joins_ends(reading, first, last, cells, beam) {
-      every at in first..last {
-        if cells[at] is :trusted(speed, _) { speed.units == reading[at] }
-      }
-    }
-  }
 }
 
 pub fn unfold(beam: Beam, profile: Profile, history: History) -> List<Cell> {
