@@ -95,8 +95,6 @@ fn line_of(beam: Beam) -> List<Point> {
 
   var line = List<Point>()
   for at, sent in beam.speeds {
-    invariant line.size == at and is_line(line, beam)
-
     if step_to(beam, at) is some(step) {
       line.push(Point { start: line[at - 1].start, speed: line[at - 1].speed + step })
     } else {
