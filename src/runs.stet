@@ -87,6 +87,7 @@ pub fn flag_strays(beam: Beam, cells: [Cell]) -> List<Cell> {
 }
 
 // A cell's speed, in a Number's units, if the beam is read on from the cell `start` as it was sent.
+// An empty cell is a stretch by itself, whose speed is never used.
 data Point { start: Int, speed: Int }
 
 // Reads a beam in steps smaller than the limit, and starts afresh wherever it can't.

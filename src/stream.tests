@@ -88,8 +88,15 @@ test "a tornado is noted where it is, and an even wind has no notes" {
 }
 
 test "a violent tornado is never trusted with a wrong speed, wherever it is" {
-  storm = Storm { radius: 300.0, peak: 60.0, center: 10_000.0 + 1030.0 * F64(each(0..30)) }
-  expect scan(storm, 32, (_, _) => false).wrong == 0
+  var flagged = 0
+  for place in 0..30 {
+    storm = Storm { radius: 300.0, peak: 60.0, center: 10_000.0 + 1030.0 * F64(place) }
+    score = scan(storm, 32, (_, _) => false)
+    expect score.wrong == 0
+    flagged += score.flagged
+  }
+
+  expect flagged < 30  // Most of the cores are restored.
 }
 
 test "a noisy, patchy storm is restored, with few flags" {

@@ -77,6 +77,13 @@ test "the neighbors of a flagged value are linked across it" {
   expect alone("0 8 16 22 0 -23 -21", 0) == "0 8 16 22 0? 27 29"
 }
 
+// Read through both specks, the wind between them is -48, and joins the calm at both ends.
+test "flagged values in a run can get the rest of it flagged, but never corrected" {
+  calm = "0 ".repeat(10)
+  expect alone("{calm}-24 2 2 2 -24 {calm}", 0) == "{calm}-24? 2? 2? 2? -24? {calm}".trim()
+  expect alone("{calm}-24 2 2 2 {calm}", 0) == "{calm}-24? 2 2 2 {calm}".trim()
+}
+
 // A drifting wind, with gaps, noise and jumps, as the radar would wrap it.
 fn rough_beam(edit rng: random.Rng, azimuth: Int, limit: Limit) -> Beam {
   var wind = rng.between(-20, 20), beam = beam_of(Number(azimuth), "", limit)
