@@ -1,7 +1,8 @@
 # Notes
 
 ## Open questions about the spec
-- **When does evidence conflict?** If one dissenting neighbor were enough, every real rotation would be flagged, since its two sides disagree. So a reading stands if it would still win with all the evidence against it counted twice. Otherwise the value is flagged.
+- **When does evidence conflict?** If one dissenting neighbor were enough, every real rotation would be flagged, since its two sides disagree. So a reading stands if it would still win with all the evidence against it counted twice. Otherwise the value is flagged. A short run (rule 8) overrules a reading that stands, but a value that was flagged stays flagged, even inside such a run.
+- **Should two specks count as steps of a short run?** Rule 8 only leaves out empty cells, so they do. If the way through them joins the wind at both ends a fold away, the smooth cells between them are flagged. Rule 4 forbids correcting those.
 - **How sharp are "sharp opposing winds"?** The spec gives no number. I chose 20 m/s between touching cells.
 
 ## Rules that must always hold

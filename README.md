@@ -61,20 +61,27 @@ A note marks touching cells whose winds differ by 20 m/s or more, and lie on bot
 ## How it decides
 Specks and random stretches are flagged first. Then three kinds of evidence are weighed over the whole beam at once: each cell's neighbors along the beam, the trusted winds of the last three beams, and, far more weakly, the profile. Earlier beams speak only through a running median, so one side of a small rotation isn't bent to match the other. A reading stands if it would win even with the evidence against it counted twice. If anything is flagged, the rest is weighed again without it.
 
+A short run outranks all of that evidence. Take 1 to 16 touching cells, none empty, with a trusted cell touching each end. If they can be read so that every step from one end's speed to the other's is smaller than the limit, each comes back with that reading or flagged. That is what keeps a tornado's steep core. A cell that was weighed to another reading is restored, unless a flagged value lies in the way or two runs contradict each other. Then it's flagged.
+
 A beam of 4096 cells takes 3 to 30 ms. A contrived one can take seconds, on a thread where it doesn't block other radars.
 
-Some winds can't be told from their wraps. An echo with no trusted neighbors is placed by the profile, so if that is off by more than 4/3 of the limit, the echo can be a whole fold wrong, and later beams will agree with it. A real jump that large between touching cells can be misread too.
+Some winds can't be told from their wraps. An echo with no trusted neighbors is placed by the profile, so if that is off by more than 4/3 of the limit, the echo can be a whole fold wrong, and later beams will agree with it.
+
+The rule for short runs has limits too. A steep stretch of more than 16 cells, one that has a gap in it or reaches the end of the beam, or one with a real step of the limit or more, may be a guess. It can come back a whole fold wrong, even marked `H`, and with `sure` notes on winds that don't exist. A step is steep from about two thirds of the limit. A short run is also only as right as the cells at its ends.
 
 ## What's proved and what's tested
 Proved, for every beam that gets an answer:
 - Each value changes only by a whole multiple of twice the limit, and a flagged one doesn't change.
 - Empty cells stay empty, and no measured cell is emptied or moved.
-- Each trusted value and its mark are what they would be if the flagged cells had been sent empty. A beam is remembered for later corrections as if they had been empty too.
+- A run of 1 to 16 cells that joins the trusted wind at both its ends, in steps smaller than the limit, is never trusted with any other reading. That holds even if the run has flagged cells in it.
+- Each trusted value and its mark are what weighing the beam gives with the flagged cells empty. A beam is remembered for later corrections as if they had been empty too.
 - A value that's flagged when the whole beam is first weighed stays flagged.
 
 Those are about the beam as it was parsed, and the cells before they're written out. Reading and writing the lines is only tested. So are:
 - Which values conflict. The weighing is compared with trying every choice of folds.
 - That the right fold is chosen and small rotations survive, on made-up storms whose true winds are known. It hasn't been tried on a real radar's data.
+- That a short run is restored where it can be, and not just flagged.
+- That a whole stream comes out the same if its flagged cells are sent empty.
 - The marks, the notes, and that connections don't affect each other.
 
 That no speed comes back beyond 200 m/s is checked on every value. Such a reading is flagged instead.
