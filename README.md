@@ -67,7 +67,7 @@ A beam of 4096 cells takes 3 to 30 ms. A contrived one can take seconds, on a th
 
 Some winds can't be told from their wraps. An echo with no trusted neighbors is placed by the profile, so if that is off by more than 4/3 of the limit, the echo can be a whole fold wrong, and later beams will agree with it.
 
-The rule for short runs has limits too. A steep stretch of more than 16 cells, one that has a gap in it or reaches the end of the beam, or one with a real step of the limit or more, may be a guess. It can come back a whole fold wrong, even marked `H`, and with `sure` notes on winds that don't exist. A step is steep from about two thirds of the limit. A short run is also only as right as the cells at its ends.
+The rule for short runs has limits too. A steep stretch of more than 16 cells, one that has a gap in it or reaches the end of the beam, or one with a real step of the limit or more, may be a guess. It can come back a whole fold wrong, even marked `H`, and with `sure` notes on winds that don't exist. A step is steep from about two thirds of the limit, and flagged cells in or beside the stretch count toward the 16. A short run is also only as right as the cells at its ends.
 
 ## What's proved and what's tested
 Proved, for every beam that gets an answer:
