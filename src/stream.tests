@@ -16,20 +16,23 @@ fn wrap(speed: Speed, limit: Limit) -> Speed {
   Number.units((speed + limit).units.floor_mod(2 * limit.units) - limit.units)
 }
 
-// A counterclockwise Rankine vortex `center` meters east of the radar, in a west wind of 30 m/s.
-// Behind a front at 50 km, the wind drops by `front`. `junk` is the share of cells that are random.
+// A Rankine vortex `center` meters east of the radar and `north` meters north, in a west wind of
+// 30 m/s. It's counterclockwise unless `peak` is negative. Behind a front at 50 km, the wind drops
+// by `front`. `junk` is the share of cells that are random, and `seed` draws them and the jitter.
 data Storm {
   radius: F64,
   peak: F64,
   center: F64 = 30_050.0,
+  north: F64 = 130.0,
   front: F64 = 0.0,
   jitter: F64 = 0.0,
   junk: F64 = 0.0,
+  seed: u32 = 7,
 }
 
 fn Storm.speed(self, azimuth: F64, range: F64) -> F64 {
   (east, north) = (azimuth.to_radians().sin(), azimuth.to_radians().cos())
-  (x, y) = (range * east - @center, range * north - 130.0)
+  (x, y) = (range * east - @center, range * north - @north)
   distance = (x * x + y * y).sqrt()
   spin = @peak * if distance < @radius { distance / @radius } else { @radius / distance }
   wind = if range * east > 50_000.0 { 30.0 - @front } else { 30.0 }
@@ -37,11 +40,27 @@ fn Storm.speed(self, azimuth: F64, range: F64) -> F64 {
 }
 
 // Junk isn't counted here, since it has no true speed.
-data Score { right: Int = 0, flagged: Int = 0, wrong: Int = 0, rotations: List<Note> = [] }
+data Score {
+  right: Int = 0,
+  flagged: Int = 0,
+  wrong: Int = 0,
+  rotations: List<Note> = [],
+  steepest: Number = 0,  // the largest true step between touching cells of a beam
+  spoiled: F64 = 0.0,    // how far along a beam from the vortex a wrong speed lies, in meters
+  real: Span = Span {},
+  kept: Span = Span {},  // of the speeds that came back trusted and right
+}
+
+// The two sides of a rotation are the slowest and the fastest speed in a scan.
+data Span { low: Speed = 200, high: Speed = -200 }
+
+fn Span.add(edit self, speed: Speed) {
+  self = Span { low: min(@low, speed), high: max(@high, speed) }
+}
 
 // Scans 30° of the storm, with a profile that is 5 m/s too weak.
 fn scan(storm: Storm, limit: Limit, is_empty: fn(Int, Int) -> Bool) -> Score {
-  var stream = stream_in(west_wind(25)), rng = random.new(7), score = Score {}
+  var stream = stream_in(west_wind(25)), rng = random.new(storm.seed), score = Score {}
   for turn in 0..60 {
     aim = Aim { azimuth: 75 + Number.units(500_000 * turn), elevation: 0, start: 1000, step: 250 }
     var beam = Beam { aim, limit, speeds: [] }, truth = List<Speed?>()
@@ -58,10 +77,22 @@ fn scan(storm: Storm, limit: Limit, is_empty: fn(Int, Int) -> Bool) -> Score {
     score.rotations += answer.notes.filter(note => note.is_sure and note.kind is :counterclockwise)
     for at, cell in answer.cells {
       real = truth[at] else continue
+      score.real.add(real)
+      if truth.get(at - 1) is some(some(before)) {
+        score.steepest = max(score.steepest, (real - before).abs())
+      }
+
       match cell {
         :empty => {}
         :flagged(_) => score.flagged += 1
-        :trusted(speed, _) => if speed == real { score.right += 1 } else { score.wrong += 1 }
+        :trusted(speed, _) if speed == real => {
+          score.right += 1
+          score.kept.add(speed)
+        }
+        :trusted(_, _) => {
+          score.wrong += 1
+          score.spoiled = max(score.spoiled, (F64(aim.range_of(at)) - storm.center).abs())
+        }
       }
     }
   }
@@ -97,6 +128,43 @@ test "a violent tornado is never trusted with a wrong speed, wherever it is" {
   }
 
   expect flagged < 30  // Most of the cores are restored.
+}
+
+// Draws a tornado of any size, strength, sense and place, with up to 2 m/s of noise, and a limit.
+fn draw_tornado(seed: u32) -> (Storm, Limit) {
+  var rng = random.new(seed)
+  storm = Storm {
+    radius: F64(rng.between(150, 1000)),
+    peak: F64(rng.between(20, 70)) * if rng.chance(0.5) { 1.0 } else { -1.0 },
+    center: F64(rng.between(10_000, 45_000)),
+    north: F64(rng.between(-250, 250)) + 0.5,
+    jitter: F64(rng.between(0, 2)),
+    seed,
+  }
+
+  (storm, Number.units(rng.between(12_000_000, 35_000_000)))
+}
+
+// A true step of the limit or more can't be told from a wrap, so such a core may be a guess. The
+// wind around it still has to be right.
+test "tornadoes of all kinds survive, at any limit and in noise" {
+  set_time_limit(120s)
+  var readable = 0, whole = 0, flagged = 0
+  for seed in 0..200 {
+    (storm, limit) = draw_tornado(u32(seed))
+    score = scan(storm, limit, (_, _) => false)
+    expect score.spoiled < 1000.0
+    if score.steepest >= limit { continue }
+    expect score.wrong == 0
+    readable += 1
+    flagged += score.flagged
+    if score.kept == score.real { whole += 1 }
+  }
+
+  // Flagging a core hides it too. Today 125 keep both their peaks, and 790 cells are flagged.
+  expect readable == 165
+  expect whole >= 115
+  expect flagged <= 900
 }
 
 test "a noisy, patchy storm is restored, with few flags" {
