@@ -302,24 +302,62 @@ fn written(speeds: [Speed]) -> Text {
   speeds.map(speed => speed.text().without_trailing_zeros()).join(" ")
 }
 
-test "any short core whose steps are below the limit is right or flagged" (seed: u32) {
+// A drawn core's true speeds, the line that the radar sent for them, and what came back.
+data Trial { truth: List<Speed>, sent: Text, cells: List<Cell> }
+
+fn try_core(seed: u32) -> Trial {
   var rng = random.new(seed)
   limit = Number.units(rng.between(8_000_000, 40_000_000))
   wind = Number(rng.between(0, 7))
-  var truth = draw_core(edit rng, wind, limit)
+  truth = draw_core(edit rng, wind, limit)
   sent = written(truth.map(speed => wrap(speed, limit)))
-  cells = after_steady(wind, limit, [sent])[0].cells
+  Trial { truth, sent, cells: after_steady(wind, limit, [sent])[0].cells }
+}
 
-  // A wild core can get the wind beside it flagged as noise. If that makes the run between trusted
-  // cells longer than 16, the core may be a guess.
-  end = truth.size - margin
-  before = cells[..margin].reversed().find_where(cell => cell is :trusted(_, _)) else margin
-  after = cells[end..].find_where(cell => cell is :trusted(_, _)) else margin
-  if before + (end - margin) + after > 16 {
-    for at in margin..end { truth[at] = cells[at].trusted_speed() else continue }
+fn Trial.core_size(self) -> Int { @truth.size - 2 * margin }
+
+// A wild core can get the wind beside it flagged as noise. If that makes the run between trusted
+// cells longer than 16, the core may be a guess.
+fn Trial.may_be_a_guess(self) -> Bool {
+  before = @cells[..margin].reversed().find_where(cell => cell is :trusted(_, _)) else margin
+  after = @cells.last_items(margin).find_where(cell => cell is :trusted(_, _)) else margin
+  before + @core_size() + after > 16
+}
+
+test "any short core whose steps are below the limit is right or flagged" (seed: u32) {
+  trial = try_core(seed)
+  var truth = copy trial.truth
+  if trial.may_be_a_guess() {
+    for at in margin..truth.size - margin {
+      truth[at] = trial.cells[at].trusted_speed() else continue
+    }
   }
 
-  expect_right_or_flagged(cells, sent, written(truth))
+  expect_right_or_flagged(trial.cells, trial.sent, written(truth))
+}
+
+// The test above would pass if the program flagged its way out of every core.
+test "few drawn cores may be a guess, fewer are wrong, and many are restored in full" {
+  set_time_limit(120s)
+  var guesses = 0, wrong = 0, restored = 0
+  for seed in 0..3000 {
+    trial = try_core(u32(seed))
+    if trial.may_be_a_guess() {
+      expect trial.core_size() >= 10
+      guesses += 1
+    }
+
+    right = List.filled_by(trial.cells.size, at => {
+      trial.cells[at].trusted_speed().map(speed => speed == trial.truth[at])
+    })
+
+    if right.has(some(false)) { wrong += 1 }
+    if right.all(is_right => is_right == some(true)) { restored += 1 }
+  }
+
+  expect guesses <= 150    // 123 today
+  expect wrong <= 3        // 2 today
+  expect restored >= 1050  // 1132 today
 }
 
 test "a steep core is restored, and marked low since the earlier beams dissent" {
