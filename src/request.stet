@@ -10,8 +10,49 @@ pub data Invalid { reason: Text }
 // Radars round their speeds, which can put one slightly past the limit.
 const rounding_allowance: Number = 1
 
+// These are the words that follow `beam` in a line that sends this beam.
+pub spec fn spell_beam(words: [Str], beam: Beam) -> Bool {
+  words.size == 5 + beam.speeds.size
+    and 1 <= beam.speeds.size <= 4096
+    and spells_field(words[0], "az", beam.aim.azimuth)
+    and spells_field(words[1], "el", beam.aim.elevation)
+    and spells_field(words[2], "start", beam.aim.start)
+    and spells_field(words[3], "step", beam.aim.step)
+    and spells_field(words[4], "limit", beam.limit)
+    and every at in 0..beam.speeds.size { spells_cell(words[5 + at], beam.speeds[at], beam.limit) }
+}
+
+spec fn spells_field(word: Str, name: Str, value: Number) -> Bool {
+  word.strip_prefix(name) is some(rest)
+    and rest.strip_prefix("=") is some(digits)
+    and Number.read(digits) == some(value)
+}
+
+spec fn spells_cell(word: Str, cell: Speed?, limit: Limit) -> Bool {
+  if cell is some(speed) {
+    word != "."
+      and Number.read(word) is some(sent)
+      and sent == speed
+      and speed.units.abs() <= limit.units + 1_000_000
+  } else {
+    word == "."
+  }
+}
+
+pub spec fn sends_beam(line: [u8], beam: Beam) -> Bool {
+  text = line.utf8() else return false
+  words = text.words().list()
+  words.size > 0 and words[0] == "beam" and spell_beam(words[1..], beam)
+}
+
 // Returns none if the line isn't a command at all.
 pub fn parse(line: [u8]) -> Request? fails Invalid {
+  // A beam is read as it was sent, and one that's written properly is never refused.
+  claim if succeeds and result is some(:beam(beam)) { sends_beam(line, beam) }
+  claim every beam: Beam {
+    if sends_beam(line, beam) { succeeds and result is some(:beam(_)) }
+  }
+
   words = (try line.utf8()).words().list()
   match words {
     ["wind", ..] => :wind(parse_profile(words[1..]))
@@ -40,6 +81,11 @@ fn parse_level(word: Str) -> Level {
 }
 
 fn parse_beam(words: [Str]) -> Beam {
+  claim if succeeds { spell_beam(words, result) }
+  claim every beam: Beam {
+    if spell_beam(words, beam) { succeeds }
+  }
+
   [azimuth, elevation, start, step, limit_field, _, ..] =
     words else refuse("expected beam az=A el=E start=S step=D limit=L and at least one cell")
   aim = Aim {
@@ -56,6 +102,11 @@ fn parse_beam(words: [Str]) -> Beam {
 }
 
 fn parse_cell(word: Str, at: Int, limit: Limit) -> Speed? {
+  claim if succeeds { spells_cell(word, result, limit) }
+  claim every cell: Speed? {
+    if spells_cell(word, cell, limit) { succeeds }
+  }
+
   if word == "." { return none }
   speed = Number.read(word) else refuse("cell {at} must be . or a number with at most 6 decimals")
   fastest = limit + rounding_allowance
@@ -65,6 +116,11 @@ fn parse_cell(word: Str, at: Int, limit: Limit) -> Speed? {
 
 // Reads a word such as `az=12.5`.
 fn field(word: Str, name: Str) -> Number {
+  claim if succeeds { spells_field(word, name, result) }
+  claim every value: Number {
+    if spells_field(word, name, value) { succeeds }
+  }
+
   value = word.strip_prefix("{name}=") else refuse("expected {name}=")
   Number.read(value) else refuse("{name} must be a number with at most 6 decimals")
 }
