@@ -2,17 +2,91 @@
 import ./beam { Aim, Cell, Number }
 import ./shear { Note }
 
+// The second and third lines of this reply have each cell's speed and mark, in order.
+pub spec fn reports(reply: [u8], cells: [Cell]) -> Bool {
+  lines = reply.parts('\n')
+  lines.size > 3 and lists_speeds(lines[1], cells) and lists_marks(lines[2], cells)
+}
+
+spec fn lists_speeds(line: [u8], cells: [Cell]) -> Bool {
+  words = line.parts(' ')
+  words.size == 1 + cells.size
+    and words[0] == "speeds"
+    and every at in 0..cells.size { spells_cell(words[1 + at], cells[at]) }
+}
+
+spec fn spells_cell(word: [u8], cell: Cell) -> Bool {
+  match cell {
+    :empty => word == "."
+    :flagged(speed) | :trusted(speed, _) => spells_number(word, speed)
+  }
+}
+
+// The word is the number with all six decimals, less some zeros at the end, and perhaps the point.
+spec fn spells_number(word: [u8], value: Number) -> Bool {
+  full = fixed_point_text(value.units, 6)
+  point = full.size - 7
+  word.is_prefix_of(full)
+    and word.size >= point
+    and every at in word.size..full.size { at == point or full[at] == '0' }
+}
+
+spec fn lists_marks(line: [u8], cells: [Cell]) -> Bool {
+  line.size == 6 + cells.size
+    and line[..6] == "marks "
+    and every at in 0..cells.size { is_mark(line[6 + at], cells[at]) }
+}
+
+spec fn is_mark(letter: u8, cell: Cell) -> Bool {
+  (letter == '.') == (cell is :empty)
+    and (letter == '?') == (cell is :flagged(_))
+    and (letter == 'L') == (cell is :trusted(_, :low))
+    and (letter == 'H') == (cell is :trusted(_, :high))
+}
+
 pub fn beam_text(aim: Aim, cells: [Cell], notes: [Note]) -> Text {
-  var text = "beam az={number(aim.azimuth)} el={number(aim.elevation)}\nspeeds"
-  for cell in cells {
-    text.add(if cell.speed() is some(speed) { " {number(speed)}" } else { " ." })
+  claim reports(result, cells)
+  claim result.starts_with("beam ")
+
+  heading = "beam az={number(aim.azimuth)} el={number(aim.elevation)}"
+  speeds = speeds_line(cells)
+  marks = marks_line(cells)
+  ending = notes.map(note => "{note_line(note)}\n").join("") + "end\n"
+  proof parts_join(marks, '\n', ending)
+  proof parts_join(speeds, '\n', marks + "\n" + ending)
+  proof parts_join(heading, '\n', speeds + "\n" + marks + "\n" + ending)
+  "{heading}\n{speeds}\n{marks}\n{ending}"
+}
+
+fn speeds_line(cells: [Cell]) -> Text {
+  claim lists_speeds(result, cells) and not result.has('\n')
+
+  var line = "speeds"
+  proof parts_one(line, ' ')
+  for at, cell in cells {
+    invariant lists_speeds(line, cells[..at]) and not line.has('\n')
+
+    word: Text = if cell.speed() is some(speed) { number(speed) } else { "." }
+    prove spells_cell(word, cell)
+    proof parts_join(line, ' ', word)
+    line.push(' ')
+    line.add(word)
   }
 
-  text.add("\nmarks ")
-  for cell in cells { text.add(mark(cell)) }
-  for note in notes { text.add("\n{note_line(note)}") }
-  text.add("\nend\n")
-  text
+  line
+}
+
+fn marks_line(cells: [Cell]) -> Text {
+  claim lists_marks(result, cells) and not result.has('\n')
+
+  var line = "marks "
+  for at, cell in cells {
+    invariant lists_marks(line, cells[..at]) and not line.has('\n')
+
+    line.add(mark(cell))
+  }
+
+  line
 }
 
 fn note_line(note: Note) -> Text {
@@ -30,11 +104,30 @@ fn mark(cell: Cell) -> Str {
   }
 }
 
-fn number(value: Number) -> Text { value.text().without_trailing_zeros() }
+fn number(value: Number) -> Text {
+  claim spells_number(result, value)
+  claim not result.has(' ') and not result.has('\n')
+
+  proof has_six_decimals(value.units)
+  value.text().without_trailing_zeros()
+}
+
+proof fn has_six_decimals(units: Int) {
+  spec full = fixed_point_text(units, 6)
+  claim full.size >= 8 and full[full.size - 7] == '.'
+  claim every at, c in full { at == full.size - 7 or c == '-' or '0' <= c <= '9' }
+
+  number_reads_back(units.abs() % 1_000_000, 6)
+}
 
 test "each cell has a speed and a mark" {
   aim = Aim { azimuth: 10, elevation: 0.5, start: 0, step: 250 }
   cells: List<Cell> = [:trusted(100, :high), :empty, :flagged(-0.000001), :trusted(0, :low)]
   expect beam_text(aim, cells, [])
     == "beam az=10 el=0.5\nspeeds 100 . -0.000001 0\nmarks H.?L\nend\n"
+}
+
+test "every speed that's written reads back exactly, in its place" (aim: Aim, cells: List<Cell>) {
+  words = beam_text(aim, cells, []).lines()[1].words().list()
+  expect words[1..].map(word => Number.read(word)?.units) == cells.map(cell => cell.speed()?.units)
 }
