@@ -115,6 +115,59 @@ test "radars that stream at once don't affect each other" with scenarios {
   })
 }
 
+// Each of these is a line that would change later answers, but for one mistake.
+table Mistake | line: Str {
+  last_cell   | "beam az=91 el=0 start=1000 step=250 limit=25 -20 -20 x"
+  past_limit  | "beam az=91 el=0 start=1000 step=250 limit=25 20 20 26.1"
+  decimals    | "beam az=91 el=0 start=1000 step=250 limit=25 5 5 5.0000001"
+  no_cells    | "beam az=91 el=0 start=1000 step=250 limit=25"
+  no_limit    | "beam az=91 el=0 start=1000 step=250 limit=0 0 0 0"
+  wrong_field | "beam az=91 el=0 begin=1000 step=250 limit=25 -9 -9 -9"
+  no_levels   | "wind"
+  last_level  | "wind 0:90:45 100:90:151"
+  level_order | "wind 100:90:45 0:90:45"
+}
+
+type Measured = Int where -25 <= it <= 25
+type Step = beam([Measured; 3]) | wind(Measured) | reset | mistake(Mistake)
+type Steps = List<Step> where it.size <= 12
+
+fn line_for(step: Step, azimuth: Int) -> Text {
+  match step {
+    :beam([a, b, c]) => beam_line(azimuth, "{a} {b} {c}")
+    :wind(change) => "wind 0:270:{25 + change}\n"
+    :reset => "reset\n"
+    :mistake(mistake) => "{mistake.line}\n"
+  }
+}
+
+// Sends each line after the reply to the last, and returns the replies.
+fn replies_to(connection: Str, lines: [Text]) -> List<Text> {
+  lines.map(line => send(connection, line))
+}
+
+test "neither refused lines nor other radars change a radar's answers" (steps: Steps, others: Steps)
+    with scenarios {
+  // The first beam is refused for want of a profile, and the last two show what's remembered.
+  whole: List<Step> = [Step.beam([9, 9, 9]), :wind(15), :beam([-10, -9, -8])]
+    + steps
+    + [Step.beam([-10, 20, 5]), :beam([15, 15, -15])]
+  lines = List.filled_by(whole.size, at => line_for(whole[at], 90 + at % 3))
+  var proper = List<Text>()
+  for at in 1..whole.size {
+    if whole[at] is not :mistake(_) { proper.push(lines[at]) }
+  }
+
+  with_server(() => {
+    expected = replies_to("alone", proper)
+    expect not expected.any(reply => reply.is_empty() or reply.starts_with("error "))
+
+    streams = [lines, others.map(step => line_for(step, 91))]
+    replies = tasks.map_index(2, radar => replies_to("radar-{radar}", streams[radar]))
+    expect replies[0].filter(reply => not reply.starts_with("error ")) == expected
+  })
+}
+
 test "a wrong beam is refused, and the stream goes on" with scenarios {
   with_server(() => {
     start("a")

@@ -7,8 +7,8 @@ import ./unfold { is_faithful, unfold }
 
 // `previous` has flagged values in it, so it's only for the notes.
 pub type Stream {
-  profile: Profile? = none,
-  history: History = History(),
+  pub readonly profile: Profile? = none,
+  pub readonly history: History = History(),
   previous: Unfolded? = none,
 }
 

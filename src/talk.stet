@@ -7,6 +7,7 @@ import ./beam { Beam }
 import ./reply
 import ./request
 import ./stream { Stream }
+import ./unfold { unfold }
 
 const max_line_size = 64 << 10  // The longest beam fits, with every decimal written.
 
@@ -25,32 +26,55 @@ pub fn handle_connection(edit connection: listener.Connection) {
     connection.mark_idle()
     line = connection.read_line(max_line_size)
     if line.trim().is_empty() { continue }
-    parsed = request.parse(line) catch e {
-      connection.send("error {e.reason}\n")
-      continue
-    }
-
-    // The client may be speaking some other protocol, so this closes the connection.
-    command = parsed else return connection.send("error unknown command\n")
-    match command {
-      :wind(profile) => {
-        stream.set_profile(profile)
-        connection.send("ok\n")
-      }
-      :beam(beam) => connection.send(answer_beam(edit stream, beam))
-      :reset => {
-        stream.forget_beams()
-        connection.send("ok\n")
-      }
-      :quit => return connection.send("bye\n")
-    }
+    response = respond(edit stream, line)
+    connection.send(response.text)
+    if response.is_last { return }
   }
+}
+
+data Response { text: Text, is_last: Bool = false }
+
+// The list of ports keeps out any state that connections could share.
+fn respond(edit stream: Stream, line: [u8]) -> Response uses tasks {
+  // A line that's refused, for any reason, changes nothing.
+  claim if fails or result.text.starts_with("error") { identical(stream, old stream) }
+
+  // A beam is refused, or else the reply has its unfolded cells.
+  claim if succeeds and request.parse(line) returns some(:beam(beam)) {
+    result.text.starts_with("error") or answers(result.text, old stream, beam)
+  }
+
+  parsed = request.parse(line) catch e { return Response { text: "error {e.reason}\n" } }
+
+  // The client may be speaking some other protocol, so this closes the connection.
+  command = parsed else return Response { text: "error unknown command\n", is_last: true }
+  match command {
+    :wind(profile) => {
+      stream.set_profile(profile)
+      Response { text: "ok\n" }
+    }
+    :beam(beam) => Response { text: answer_beam(edit stream, beam) }
+    :reset => {
+      stream.forget_beams()
+      Response { text: "ok\n" }
+    }
+    :quit => Response { text: "bye\n", is_last: true }
+  }
+}
+
+spec fn answers(text: [u8], stream: Stream, beam: Beam) -> Bool {
+  stream.profile is some(wind) and reply.reports(text, unfold(beam, wind, stream.history))
 }
 
 // A beam usually takes milliseconds, but one whose flags spread a few cells in each round can take
 // seconds. So the work is done on a helper thread, where it doesn't hold up other radars.
 // The listener's limit on each time slice doesn't reach that thread, so the work has its own.
 fn answer_beam(edit stream: Stream, beam: Beam, max_cpu: Duration = 10s) -> Text {
+  claim if fails or result.starts_with("error") { identical(stream, old stream) }
+  claim if succeeds {
+    result.starts_with("error") or answers(result, old stream, beam)
+  }
+
   outcome = tasks.isolated(
     limits: tasks.Limits { cpu: :total(max_cpu) },
     () => cores.compute(() => advance(copy stream, beam)),
@@ -65,6 +89,12 @@ fn answer_beam(edit stream: Stream, beam: Beam, max_cpu: Duration = 10s) -> Text
 }
 
 fn advance(take stream: Stream, beam: Beam) -> (Stream, Text) {
+  claim if result.1.starts_with("error") {
+    identical(result.0, old stream)
+  } else {
+    answers(result.1, old stream, beam)
+  }
+
   answer = stream.add(beam) else return (stream, "error send wind before the first beam\n")
   (stream, reply.beam_text(beam.aim, answer.cells, answer.notes))
 }
