@@ -3,6 +3,7 @@
 // A cell's fold is how many times twice the limit has to be added to it. A choice of folds for the
 // whole row earns the weight of each vote and link that it agrees with. The best choice for each
 // cell is found exactly, in one sweep outward and one back, as in the Viterbi algorithm.
+part proofs/sweeps
 
 // Backs one fold of one cell.
 pub data Vote { fold: Int, weight: Size }
@@ -16,6 +17,48 @@ pub data Evidence { votes: List<Vote>, link: Link }
 
 // Only the folds from `-reach` to `reach` are considered.
 pub type Reach = Int where 1 <= it <= 1000
+
+// A fold for each cell of a row.
+pub spec data Choice { folds: List<Int> }
+
+spec fn is_choice(folds: [Int], row: [Evidence], reach: Reach) -> Bool {
+  folds.size == row.size and every fold in folds { -reach <= fold <= reach }
+}
+
+spec fn backing(votes: [Vote], fold: Int) -> Int {
+  claim result >= 0
+
+  votes.sum(vote => if vote.fold == fold { vote.weight } else { 0 })
+}
+
+// The weight of the votes and links that a choice agrees with, among the first `size` cells.
+spec fn earned(row: [Evidence], folds: [Int], size: Int) -> Int {
+  decreases max(size, 0)
+
+  if not 0 < size <= min(row.size, folds.size) { return 0 }
+  at = size - 1
+  keeps_link = at > 0 and folds[at] - folds[at - 1] == row[at].link.shift
+  earned(row, folds, at)
+    + backing(row[at].votes, folds[at])
+    + if keeps_link { row[at].link.weight } else { 0 }
+}
+
+// This choice earns more than any that gives the cell `at` another fold.
+spec fn is_unbeaten(best: [Int], row: [Evidence], reach: Reach, at: Int) -> Bool {
+  is_choice(best, row, reach) and 0 <= at < row.size and every rival: Choice {
+    if is_choice(rival.folds, row, reach) and rival.folds[at] != best[at] {
+      earned(row, rival.folds, row.size) < earned(row, best, row.size)
+    }
+  }
+}
+
+spec fn wins(row: [Evidence], reach: Reach, at: Int, fold: Int) -> Bool {
+  opaque
+
+  any best: Choice {
+    is_unbeaten(best.folds, row, reach, at) and best.folds[at] == fold
+  }
+}
 
 // Returns each cell's fold, or none where the evidence conflicts or there is none. A fold is
 // settled if it wins outright, and wins again when all that lost is counted twice.
@@ -39,25 +82,52 @@ fn Link.holds(self, before: Int?, after: Int?) -> Bool {
 
 // Returns the fold that each cell has in the best choice, or none if equally good choices differ.
 fn winners(row: [Evidence], reach: Reach) -> List<Int?> {
+  claim result.size == row.size
+  claim every at in 0..row.size, fold: Int {
+    (result[at] == some(fold)) == wins(row, reach, at, fold)
+  } by {
+    wins_by_the_sweeps(row, reach, at, fold)
+  }
+
   width = 2 * reach + 1
   var scores = List.filled(width, 0)
 
   // For each cell and fold, the most that the cell and those before it can earn.
   var outward = List.filled(row.size * width, 0)
   for at, cell in row {
+    invariant scores.size == width and outward.size == row.size * width
+    invariant if at == 0 {
+      every score in outward { score == 0 }
+    } else {
+      scores == best_up_to(row, reach, at - 1)
+    }
+
+    invariant every done in 0..at, slot in 0..width {
+      outward[done * width + slot] == best_up_to(row, reach, done)[slot]
+    }
+
     edit own = outward[at * width..(at + 1) * width]
     if at > 0 { cross(scores, cell.link.shift, cell.link.weight, edit own) }
     add_votes(cell.votes, reach, edit own)
+    prove own == best_up_to(row, reach, at)
     for slot in 0..width { scores[slot] = own[slot] }
   }
 
   // For each fold of the current cell, the most that the cells after it can earn.
   var inward = List.filled(width, 0), folds = List<Int?>.filled(row.size, none)
   for at, cell in reverse row {
+    invariant scores.size == width and inward.size == width and folds.size == row.size
+    invariant at == 0 or inward == best_after(row, reach, at - 1)
+    invariant every done in at..row.size, fold: Int {
+      (folds[done] == some(fold)) == is_sole_best(best_through(row, reach, done), fold + reach)
+    }
+
     for slot in 0..width { scores[slot] = outward[at * width + slot] + inward[slot] }
+    prove scores == best_through(row, reach, at)
     folds[at] = sole_best(scores).map(slot => slot - reach)
 
     add_votes(cell.votes, reach, edit inward)
+    prove inward == with_votes(best_after(row, reach, at), cell.votes, reach)
     cross(inward, -cell.link.shift, cell.link.weight, edit scores)
     swap(edit inward, edit scores)
   }
@@ -67,6 +137,10 @@ fn winners(row: [Evidence], reach: Reach) -> List<Int?> {
 
 // Carries scores to the next cell, whose folds each either keep the link or break it.
 fn cross(scores: [Int], shift: Int, weight: Size, edit next: [Int]) {
+  proved require next.size == scores.size
+
+  claim next == crossed(scores, shift, weight)
+
   broken = scores.max() else panic("there are at least three folds")
   for slot, edit score in next {
     score = if scores.get(slot - shift) is some(kept) { max(kept + weight, broken) } else { broken }
@@ -74,12 +148,25 @@ fn cross(scores: [Int], shift: Int, weight: Size, edit next: [Int]) {
 }
 
 fn add_votes(votes: [Vote], reach: Reach, edit scores: [Int]) {
-  for vote in votes {
+  proved require scores.size == 2 * reach + 1
+
+  claim scores == with_votes(old scores, votes, reach)
+
+  for at, vote in votes {
+    invariant every slot in 0..scores.size {
+      scores[slot] == (old scores)[slot] + backing(votes[..at], slot - reach)
+    }
+
     if -reach <= vote.fold <= reach { scores[vote.fold + reach] += vote.weight }
   }
 }
 
 fn sole_best(scores: [Int]) -> Int? {
+  claim if result is some(slot) { is_sole_best(scores, slot) }
+  claim every slot in 0..scores.size {
+    if is_sole_best(scores, slot) { result == some(slot) }
+  }
+
   best = try scores.max()
   if scores.count(score => score == best) == 1 { scores.find(best) } else { none }
 }
