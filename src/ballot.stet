@@ -3,7 +3,7 @@
 // A cell's fold is how many times twice the limit has to be added to it. A choice of folds for the
 // whole row earns the weight of each vote and link that it agrees with. The best choice for each
 // cell is found exactly, in one sweep outward and one back, as in the Viterbi algorithm.
-part proofs/sweeps
+part proofs/settling, proofs/sweeps
 
 // Backs one fold of one cell.
 pub data Vote { fold: Int, weight: Size }
@@ -60,20 +60,128 @@ spec fn wins(row: [Evidence], reach: Reach, at: Int, fold: Int) -> Bool {
   }
 }
 
+// No vote or link with any weight is against this choice, and each cell has a vote or a link.
+pub spec fn is_unanimous(folds: [Int], row: [Evidence], reach: Reach) -> Bool {
+  is_choice(folds, row, reach) and every at in 0..row.size { backs_only(row[at], folds, at) }
+}
+
+pub spec fn backs_only(cell: Evidence, folds: [Int], at: Int) -> Bool {
+  is_linked = at > 0 and cell.link.weight > 0
+  0 <= at < folds.size
+    and (every vote in cell.votes { vote.weight == 0 or vote.fold == folds[at] })
+    and if is_linked {
+      folds[at] - folds[at - 1] == cell.link.shift
+    } else {
+      any vote in cell.votes { vote.weight > 0 }
+    }
+}
+
+// The weight of the links on a cell's two sides.
+spec fn linkage(row: [Evidence], at: Int) -> Int {
+  (if at > 0 { row.get(at)?.link.weight else 0 } else { 0 }) + (row.get(at + 1)?.link.weight else 0)
+}
+
 // Returns each cell's fold, or none where the evidence conflicts or there is none. A fold is
 // settled if it wins outright, and wins again when all that lost is counted twice.
 pub fn settle(take row: List<Evidence>, reach: Reach) -> List<Int?> {
-  first = winners(row, reach)
-  for at, edit cell in row {
-    for edit vote in cell.votes {
-      if first[at] != some(vote.fold) { vote.weight *= 2 }
-    }
-
-    if at > 0 and not cell.link.holds(first[at - 1], first[at]) { cell.link.weight *= 2 }
+  claim result.size == (old row).size
+  claim every at in 0..result.size, fold: Int {
+    (result[at] == some(fold))
+      == (wins(old row, reach, at, fold)
+        and wins(recounted(old row, winners(old row, reach)), reach, at, fold))
   }
 
-  second = winners(row, reach)
-  List.filled_by(row.size, at => if first[at] == second[at] { first[at] } else { none })
+  // A fold is never settled over a rival with half its votes, unless links make up the difference.
+  claim every at in 0..result.size, rival in -reach..=reach {
+    if result[at] is some(fold) and fold != rival {
+      2 * backing((old row)[at].votes, rival)
+        < backing((old row)[at].votes, fold) + 2 * linkage(old row, at)
+    }
+  }
+
+  // Evidence that all agrees settles every cell.
+  claim every choice: Choice {
+    if is_unanimous(choice.folds, old row, reach) {
+      every at in 0..result.size { result[at] == some(choice.folds[at]) }
+    }
+  }
+
+  spec given = row
+  first = winners(row, reach)
+  recount = recounted(row, first)
+  second = winners(recount, reach)
+  prove every choice: Choice {
+    if is_unanimous(choice.folds, given, reach) {
+      every at in 0..first.size {
+        first[at] == some(choice.folds[at]) and second[at] == some(choice.folds[at])
+      }
+    }
+  } by {
+    stays_unanimous(choice.folds, given, first, recount, reach)
+    unanimous_choice_wins(choice.folds, given, reach)
+    unanimous_choice_wins(choice.folds, recount, reach)
+  }
+
+  prove every at in 0..first.size, rival in -reach..=reach {
+    if first[at] is some(fold) and second[at] == first[at] and fold != rival {
+      2 * backing(given[at].votes, rival) < backing(given[at].votes, fold) + 2 * linkage(given, at)
+    }
+  } by {
+    if first[at] is some(fold) and second[at] == first[at] and fold != rival {
+      links_make_up_the_difference(recount, reach, at, fold, rival)
+      losers_count_twice(given[at].votes, recount[at].votes, first[at], fold)
+      losers_count_twice(given[at].votes, recount[at].votes, first[at], rival)
+    }
+  }
+
+  List.filled_by(first.size, at => if first[at] == second[at] { first[at] } else { none })
+}
+
+// Doubles the weight of each vote and link that isn't for the folds that `won`.
+fn recounted(take row: List<Evidence>, won: [Int?]) -> List<Evidence> {
+  proved require won.size == row.size
+
+  claim is_recount(result, old row, won)
+
+  for at, edit cell in row {
+    invariant row.size == won.size
+    invariant every done in 0..at { is_recounted(row[done], (old row)[done], won, done) }
+    invariant every later in at..row.size { identical(row[later], (old row)[later]) }
+
+    double_losers(edit cell.votes, won[at])
+    if at > 0 and not cell.link.holds(won[at - 1], won[at]) { cell.link.weight *= 2 }
+  }
+
+  row
+}
+
+fn double_losers(edit votes: [Vote], won: Int?) {
+  claim are_recounted(votes, old votes, won)
+
+  for edit vote in votes {
+    if won != some(vote.fold) { vote.weight *= 2 }
+  }
+}
+
+spec fn is_recount(recount: [Evidence], row: [Evidence], won: [Int?]) -> Bool {
+  recount.size == row.size == won.size
+    and every at in 0..row.size { is_recounted(recount[at], row[at], won, at) }
+}
+
+spec fn is_recounted(now: Evidence, was: Evidence, won: [Int?], at: Int) -> Bool {
+  if not 0 <= at < won.size { return false }
+  has_held =
+    at == 0 or (won[at - 1] is some(from) and won[at] is some(to) and to == from + was.link.shift)
+  are_recounted(now.votes, was.votes, won[at])
+    and now.link.shift == was.link.shift
+    and now.link.weight == if has_held { was.link.weight } else { 2 * was.link.weight }
+}
+
+spec fn are_recounted(now: [Vote], was: [Vote], won: Int?) -> Bool {
+  now.size == was.size and every at, vote in was {
+    now[at].fold == vote.fold
+      and now[at].weight == if won == some(vote.fold) { vote.weight } else { 2 * vote.weight }
+  }
 }
 
 fn Link.holds(self, before: Int?, after: Int?) -> Bool {
