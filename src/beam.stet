@@ -25,6 +25,12 @@ pub fn Aim.range_of(self, cell: Size) -> Number { @start + @step * cell }
 
 // Returns which of a beam's `size` cells covers a distance from the radar.
 pub fn Aim.cell_at(self, range: Number, size: Size) -> Size? {
+  claim if result is some(cell) { cell < size }
+  claim every cell in 0..size {
+    (result == some(cell))
+      == (-@step.units <= 2 * (range.units - @start.units - cell * @step.units) < @step.units)
+  }
+
   cell = (2 * (range - @start).units + @step.units).floor_div(2 * @step.units)
   if 0 <= cell < size { cell } else { none }
 }

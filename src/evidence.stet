@@ -13,6 +13,37 @@ const link_weight = 800
 // earlier beams, unless it's dozens of cells long. That is what preserves a small rotation.
 const beam_weight = 16
 
+// A speed moved by some folds, in a Number's units.
+pub spec fn folded(speed: Speed, fold: Int, limit: Limit) -> Int {
+  speed.units + fold * 2 * limit.units
+}
+
+// A wind backs a reading that's within 0.666 of the limit of it. Both are in a Number's units.
+pub spec fn backs(wind: Int, reading: Int, limit: Limit) -> Bool {
+  1000 * (wind - reading).abs() <= 666 * limit.units
+}
+
+pub spec fn an_earlier_beam_backs(reading: Int, beam: Beam, at: Size, neighbors: [Trace]) -> Bool {
+  opaque
+
+  claim if result { reading.abs() <= 300_000_000 }
+
+  any trace in neighbors {
+    trace.wind_at(beam.aim.range_of(at)) is some(wind) and backs(wind.units, reading, beam.limit)
+  }
+}
+
+// What `H` promises: an earlier beam backs this speed, and none backs another reading of the cell.
+pub spec fn is_confirmed(speed: Speed, beam: Beam, at: Size, neighbors: [Trace]) -> Bool {
+  an_earlier_beam_backs(speed.units, beam, at, neighbors) and every fold: Int {
+    fold == 0 or not an_earlier_beam_backs(folded(speed, fold, beam.limit), beam, at, neighbors)
+  }
+}
+
+spec fn has_vote_for(votes: [Vote], fold: Int) -> Bool {
+  any cast in votes { cast.fold == fold and cast.weight > 0 }
+}
+
 // Returns the evidence about each cell that isn't empty, in order.
 pub fn gather(beam: Beam, profile: Profile, neighbors: [Trace]) -> List<Evidence> {
   var row = List<Evidence>(), previous: (Int, Number)? = none
@@ -39,11 +70,36 @@ pub fn gather(beam: Beam, profile: Profile, neighbors: [Trace]) -> List<Evidence
 
 // Confidence is high if an earlier beam backs the fold, and none backs another.
 pub fn confidence(beam: Beam, at: Size, speed: Speed, fold: Int, neighbors: [Trace]) -> Confidence {
+  claim every real: Speed {
+    if real.units == folded(speed, fold, beam.limit) {
+      (result is :high) == is_confirmed(real, beam, at, neighbors)
+    }
+  }
+
   votes = beam_votes(beam, at, speed, neighbors).filter(cast => cast.weight > 0)
+  prove every other: Int {
+    votes.any(cast => cast.fold == other)
+      == an_earlier_beam_backs(folded(speed, other, beam.limit), beam, at, neighbors)
+  }
+
+  prove every real: Speed {
+    if real.units == folded(speed, fold, beam.limit) {
+      is_confirmed(real, beam, at, neighbors)
+        == (votes.size > 0 and votes.all(cast => cast.fold == fold))
+    }
+  } by {
+    confirmed_by_votes(real, speed, fold, votes, beam, at, neighbors)
+  }
+
   if votes.size > 0 and votes.all(cast => cast.fold == fold) { :high } else { :low }
 }
 
 fn beam_votes(beam: Beam, at: Size, speed: Speed, neighbors: [Trace]) -> List<Vote> {
+  claim every fold: Int {
+    has_vote_for(result, fold)
+      == an_earlier_beam_backs(folded(speed, fold, beam.limit), beam, at, neighbors)
+  }
+
   range = beam.aim.range_of(at)
   neighbors.filter_map(trace => vote(speed, try trace.wind_at(range), beam.limit, beam_weight))
 }
@@ -51,6 +107,11 @@ fn beam_votes(beam: Beam, at: Size, speed: Speed, neighbors: [Trace]) -> List<Vo
 // A witness backs the fold that brings `speed` nearest to it, more strongly the nearer that is. It
 // has no say once the next fold is only twice as far, which is at two thirds of the limit.
 fn vote(speed: Speed, witness: Number, limit: Limit, weight: Size) -> Vote {
+  claim every fold: Int {
+    (result.fold == fold and result.weight > 0)
+      == (weight > 0 and backs(witness.units, folded(speed, fold, limit), limit))
+  }
+
   span = 2 * limit.units
   difference = witness.units - speed.units
   fold = (difference + limit.units).floor_div(span)
@@ -62,3 +123,43 @@ fn vote(speed: Speed, witness: Number, limit: Limit, weight: Size) -> Vote {
 expect vote(-20, 30, 25, 1) == Vote { fold: 1, weight: 1000 }
 expect vote(20, -85, 25, 2) == Vote { fold: -2, weight: 1400 }
 expect vote(0, 17, 25, 1).weight == 0
+
+// Folds may be counted from the speed that was sent, or from the restored one.
+proof fn confirmed_by_votes(
+  real: Speed,
+  sent: Speed,
+  fold: Int,
+  votes: [Vote],
+  beam: Beam,
+  at: Size,
+  neighbors: [Trace],
+) {
+  require real.units == folded(sent, fold, beam.limit)
+  require every other: Int {
+    votes.any(cast => cast.fold == other)
+      == an_earlier_beam_backs(folded(sent, other, beam.limit), beam, at, neighbors)
+  }
+
+  claim is_confirmed(real, beam, at, neighbors)
+    == (votes.size > 0 and votes.all(cast => cast.fold == fold))
+
+  prove fold.abs() <= 1000
+  prove every cast in votes {
+    cast.fold.abs() <= 1000
+      and an_earlier_beam_backs(folded(real, cast.fold - fold, beam.limit), beam, at, neighbors)
+  } by {
+    prove an_earlier_beam_backs(folded(sent, cast.fold, beam.limit), beam, at, neighbors)
+    prove folded(real, cast.fold - fold, beam.limit) == folded(sent, cast.fold, beam.limit)
+  }
+
+  prove every shift: Int {
+    if an_earlier_beam_backs(folded(real, shift, beam.limit), beam, at, neighbors) {
+      votes.any(cast => cast.fold == fold + shift)
+    }
+  } by {
+    prove shift.abs() <= 1000
+    prove folded(real, shift, beam.limit) == folded(sent, fold + shift, beam.limit)
+  }
+
+  prove folded(real, 0, beam.limit) == real.units
+}

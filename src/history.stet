@@ -9,7 +9,19 @@ const window = 8
 
 pub data Trace { aim: Aim, winds: List<Speed?> }
 
+// The wind is the middle one of the speeds within 8 cells of `at`, or none if there are none.
+spec fn is_median(wind: Speed?, speeds: [Speed?], at: Int) -> Bool {
+  if not 0 <= at < speeds.size { return false }
+  around = speeds[max(at - 8, 0)..min(at + 9, speeds.size)].filter_map(speed => speed)
+  wind == around.sorted().get(around.size / 2)
+}
+
 pub fn Trace.of(aim: Aim, cells: [Cell]) -> Trace {
+  claim result.aim == aim and result.winds.size == cells.size
+  claim every at, wind in result.winds {
+    is_median(wind, cells.map(cell => cell.trusted_speed()), at)
+  }
+
   Trace { aim, winds: medians(cells.map(cell => cell.trusted_speed())) }
 }
 
@@ -44,14 +56,23 @@ pub fn History.near(self, aim: Aim) -> List<Trace> {
 pub fn Trace.wind_at(self, range: Number) -> Speed? { @winds[try @aim.cell_at(range, @winds.size)] }
 
 fn medians(speeds: [Speed?]) -> List<Speed?> {
+  claim result.size == speeds.size
+  claim every at, wind in result { is_median(wind, speeds, at) }
+
   var around = List<Speed>(), winds = List<Speed?>()
   for at in 0..speeds.size {
+    invariant winds.size == at and every done, wind in winds { is_median(wind, speeds, done) }
+
     around.clear()
-    for cell in speeds[max(at - window, 0)..min(at + window + 1, speeds.size)] {
+    nearby = speeds[max(at - window, 0)..min(at + window + 1, speeds.size)]
+    for seen, cell in nearby {
+      invariant around == nearby[..seen].filter_map(speed => speed)
+
       if cell is some(speed) { around.push(speed) }
     }
 
     around.sort()
+    prove is_median(around.get(around.size / 2), speeds, at)
     winds.push(around.get(around.size / 2))
   }
 

@@ -23,9 +23,19 @@ pub spec fn is_faithful(cells: [Cell], beam: Beam) -> Bool {
     and every at in 0..cells.size { is_faithful_cell(cells[at], beam.speeds[at], beam.limit) }
 }
 
+// A trusted cell's confidence is high just when the earlier beams confirm its speed.
+spec fn is_marked_truly(cell: Cell, beam: Beam, at: Size, neighbors: [Trace]) -> Bool {
+  if cell is :trusted(speed, confidence) {
+    (confidence is :high) == evidence.is_confirmed(speed, beam, at, neighbors)
+  } else {
+    true
+  }
+}
+
 pub fn unfold(beam: Beam, profile: Profile, history: History) -> List<Cell> {
   claim is_faithful(result, beam)
   claim keeps_short_runs(result, beam)
+  claim every at, cell in result { is_marked_truly(cell, beam, at, history.near(beam.aim)) }
 
   // A conflict in the beam as it was sent is never cleared by a later round.
   claim every at, cell in judge(beam, profile, history.near(beam.aim)) {
@@ -93,6 +103,7 @@ fn with_flags(beam: Beam, cells: [Cell]) -> List<Cell> {
 // One round, which flags each value that has no settled fold.
 fn judge(beam: Beam, profile: Profile, neighbors: [Trace]) -> List<Cell> {
   claim is_faithful(result, beam)
+  claim every at, cell in result { is_marked_truly(cell, beam, at, neighbors) }
 
   folds = settled_folds(beam, profile, neighbors)
   cells = List.filled_by(beam.speeds.size, at => verdict(beam, at, folds[at], neighbors))
@@ -123,6 +134,7 @@ fn settled_folds(beam: Beam, profile: Profile, neighbors: [Trace]) -> List<Int?>
 
 fn verdict(beam: Beam, at: Size, settled: Int?, neighbors: [Trace]) -> Cell {
   claim is_faithful_cell(result, beam.speeds[at], beam.limit)
+  claim is_marked_truly(result, beam, at, neighbors)
 
   speed = beam.speeds[at] else return :empty
   fold = settled else return :flagged(speed)
