@@ -52,6 +52,23 @@ pub fn Aim.is_near(self, other: Aim) -> Bool {
 // An empty cell's speed is none.
 pub data Beam { aim: Aim, limit: Limit, speeds: List<Speed?> }
 
+// Where the cells that aren't empty are, in order, among the first `size`.
+pub spec fn Beam.measured_before(self, size: Int) -> [Int] {
+  decreases max(size, 0)
+
+  claim every at in result {
+    0 <= at < min(size, @speeds.size) and @speeds[at] is not none
+  }
+
+  claim every at in 0..min(size, @speeds.size) { @speeds[at] is none or result.has(at) }
+
+  if size <= 0 { return [] }
+  last = size - 1
+  @measured_before(last) + if @speeds.get(last) is some(some(_)) { [last] } else { [] }
+}
+
+pub spec fn Beam.measured(self) -> [Int] { @measured_before(@speeds.size) }
+
 pub type Confidence = high | low
 
 pub type Cell = empty | flagged(Speed) | trusted(Speed, Confidence)

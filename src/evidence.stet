@@ -44,10 +44,81 @@ spec fn has_vote_for(votes: [Vote], fold: Int) -> Bool {
   any cast in votes { cast.fold == fold and cast.weight > 0 }
 }
 
+// The profile or an earlier beam backs this fold of a measured cell.
+pub spec fn is_witnessed(
+  fold: Int,
+  beam: Beam,
+  at: Int,
+  profile: Profile,
+  neighbors: [Trace],
+) -> Bool {
+  opaque
+
+  if not 0 <= at < beam.speeds.size { return false }
+  sent = beam.speeds[at] else return false
+  reading = folded(sent, fold, beam.limit)
+  backs(profile.speed_at(beam.aim, at).units, reading, beam.limit)
+    or an_earlier_beam_backs(reading, beam, at, neighbors)
+}
+
+// The cell `before`, allowing for the profile's change, backs the fold of `at` being `shift` more
+// than its own.
+pub spec fn is_linked(shift: Int, beam: Beam, before: Int, at: Int, profile: Profile) -> Bool {
+  opaque
+
+  if not (0 <= before < at < beam.speeds.size and at - before <= 800) { return false }
+  from = beam.speeds[before] else return false
+  to = beam.speeds[at] else return false
+  change = profile.speed_at(beam.aim, at).units - profile.speed_at(beam.aim, before).units
+  backs(from.units + change, folded(to, shift, beam.limit), beam.limit)
+}
+
+// The votes and the link that have any weight are just those of the cell's witnesses.
+pub spec fn is_evidence(
+  cell: Evidence,
+  beam: Beam,
+  before: Int,
+  at: Int,
+  profile: Profile,
+  neighbors: [Trace],
+) -> Bool {
+  (every fold: Int {
+    has_vote_for(cell.votes, fold) == is_witnessed(fold, beam, at, profile, neighbors)
+  })
+    and every shift: Int {
+      (cell.link.shift == shift and cell.link.weight > 0)
+        == is_linked(shift, beam, before, at, profile)
+    }
+}
+
+pub spec fn is_row(
+  row: [Evidence],
+  places: [Int],
+  beam: Beam,
+  profile: Profile,
+  neighbors: [Trace],
+) -> Bool {
+  row.size == places.size and every k, at in places {
+    is_evidence(row[k], beam, places.get(k - 1) else -1, at, profile, neighbors)
+  }
+}
+
 // Returns the evidence about each cell that isn't empty, in order.
 pub fn gather(beam: Beam, profile: Profile, neighbors: [Trace]) -> List<Evidence> {
+  claim is_row(result, beam.measured(), beam, profile, neighbors)
+
   var row = List<Evidence>(), previous: (Int, Number)? = none
   for at, cell in beam.speeds {
+    invariant is_row(row, beam.measured_before(at), beam, profile, neighbors)
+    invariant if previous is some((before, departure)) {
+      0 <= before < at
+        and beam.measured_before(at).last() == some(before)
+        and beam.speeds[before] is some(sent)
+        and departure.units == sent.units - profile.speed_at(beam.aim, before).units
+    } else {
+      row.is_empty()
+    }
+
     speed = cell else continue
     predicted = profile.speed_at(beam.aim, at)
     var votes = beam_votes(beam, at, speed, neighbors)
@@ -61,6 +132,14 @@ pub fn gather(beam: Beam, profile: Profile, neighbors: [Trace]) -> List<Evidence
       link = Link { shift: backed.fold, weight: backed.weight }
     }
 
+    prove is_evidence(
+      Evidence { votes, link },
+      beam,
+      beam.measured_before(at).last() else -1,
+      at,
+      profile,
+      neighbors,
+    )
     row.push(Evidence { votes, link })
     previous = (at, speed - predicted)
   }

@@ -37,6 +37,11 @@ pub fn unfold(beam: Beam, profile: Profile, history: History) -> List<Cell> {
   claim keeps_short_runs(result, beam)
   claim every at, cell in result { is_marked_truly(cell, beam, at, history.near(beam.aim)) }
 
+  // A value that's noise, or whose fold the ballot doesn't settle, is never trusted.
+  claim every at, fold in settled_folds(beam, profile, history.near(beam.aim)) {
+    if fold is none { result[at] is not :trusted(_, _) }
+  }
+
   // A conflict in the beam as it was sent is never cleared by a later round.
   claim every at, cell in judge(beam, profile, history.near(beam.aim)) {
     if cell is :flagged(_) { result[at] is :flagged(_) }
@@ -58,6 +63,10 @@ pub fn unfold(beam: Beam, profile: Profile, history: History) -> List<Cell> {
     invariant every at, speed in rest.speeds { speed is none or speed == beam.speeds[at] }
     invariant identical(rest, beam) or every at, cell in judge(beam, profile, neighbors) {
       if cell is :flagged(_) { rest.speeds[at] is none }
+    }
+
+    invariant identical(rest, beam) or every at, fold in settled_folds(beam, profile, neighbors) {
+      if fold is none { rest.speeds[at] is none }
     }
 
     cells = judge(rest, profile, neighbors)
@@ -104,6 +113,9 @@ fn with_flags(beam: Beam, cells: [Cell]) -> List<Cell> {
 fn judge(beam: Beam, profile: Profile, neighbors: [Trace]) -> List<Cell> {
   claim is_faithful(result, beam)
   claim every at, cell in result { is_marked_truly(cell, beam, at, neighbors) }
+  claim every at, fold in settled_folds(beam, profile, neighbors) {
+    if fold is none { result[at] is not :trusted(_, _) }
+  }
 
   folds = settled_folds(beam, profile, neighbors)
   cells = List.filled_by(beam.speeds.size, at => verdict(beam, at, folds[at], neighbors))
@@ -118,15 +130,49 @@ fn judge(beam: Beam, profile: Profile, neighbors: [Trace]) -> List<Cell> {
 
 // Noise takes no part in the ballot, so the cells on its two sides are linked across it.
 fn settled_folds(beam: Beam, profile: Profile, neighbors: [Trace]) -> List<Int?> {
+  spec voters = without_noise(beam)
+  claim result.size == beam.speeds.size
+  claim every at, speed in voters.speeds { speed is not none or result[at] is none }
+  claim every k, at in voters.measured() {
+    result[at]
+      == ballot.settle(evidence.gather(voters, profile, neighbors), reach_at(beam.limit))[k]
+  }
+
+  clean = without_noise(beam)
+  row = evidence.gather(clean, profile, neighbors)
+  in_place(ballot.settle(row, reach_at(beam.limit)), clean)
+}
+
+fn without_noise(beam: Beam) -> Beam {
+  claim result.aim == beam.aim
+    and result.limit == beam.limit
+    and result.speeds.size == beam.speeds.size
+  claim every at, speed in result.speeds {
+    speed == if noise.find(beam)[at] { none } else { beam.speeds[at] }
+  }
+
   is_noise = noise.find(beam)
   speeds = List.filled_by(beam.speeds.size, at => if is_noise[at] { none } else { beam.speeds[at] })
-  row = evidence.gather(Beam { ..beam, speeds }, profile, neighbors)
-  reach = max_speed.units / (2 * beam.limit.units) + 1
+  Beam { ..beam, speeds }
+}
 
-  // The ballot has a result for each cell that took part, in order.
-  var results = Deque.of(ballot.settle(row, reach)), folds = List<Int?>()
-  for speed in speeds {
-    folds.push(if speed is none { none } else { results.pop_front() else panic("it took part") })
+// This many folds reach any real wind.
+fn reach_at(limit: Limit) -> ballot.Reach { max_speed.units / (2 * limit.units) + 1 }
+
+// The ballot has a result for each cell that took part, in order.
+fn in_place(take results: List<Int?>, beam: Beam) -> List<Int?> {
+  claim result.size == beam.speeds.size
+  claim every at, speed in beam.speeds { speed is not none or result[at] is none }
+  claim every k, at in beam.measured() { (old results).get(k) == some(result[at]) }
+
+  var left = Deque.of(results), folds = List<Int?>()
+  for at, speed in beam.speeds {
+    invariant folds.size == at and beam.measured_before(at).size <= (old results).size
+    invariant left.items() == (old results)[beam.measured_before(at).size..]
+    invariant every done in 0..at { beam.speeds[done] is not none or folds[done] is none }
+    invariant every k, done in beam.measured_before(at) { (old results)[k] == folds[done] }
+
+    folds.push(if speed is none { none } else { left.pop_front() else panic("it took part") })
   }
 
   folds
