@@ -69,6 +69,21 @@ pub spec fn Beam.measured_before(self, size: Int) -> [Int] {
 
 pub spec fn Beam.measured(self) -> [Int] { @measured_before(@speeds.size) }
 
+// A speed moved by some folds, in a Number's units.
+pub spec fn folded(speed: Speed, fold: Int, limit: Limit) -> Int {
+  speed.units + fold * 2 * limit.units
+}
+
+// Read with these folds, touching cells differ by at most 0.3 of the limit.
+pub spec fn Beam.is_smooth(self, folds: [Int]) -> Bool {
+  folds.size == @speeds.size and every at in 1..folds.size {
+    if @speeds[at - 1] is some(from) and @speeds[at] is some(to) {
+      10 * (folded(to, folds[at], @limit) - folded(from, folds[at - 1], @limit)).abs()
+        <= 3 * @limit.units
+    }
+  }
+}
+
 pub type Confidence = high | low
 
 pub type Cell = empty | flagged(Speed) | trusted(Speed, Confidence)

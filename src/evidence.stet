@@ -1,6 +1,6 @@
 // Works out which folds the profile and the neighbors back, and how strongly.
 import ./ballot { Evidence, Link, Vote, no_link }
-import ./beam { Beam, Confidence, Limit, Number, Speed }
+import ./beam { Beam, Confidence, Limit, Number, Speed, folded }
 import ./history { Trace }
 import ./profile { Profile }
 
@@ -12,11 +12,6 @@ const link_weight = 800
 // A stretch that runs smoothly into the wind at both its ends keeps to that wind against three
 // earlier beams, unless it's dozens of cells long. That is what preserves a small rotation.
 const beam_weight = 16
-
-// A speed moved by some folds, in a Number's units.
-pub spec fn folded(speed: Speed, fold: Int, limit: Limit) -> Int {
-  speed.units + fold * 2 * limit.units
-}
 
 // A wind backs a reading that's within 0.666 of the limit of it. Both are in a Number's units.
 pub spec fn backs(wind: Int, reading: Int, limit: Limit) -> Bool {
