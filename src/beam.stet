@@ -98,3 +98,14 @@ pub fn Cell.speed(self) -> Speed? {
 pub fn Cell.trusted_speed(self) -> Speed? {
   if self is :trusted(speed, _) { speed } else { none }
 }
+
+// Every measured cell is trusted, with these folds.
+pub spec fn is_restored(cells: [Cell], beam: Beam, folds: [Int]) -> Bool {
+  cells.size == beam.speeds.size == folds.size and every at in 0..cells.size {
+    if beam.speeds[at] is some(sent) {
+      cells[at] is :trusted(speed, _) and speed.units == folded(sent, folds[at], beam.limit)
+    } else {
+      cells[at] is :empty
+    }
+  }
+}

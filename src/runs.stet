@@ -3,7 +3,8 @@
 // The ballot gives a steep step no weight, so earlier beams can pull a tornado's core a whole fold
 // away. But a step has at most one reading that is smaller than the limit. If such steps lead from
 // one trusted speed to another close by, the cells between are only trusted with that reading.
-import ./beam { Beam, Cell }
+import ./ballot { Choice }
+import ./beam { Beam, Cell, folded, is_restored }
 
 const max_run = 16
 
@@ -36,16 +37,35 @@ pub spec fn keeps_short_runs(cells: [Cell], beam: Beam) -> Bool {
   }
 }
 
+// The whole beam is trusted, and runs smoothly.
+pub spec fn is_all_smooth(cells: [Cell], beam: Beam) -> Bool {
+  opaque
+
+  any choice: Choice {
+    is_restored(cells, beam, choice.folds) and beam.is_smooth(choice.folds)
+  }
+}
+
 // Returns the fold that puts a stray back in its run, wherever a row of strays lies between two
 // cells that are on one track and aren't strays themselves. So neither a flagged value nor an end
 // that is in doubt corrects anything.
 pub fn restored_folds(beam: Beam, cells: [Cell]) -> List<Int?> {
   require cells.size == beam.speeds.size
 
+  claim result.size == cells.size
+  claim if is_all_smooth(cells, beam) {
+    every fold in result { fold is none }
+  }
+
   line = line_of(beam)
   tracks = tracks_of(line, cells)
+  proof smooth_cells_keep_their_tracks(cells, beam, line, tracks)
   var folds = List<Int?>.filled(cells.size, none), first = 0
   for last in 1..cells.size {
+    invariant if is_all_smooth(cells, beam) {
+      first == last - 1 and every fold in folds { fold is none }
+    }
+
     if is_stray(tracks, last) { continue }
     if tracks[first] is some(track) and tracks[last] == some(track) {
       for at in first + 1..last {
@@ -66,9 +86,11 @@ pub fn flag_strays(beam: Beam, cells: [Cell]) -> List<Cell> {
 
   claim result.size == cells.size
   claim if result == cells { keeps_short_runs(cells, beam) }
+  claim if is_all_smooth(cells, beam) { result == cells }
 
   line = line_of(beam)
   tracks = tracks_of(line, cells)
+  proof smooth_cells_keep_their_tracks(cells, beam, line, tracks)
   prove every reading: [Int], first: Int, last: Int {
     if joins_ends(reading, first, last, cells, beam) {
       every at in first..last {
@@ -92,7 +114,7 @@ data Point { start: Int, speed: Int }
 
 // Reads a beam in steps smaller than the limit, and starts afresh wherever it can't.
 fn line_of(beam: Beam) -> List<Point> {
-  claim result.size == beam.speeds.size and is_line(result, beam)
+  claim result.size == beam.speeds.size and is_line(result, beam) and starts_afresh(result, beam)
 
   var line = List<Point>()
   for at, sent in beam.speeds {
@@ -114,6 +136,10 @@ spec fn is_line(line: [Point], beam: Beam) -> Bool {
   }
 }
 
+spec fn starts_afresh(line: [Point], beam: Beam) -> Bool {
+  every at in 0..line.size { step_to(beam, at) is not none or line[at].start == at }
+}
+
 // Returns none after a gap, and for a step of just the limit, which could go either way.
 fn step_to(beam: Beam, at: Size) -> Int? {
   require at < beam.speeds.size
@@ -132,10 +158,25 @@ fn step_to(beam: Beam, at: Size) -> Int? {
 data Track { start: Int, offset: Int }
 
 fn tracks_of(line: [Point], cells: [Cell]) -> List<Track?> {
+  claim are_tracks(result, line, cells)
+
   List.filled_by(cells.size, at => {
     speed = try cells[at].trusted_speed()
     Track { start: line[at].start, offset: speed.units - line[at].speed }
   })
+}
+
+spec fn are_tracks(tracks: [Track?], line: [Point], cells: [Cell]) -> Bool {
+  tracks.size == cells.size and every at in 0..cells.size {
+    if cells[at] is :trusted(speed, _) {
+      at < line.size
+        and tracks[at] is some(track)
+        and track.start == line[at].start
+        and track.offset == speed.units - line[at].speed
+    } else {
+      tracks[at] is none
+    }
+  }
 }
 
 // A stray is in a short run whose two ends are on another track.
@@ -143,6 +184,7 @@ fn is_stray(tracks: [Track?], at: Size) -> Bool {
   require at < tracks.size
 
   claim never panics
+  claim if result { not is_on_every_track(tracks, at) }
   claim every first in 0..at, last in at + 1..tracks.size {
     if last - first - 1 <= max_run and tracks[at] is not none and tracks[first] is not none {
       result or tracks[first] != tracks[last] or tracks[at] == tracks[first]
@@ -157,6 +199,73 @@ fn is_stray(tracks: [Track?], at: Size) -> Bool {
   }
 
   false
+}
+
+// Whenever cells on both sides of `at` share a track, it's on that track too.
+spec fn is_on_every_track(tracks: [Track?], at: Int) -> Bool {
+  0 <= at < tracks.size and every first in 0..at, last in at + 1..tracks.size {
+    tracks[first] is none or tracks[first] != tracks[last] or tracks[at] == tracks[last]
+  }
+}
+
+// In a smooth beam, a whole stretch of the line is on one track.
+proof fn stretch_is_one_track(
+  cells: [Cell],
+  beam: Beam,
+  folds: [Int],
+  line: [Point],
+  tracks: [Track?],
+  last: Int,
+) {
+  require is_restored(cells, beam, folds), beam.is_smooth(folds), 0 <= last < cells.size
+  require line.size == cells.size, is_line(line, beam), starts_afresh(line, beam)
+  require are_tracks(tracks, line, cells)
+
+  claim 0 <= line[last].start <= last
+  claim every at in line[last].start..=last { tracks[at] == tracks[last] }
+
+  if last > 0 and beam.speeds[last - 1] is some(from) and beam.speeds[last] is some(to) {
+    stretch_is_one_track(cells, beam, folds, line, tracks, last - 1)
+    is_only_step(
+      beam,
+      last,
+      folded(from, folds[last - 1], beam.limit),
+      folded(to, folds[last], beam.limit),
+    )
+    prove tracks[last] == tracks[last - 1]
+  }
+}
+
+proof fn smooth_cells_keep_their_tracks(
+  cells: [Cell],
+  beam: Beam,
+  line: [Point],
+  tracks: [Track?],
+) {
+  require line.size == cells.size == beam.speeds.size,
+    is_line(line, beam),
+    starts_afresh(line, beam)
+  require are_tracks(tracks, line, cells)
+
+  claim if is_all_smooth(cells, beam) {
+    every at in 0..tracks.size { is_on_every_track(tracks, at) }
+  }
+
+  prove every choice: Choice {
+    if is_restored(cells, beam, choice.folds) and beam.is_smooth(choice.folds) {
+      every last in 0..tracks.size {
+        0 <= line[last].start <= last
+          and every at in line[last].start..=last { tracks[at] == tracks[last] }
+      }
+    }
+  } by {
+    prove every last in 0..tracks.size {
+      0 <= line[last].start <= last
+        and every at in line[last].start..=last { tracks[at] == tracks[last] }
+    } by {
+      stretch_is_one_track(cells, beam, choice.folds, line, tracks, last)
+    }
+  }
 }
 
 // A step has only one reading that is smaller than the limit.
