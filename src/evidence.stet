@@ -1,5 +1,5 @@
 // Works out which folds the profile and the neighbors back, and how strongly.
-import ./ballot { Evidence, Link, Vote, no_link }
+import ./ballot { Choice, Evidence, Link, Reach, Vote, no_link }
 import ./beam { Beam, Confidence, Limit, Number, Speed, folded }
 import ./history { Trace }
 import ./profile { Profile }
@@ -96,6 +96,34 @@ pub spec fn is_row(
   row.size == places.size and every k, at in places {
     is_evidence(row[k], beam, places.get(k - 1) else -1, at, profile, neighbors)
   }
+}
+
+// Each measured cell's fold is backed by the profile, an earlier beam or the measured cell before
+// it, and none of those backs another fold.
+pub spec fn all_agrees(folds: [Int], beam: Beam, profile: Profile, neighbors: [Trace]) -> Bool {
+  places = beam.measured()
+  folds.size == beam.speeds.size and every k, at in places {
+    agrees_at(folds, beam, places.get(k - 1) else -1, at, profile, neighbors)
+  }
+}
+
+spec fn agrees_at(
+  folds: [Int],
+  beam: Beam,
+  before: Int,
+  at: Int,
+  profile: Profile,
+  neighbors: [Trace],
+) -> Bool {
+  own = folds.get(at) else return false
+  shift = own - (folds.get(before) else 0)
+  (is_witnessed(own, beam, at, profile, neighbors) or is_linked(shift, beam, before, at, profile))
+    and (every other: Int {
+      other == own or not is_witnessed(other, beam, at, profile, neighbors)
+    })
+    and every other: Int {
+      other == shift or not is_linked(other, beam, before, at, profile)
+    }
 }
 
 // Returns the evidence about each cell that isn't empty, in order.
@@ -197,6 +225,46 @@ fn vote(speed: Speed, witness: Number, limit: Limit, weight: Size) -> Vote {
 expect vote(-20, 30, 25, 1) == Vote { fold: 1, weight: 1000 }
 expect vote(20, -85, 25, 2) == Vote { fold: -2, weight: 1400 }
 expect vote(0, 17, 25, 1).weight == 0
+
+// The same choice, for the cells that take part in the ballot.
+pub spec fn in_row(folds: [Int], beam: Beam) -> Choice {
+  Choice { folds: beam.measured().map(at => folds.get(at) else 0) }
+}
+
+pub proof fn agreement_is_unanimous(
+  folds: [Int],
+  row: [Evidence],
+  reach: Reach,
+  beam: Beam,
+  profile: Profile,
+  neighbors: [Trace],
+) {
+  require all_agrees(folds, beam, profile, neighbors)
+  require is_row(row, beam.measured(), beam, profile, neighbors)
+  require every at in beam.measured() { -reach <= folds[at] <= reach }
+
+  spec chosen = in_row(folds, beam).folds
+  claim ballot.is_unanimous(chosen, row, reach)
+
+  spec places = beam.measured()
+  prove every k in 0..row.size { ballot.backs_only(row[k], chosen, k) } by {
+    spec before = places.get(k - 1) else -1
+    prove is_evidence(row[k], beam, before, places[k], profile, neighbors)
+    prove agrees_at(folds, beam, before, places[k], profile, neighbors)
+    prove every cast in row[k].votes { cast.weight == 0 or has_vote_for(row[k].votes, cast.fold) }
+    prove chosen[k] == folds[places[k]] and -reach <= chosen[k] <= reach
+    prove every cast in row[k].votes { cast.weight == 0 or cast.fold == chosen[k] }
+    spec shift = chosen[k] - (folds.get(before) else 0)
+    prove k == 0 or chosen[k - 1] == folds[before] and -reach <= chosen[k - 1] <= reach
+    spec link = row[k].link
+    prove if link.weight > 0 {
+      is_linked(link.shift, beam, before, places[k], profile) and k > 0 and link.shift == shift
+    }
+
+    prove if link.weight == 0 { not is_linked(shift, beam, before, places[k], profile) }
+    prove if link.weight == 0 { has_vote_for(row[k].votes, chosen[k]) }
+  }
+}
 
 // Folds may be counted from the speed that was sent, or from the restored one.
 proof fn confirmed_by_votes(

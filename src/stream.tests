@@ -214,6 +214,27 @@ test "any stream is answered with whole folds" (level: Level, beams: List<Beam>,
   }
 }
 
+// The claim about agreeing evidence is for calls that return, and this shows that they do.
+test "a smooth wind near the profile is all trusted, at any limit and through gaps" (
+  limit: Limit,
+  wind: Strength,
+  seed: u32,
+) {
+  var rng = random.new(seed), stream = stream_in(west_wind(wind))
+  leeway = min(limit.units * 6 / 10, (200 - wind).units)
+  for _ in 0..4 {
+    var beam = beam_of(90, "", limit), truth = List<Speed?>(), departure = 0
+    for _ in 0..30 {
+      departure = (departure + rng.between(-leeway / 2, leeway / 2)).clamp(-leeway, leeway)
+      speed: Speed = wind + Number.units(departure)
+      truth.push(if rng.chance(0.1) { none } else { speed })
+    }
+
+    beam.speeds = truth.map(cell => cell.map(speed => wrap(speed, limit)))
+    expect stream.answer(beam).cells.map(cell => cell.trusted_speed()) == truth
+  }
+}
+
 // Sends three beams of a steady west wind, and then the given ones, a degree apart.
 fn after_steady(wind: Strength, limit: Limit, beams: [Str]) -> List<Answer> {
   steady = "{wind} ".repeat(beams[0].words().count())

@@ -1,6 +1,6 @@
 // Decides what each value of a beam really was.
-import ./ballot
-import ./beam { Beam, Cell, Limit, Number, Speed, max_speed }
+import ./ballot { Choice }
+import ./beam { Beam, Cell, Limit, Number, Speed, folded, is_restored, max_speed }
 import ./evidence
 import ./history { History, Trace }
 import ./noise
@@ -32,10 +32,31 @@ spec fn is_marked_truly(cell: Cell, beam: Beam, at: Size, neighbors: [Trace]) ->
   }
 }
 
+// Read with these folds, the beam is a smooth, possible wind that all the evidence agrees with.
+spec fn is_plain(folds: [Int], beam: Beam, profile: Profile, neighbors: [Trace]) -> Bool {
+  beam.is_smooth(folds)
+    and evidence.all_agrees(folds, beam, profile, neighbors)
+    and every at, speed in beam.speeds {
+      if speed is some(sent) { is_possible(sent, folds[at], beam.limit) }
+    }
+}
+
+// A radar could have sent this speed, and with this fold it's at most 200 m/s.
+spec fn is_possible(sent: Speed, fold: Int, limit: Limit) -> Bool {
+  sent.units.abs() <= limit.units + 1_000_000 and folded(sent, fold, limit).abs() <= 200_000_000
+}
+
 pub fn unfold(beam: Beam, profile: Profile, history: History) -> List<Cell> {
   claim is_faithful(result, beam)
   claim keeps_short_runs(result, beam)
   claim every at, cell in result { is_marked_truly(cell, beam, at, history.near(beam.aim)) }
+
+  // A beam whose evidence all agrees comes back trusted, with that reading.
+  claim every choice: Choice {
+    if is_plain(choice.folds, beam, profile, history.near(beam.aim)) {
+      is_restored(result, beam, choice.folds)
+    }
+  }
 
   // A value that's noise, or whose fold the ballot doesn't settle, is never trusted.
   claim every at, fold in settled_folds(beam, profile, history.near(beam.aim)) {
@@ -69,6 +90,9 @@ pub fn unfold(beam: Beam, profile: Profile, history: History) -> List<Cell> {
       if fold is none { rest.speeds[at] is none }
     }
 
+    invariant identical(rest, beam)
+      or every choice: Choice { not is_plain(choice.folds, beam, profile, neighbors) }
+
     cells = judge(rest, profile, neighbors)
     if cells.any(cell => cell is :flagged(_)) {
       rest = without_flagged(rest, cells)
@@ -78,6 +102,12 @@ pub fn unfold(beam: Beam, profile: Profile, history: History) -> List<Cell> {
     // A round can't restore a run that has flagged values in it, or one whose ends are in doubt.
     // So the cells that still stray from their runs are set aside too.
     marked = with_flags(beam, cells)
+    prove every choice: Choice {
+      if is_plain(choice.folds, beam, profile, neighbors) {
+        is_restored(marked, beam, choice.folds) and runs.is_all_smooth(marked, beam)
+      }
+    }
+
     checked = runs.flag_strays(beam, marked)
     if checked == marked {
       prove identical(without_flagged(beam, marked), rest)
@@ -117,8 +147,18 @@ fn judge(beam: Beam, profile: Profile, neighbors: [Trace]) -> List<Cell> {
     if fold is none { result[at] is not :trusted(_, _) }
   }
 
+  claim every choice: Choice {
+    if is_plain(choice.folds, beam, profile, neighbors) { is_restored(result, beam, choice.folds) }
+  }
+
   folds = settled_folds(beam, profile, neighbors)
   cells = List.filled_by(beam.speeds.size, at => verdict(beam, at, folds[at], neighbors))
+  prove every choice: Choice {
+    if is_plain(choice.folds, beam, profile, neighbors) {
+      is_restored(cells, beam, choice.folds) and runs.is_all_smooth(cells, beam)
+    }
+  }
+
   if cells.any(cell => cell is :flagged(_)) { return cells }  // Its corrections won't be used.
 
   // A short run outranks the ballot.
@@ -138,9 +178,26 @@ fn settled_folds(beam: Beam, profile: Profile, neighbors: [Trace]) -> List<Int?>
       == ballot.settle(evidence.gather(voters, profile, neighbors), reach_at(beam.limit))[k]
   }
 
+  claim every choice: Choice {
+    if is_plain(choice.folds, beam, profile, neighbors) {
+      every at in beam.measured() { result[at] == some(choice.folds[at]) }
+    }
+  }
+
   clean = without_noise(beam)
   row = evidence.gather(clean, profile, neighbors)
-  in_place(ballot.settle(row, reach_at(beam.limit)), clean)
+  reach = reach_at(beam.limit)
+  prove every choice: Choice {
+    if is_plain(choice.folds, beam, profile, neighbors) {
+      identical(clean, beam)
+        and ballot.is_unanimous(evidence.in_row(choice.folds, beam).folds, row, reach)
+    }
+  } by {
+    prove identical(clean, beam)
+    evidence.agreement_is_unanimous(choice.folds, row, reach, beam, profile, neighbors)
+  }
+
+  in_place(ballot.settle(row, reach), clean)
 }
 
 fn without_noise(beam: Beam) -> Beam {
@@ -157,7 +214,13 @@ fn without_noise(beam: Beam) -> Beam {
 }
 
 // This many folds reach any real wind.
-fn reach_at(limit: Limit) -> ballot.Reach { max_speed.units / (2 * limit.units) + 1 }
+fn reach_at(limit: Limit) -> ballot.Reach {
+  claim every sent: Speed, fold: Int {
+    if is_possible(sent, fold, limit) { -result <= fold <= result }
+  }
+
+  max_speed.units / (2 * limit.units) + 1
+}
 
 // The ballot has a result for each cell that took part, in order.
 fn in_place(take results: List<Int?>, beam: Beam) -> List<Int?> {
@@ -181,6 +244,11 @@ fn in_place(take results: List<Int?>, beam: Beam) -> List<Int?> {
 fn verdict(beam: Beam, at: Size, settled: Int?, neighbors: [Trace]) -> Cell {
   claim is_faithful_cell(result, beam.speeds[at], beam.limit)
   claim is_marked_truly(result, beam, at, neighbors)
+  claim if beam.speeds[at] is some(sent)
+      and settled is some(fold)
+      and is_possible(sent, fold, beam.limit) {
+    result is :trusted(real, _) and real.units == folded(sent, fold, beam.limit)
+  }
 
   speed = beam.speeds[at] else return :empty
   fold = settled else return :flagged(speed)
