@@ -85,6 +85,10 @@ pub fn flag_strays(beam: Beam, cells: [Cell]) -> List<Cell> {
   require cells.size == beam.speeds.size
 
   claim result.size == cells.size
+  claim every at, cell in result {
+    cell == cells[at] or cells[at] is :trusted(_, _) and cell is :flagged(_)
+  }
+
   claim if result == cells { keeps_short_runs(cells, beam) }
   claim if is_all_smooth(cells, beam) { result == cells }
 
@@ -184,7 +188,7 @@ fn is_stray(tracks: [Track?], at: Size) -> Bool {
   require at < tracks.size
 
   claim never panics
-  claim if result { not is_on_every_track(tracks, at) }
+  claim if result { tracks[at] is not none and not is_on_every_track(tracks, at) }
   claim every first in 0..at, last in at + 1..tracks.size {
     if last - first - 1 <= max_run and tracks[at] is not none and tracks[first] is not none {
       result or tracks[first] != tracks[last] or tracks[at] == tracks[first]

@@ -47,6 +47,7 @@ spec fn is_possible(sent: Speed, fold: Int, limit: Limit) -> Bool {
 }
 
 pub fn unfold(beam: Beam, profile: Profile, history: History) -> List<Cell> {
+  claim terminates
   claim is_faithful(result, beam)
   claim keeps_short_runs(result, beam)
   claim every at, cell in result { is_marked_truly(cell, beam, at, history.near(beam.aim)) }
@@ -79,6 +80,7 @@ pub fn unfold(beam: Beam, profile: Profile, history: History) -> List<Cell> {
   // it, until a round flags nothing. Only that round's corrections are used.
   var rest = beam
   loop {
+    decreases rest.speeds.count(speed => speed is not none)
     invariant rest.aim == beam.aim and rest.limit == beam.limit
     invariant rest.speeds.size == beam.speeds.size
     invariant every at, speed in rest.speeds { speed is none or speed == beam.speeds[at] }
@@ -122,6 +124,10 @@ fn without_flagged(beam: Beam, cells: [Cell]) -> Beam {
   require cells.size == beam.speeds.size
 
   claim never panics
+  claim if any at in 0..cells.size { cells[at] is :flagged(_) and beam.speeds[at] is not none } {
+    result.speeds.count(speed => speed is not none) < beam.speeds.count(speed => speed is not none)
+  }
+
   claim result.aim == beam.aim and result.limit == beam.limit and result.speeds.size == cells.size
   claim every at, speed in result.speeds {
     speed == if cells[at] is :flagged(_) { none } else { beam.speeds[at] }
