@@ -1,0 +1,28 @@
+import ./beam { Cell }
+import ./helpers { beam_of, west_wind }
+
+// The claims say which fold each witness backs, and these numbers say how strongly. A witness that
+// is 5, 10, 15 or 20 m/s away keeps 700, 400, 100 or 0 thousandths of its say.
+test "a link weighs 800, an earlier beam 16 and the profile 1, and less the further off they are" {
+  beam = beam_of(90, "15 20 . -20")
+  earlier = Trace.of(beam.aim, List.filled(4, Cell.trusted(25, :low)))
+  row = gather(beam, west_wind(0), [earlier])
+  expect row.map(cell => cell.votes.map(cast => (cast.fold, cast.weight)))
+    == [[(0, 16 * 400), (0, 100)], [(0, 16 * 700), (0, 0)], [(1, 16 * 700), (0, 0)]]
+  expect row.map(cell => (cell.link.shift, cell.link.weight))
+    == [(0, 0), (0, 800 * 700), (1, 800 / 2 * 400)]
+}
+
+test "H needs an earlier beam within 0.666 of the limit, and none that near another reading" {
+  (winds, expected) = each<(List<Speed>, Confidence)>(
+    ([], :low),
+    ([16.65], :high),
+    ([16.650001], :low),
+    ([0, 33.349999], :high),
+    ([0, 33.35], :low),
+    ([0, 0, -100], :low),
+  )
+  beam = beam_of(90, "0")
+  neighbors = winds.map(wind => Trace.of(beam.aim, [:trusted(wind, :low)]))
+  expect confidence(beam, 0, 0, 0, neighbors) == expected
+}
