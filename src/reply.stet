@@ -127,7 +127,11 @@ test "each cell has a speed and a mark" {
     == "beam az=10 el=0.5\nspeeds 100 . -0.000001 0\nmarks H.?L\nend\n"
 }
 
-test "every speed that's written reads back exactly, in its place" (aim: Aim, cells: List<Cell>) {
-  words = beam_text(aim, cells, []).lines()[1].words().list()
+test "the angles and speeds that are written read back exactly" (aim: Aim, cells: List<Cell>) {
+  lines = beam_text(aim, cells, []).lines()
+  expect lines[0].words().filter_map(word => Number.read(try word.cut('=').1)?.units)
+    == [aim.azimuth.units, aim.elevation.units]
+
+  words = lines[1].words().list()
   expect words[1..].map(word => Number.read(word)?.units) == cells.map(cell => cell.speed()?.units)
 }

@@ -19,6 +19,8 @@ pub fn Stream.new() -> Stream { Stream {} }
 pub fn Stream.set_profile(edit self, take profile: Profile) { @profile = profile }
 
 pub fn Stream.forget_beams(edit self) {
+  claim identical(self, Stream { profile: old @profile })
+
   @history = History()
   @previous = none
 }

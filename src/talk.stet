@@ -4,6 +4,7 @@ import net
 import tasks
 import server/listener
 import ./beam { Beam }
+import ./history { Trace }
 import ./reply
 import ./request
 import ./stream { Stream }
@@ -39,9 +40,8 @@ fn respond(edit stream: Stream, line: [u8]) -> Response uses tasks {
   // A line that's refused, for any reason, changes nothing.
   claim if fails or result.text.starts_with("error") { identical(stream, old stream) }
 
-  // A beam is refused, or else the reply has its unfolded cells.
   claim if succeeds and request.parse(line) returns some(:beam(beam)) {
-    result.text.starts_with("error") or answers(result.text, old stream, beam)
+    answers(result.text, old stream, stream, beam)
   }
 
   parsed = request.parse(line) catch e { return Response { text: "error {e.reason}\n" } }
@@ -62,8 +62,14 @@ fn respond(edit stream: Stream, line: [u8]) -> Response uses tasks {
   }
 }
 
-spec fn answers(text: [u8], stream: Stream, beam: Beam) -> Bool {
-  stream.profile is some(wind) and reply.reports(text, unfold(beam, wind, stream.history))
+// Unless there's no profile or time runs out, the reply has the beam's unfolded cells, and they're
+// remembered with those of the last two beams.
+spec fn answers(text: [u8], before: Stream, after: Stream, beam: Beam) -> Bool {
+  wind = before.profile else return text.starts_with("error")
+  if text == "error the beam took too long\n" { return true }
+  cells = unfold(beam, wind, before.history)
+  reply.reports(text, cells)
+    and after.history.traces == before.history.traces.last_items(2) + [Trace.of(beam.aim, cells)]
 }
 
 // A beam usually takes milliseconds, but one whose flags spread a few cells in each round can take
@@ -71,9 +77,7 @@ spec fn answers(text: [u8], stream: Stream, beam: Beam) -> Bool {
 // The listener's limit on each time slice doesn't reach that thread, so the work has its own.
 fn answer_beam(edit stream: Stream, beam: Beam, max_cpu: Duration = 10s) -> Text {
   claim if fails or result.starts_with("error") { identical(stream, old stream) }
-  claim if succeeds {
-    result.starts_with("error") or answers(result, old stream, beam)
-  }
+  claim if succeeds { answers(result, old stream, stream, beam) }
 
   outcome = tasks.isolated(
     limits: tasks.Limits { cpu: :total(max_cpu) },
@@ -89,11 +93,8 @@ fn answer_beam(edit stream: Stream, beam: Beam, max_cpu: Duration = 10s) -> Text
 }
 
 fn advance(take stream: Stream, beam: Beam) -> (Stream, Text) {
-  claim if result.1.starts_with("error") {
-    identical(result.0, old stream)
-  } else {
-    answers(result.1, old stream, beam)
-  }
+  claim if result.1.starts_with("error") { identical(result.0, old stream) }
+  claim answers(result.1, old stream, result.0, beam)
 
   answer = stream.add(beam) else return (stream, "error send wind before the first beam\n")
   (stream, reply.beam_text(beam.aim, answer.cells, answer.notes))
