@@ -117,7 +117,6 @@ pub fn settle(take row: List<Evidence>, reach: Reach) -> List<Int?> {
       }
     }
   } by {
-    stays_unanimous(choice.folds, given, first, recount, reach)
     unanimous_choice_wins(choice.folds, given, reach)
     unanimous_choice_wins(choice.folds, recount, reach)
   }
@@ -130,7 +129,6 @@ pub fn settle(take row: List<Evidence>, reach: Reach) -> List<Int?> {
     if first[at] is some(fold) and second[at] == first[at] and fold != rival {
       links_make_up_the_difference(recount, reach, at, fold, rival)
       losers_count_twice(given[at].votes, recount[at].votes, first[at], fold)
-      losers_count_twice(given[at].votes, recount[at].votes, first[at], rival)
     }
   }
 
@@ -144,8 +142,6 @@ fn recounted(take row: List<Evidence>, won: [Int?]) -> List<Evidence> {
   claim is_recount(result, old row, won)
 
   for at, edit cell in row {
-    invariant row.size == won.size
-    invariant every done in 0..at { is_recounted(row[done], (old row)[done], won, done) }
     invariant every later in at..row.size { identical(row[later], (old row)[later]) }
 
     double_losers(edit cell.votes, won[at])
@@ -203,7 +199,6 @@ fn winners(row: [Evidence], reach: Reach) -> List<Int?> {
   // For each cell and fold, the most that the cell and those before it can earn.
   var outward = List.filled(row.size * width, 0)
   for at, cell in row {
-    invariant scores.size == width and outward.size == row.size * width
     invariant if at == 0 {
       every score in outward { score == 0 }
     } else {
@@ -224,8 +219,9 @@ fn winners(row: [Evidence], reach: Reach) -> List<Int?> {
   // For each fold of the current cell, the most that the cells after it can earn.
   var inward = List.filled(width, 0), folds = List<Int?>.filled(row.size, none)
   for at, cell in reverse row {
-    invariant scores.size == width and inward.size == width and folds.size == row.size
     invariant at == 0 or inward == best_after(row, reach, at - 1)
+
+    // A cell gets the fold through which the whole row earns the most, if there's just one.
     invariant every done in at..row.size, fold: Int {
       (folds[done] == some(fold)) == is_sole_best(best_through(row, reach, done), fold + reach)
     }
@@ -235,7 +231,6 @@ fn winners(row: [Evidence], reach: Reach) -> List<Int?> {
     folds[at] = sole_best(scores).map(slot => slot - reach)
 
     add_votes(cell.votes, reach, edit inward)
-    prove inward == with_votes(best_after(row, reach, at), cell.votes, reach)
     cross(inward, -cell.link.shift, cell.link.weight, edit scores)
     swap(edit inward, edit scores)
   }
@@ -260,11 +255,7 @@ fn add_votes(votes: [Vote], reach: Reach, edit scores: [Int]) {
 
   claim scores == with_votes(old scores, votes, reach)
 
-  for at, vote in votes {
-    invariant every slot in 0..scores.size {
-      scores[slot] == (old scores)[slot] + backing(votes[..at], slot - reach)
-    }
-
+  for vote in votes {
     if -reach <= vote.fold <= reach { scores[vote.fold + reach] += vote.weight }
   }
 }

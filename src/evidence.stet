@@ -179,10 +179,6 @@ pub fn confidence(beam: Beam, at: Size, speed: Speed, fold: Int, neighbors: [Tra
   }
 
   votes = beam_votes(beam, at, speed, neighbors).filter(cast => cast.weight > 0)
-  prove every other: Int {
-    votes.any(cast => cast.fold == other)
-      == an_earlier_beam_backs(folded(speed, other, beam.limit), beam, at, neighbors)
-  }
 
   prove every real: Speed {
     if real.units == folded(speed, fold, beam.limit) {
@@ -249,20 +245,12 @@ pub proof fn agreement_is_unanimous(
   spec places = beam.measured()
   prove every k in 0..row.size { ballot.backs_only(row[k], chosen, k) } by {
     spec before = places.get(k - 1) else -1
-    prove is_evidence(row[k], beam, before, places[k], profile, neighbors)
-    prove agrees_at(folds, beam, before, places[k], profile, neighbors)
     prove every cast in row[k].votes { cast.weight == 0 or has_vote_for(row[k].votes, cast.fold) }
-    prove chosen[k] == folds[places[k]] and -reach <= chosen[k] <= reach
-    prove every cast in row[k].votes { cast.weight == 0 or cast.fold == chosen[k] }
     spec shift = chosen[k] - (folds.get(before) else 0)
-    prove k == 0 or chosen[k - 1] == folds[before] and -reach <= chosen[k - 1] <= reach
     spec link = row[k].link
     prove if link.weight > 0 {
       is_linked(link.shift, beam, before, places[k], profile) and k > 0 and link.shift == shift
     }
-
-    prove if link.weight == 0 { not is_linked(shift, beam, before, places[k], profile) }
-    prove if link.weight == 0 { has_vote_for(row[k].votes, chosen[k]) }
   }
 }
 
@@ -285,13 +273,11 @@ proof fn confirmed_by_votes(
   claim is_confirmed(real, beam, at, neighbors)
     == (votes.size > 0 and votes.all(cast => cast.fold == fold))
 
-  prove fold.abs() <= 1000
   prove every cast in votes {
     cast.fold.abs() <= 1000
       and an_earlier_beam_backs(folded(real, cast.fold - fold, beam.limit), beam, at, neighbors)
   } by {
     prove an_earlier_beam_backs(folded(sent, cast.fold, beam.limit), beam, at, neighbors)
-    prove folded(real, cast.fold - fold, beam.limit) == folded(sent, cast.fold, beam.limit)
   }
 
   prove every shift: Int {
@@ -299,9 +285,6 @@ proof fn confirmed_by_votes(
       votes.any(cast => cast.fold == fold + shift)
     }
   } by {
-    prove shift.abs() <= 1000
     prove folded(real, shift, beam.limit) == folded(sent, fold + shift, beam.limit)
   }
-
-  prove folded(real, 0, beam.limit) == real.units
 }

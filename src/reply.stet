@@ -62,13 +62,8 @@ fn speeds_line(cells: [Cell]) -> Text {
   claim lists_speeds(result, cells) and not result.has('\n')
 
   var line = "speeds"
-  proof parts_one(line, ' ')
-  for at, cell in cells {
-    invariant lists_speeds(line, cells[..at]) and not line.has('\n')
-
+  for cell in cells {
     word: Text = if cell.speed() is some(speed) { number(speed) } else { "." }
-    prove spells_cell(word, cell)
-    proof parts_join(line, ' ', word)
     line.push(' ')
     line.add(word)
   }
@@ -80,11 +75,7 @@ fn marks_line(cells: [Cell]) -> Text {
   claim lists_marks(result, cells) and not result.has('\n')
 
   var line = "marks "
-  for at, cell in cells {
-    invariant lists_marks(line, cells[..at]) and not line.has('\n')
-
-    line.add(mark(cell))
-  }
+  for cell in cells { line.add(mark(cell)) }
 
   line
 }
@@ -116,8 +107,6 @@ proof fn has_six_decimals(units: Int) {
   spec full = fixed_point_text(units, 6)
   claim full.size >= 8 and full[full.size - 7] == '.'
   claim every at, c in full { at == full.size - 7 or c == '-' or '0' <= c <= '9' }
-
-  number_reads_back(units.abs() % 1_000_000, 6)
 }
 
 test "each cell has a speed and a mark" {

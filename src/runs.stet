@@ -236,7 +236,6 @@ proof fn stretch_is_one_track(
       folded(from, folds[last - 1], beam.limit),
       folded(to, folds[last], beam.limit),
     )
-    prove tracks[last] == tracks[last - 1]
   }
 }
 

@@ -236,9 +236,7 @@ fn in_place(take results: List<Int?>, beam: Beam) -> List<Int?> {
 
   var left = Deque.of(results), folds = List<Int?>()
   for at, speed in beam.speeds {
-    invariant folds.size == at and beam.measured_before(at).size <= (old results).size
     invariant left.items() == (old results)[beam.measured_before(at).size..]
-    invariant every done in 0..at { beam.speeds[done] is not none or folds[done] is none }
     invariant every k, done in beam.measured_before(at) { (old results)[k] == folds[done] }
 
     folds.push(if speed is none { none } else { left.pop_front() else panic("it took part") })

@@ -1,13 +1,6 @@
 // Why evidence that agrees settles every fold, and why a strong rival keeps one from being settled.
 part of ballot
 
-proof fn all_votes_back(votes: [Vote], fold: Int, other: Int) {
-  require every vote in votes { vote.weight == 0 or vote.fold == fold }
-
-  claim other == fold or backing(votes, other) == 0
-  claim if any vote in votes { vote.weight > 0 } { backing(votes, fold) > 0 }
-}
-
 // A rival falls behind at the first cell where it differs, and never catches up.
 proof fn rival_falls_behind(folds: [Int], rival: [Int], row: [Evidence], reach: Reach, size: Int) {
   require is_unanimous(folds, row, reach), is_choice(rival, row, reach), 0 <= size <= row.size
@@ -17,10 +10,7 @@ proof fn rival_falls_behind(folds: [Int], rival: [Int], row: [Evidence], reach: 
     every at in 0..size { rival[at] == folds[at] }
   }
 
-  if size > 0 {
-    rival_falls_behind(folds, rival, row, reach, size - 1)
-    all_votes_back(row[size - 1].votes, folds[size - 1], rival[size - 1])
-  }
+  if size > 0 { rival_falls_behind(folds, rival, row, reach, size - 1) }
 }
 
 proof fn unanimous_choice_wins(folds: [Int], row: [Evidence], reach: Reach) {
@@ -38,18 +28,6 @@ proof fn unanimous_choice_wins(folds: [Int], row: [Evidence], reach: Reach) {
       rival_falls_behind(folds, rival.folds, row, reach, row.size)
     }
   }
-}
-
-proof fn stays_unanimous(
-  folds: [Int],
-  row: [Evidence],
-  won: [Int?],
-  recount: [Evidence],
-  reach: Reach,
-) {
-  require is_unanimous(folds, row, reach), is_recount(recount, row, won)
-
-  claim is_unanimous(folds, recount, reach)
 }
 
 proof fn losers_count_twice(was: [Vote], now: [Vote], won: Int?, fold: Int) {

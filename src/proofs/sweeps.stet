@@ -158,14 +158,6 @@ proof fn some_choice_earns_it(row: [Evidence], reach: Reach, at: Int, fold: Int)
   claim is_choice(folds, row, reach) and folds[at] == fold
   claim earned(row, folds, row.size) == best_through(row, reach, at)[fold + reach]
 
-  prove every cell in 0..at {
-    folds[cell] == fold_before(row, reach, cell + 1, folds[cell + 1])
-  }
-
-  prove every cell in at + 1..row.size {
-    folds[cell] == fold_after(row, reach, cell - 1, folds[cell - 1])
-  }
-
   sweep_outward(row, reach, folds, at)
   sweep_inward(row, reach, folds, at)
 }
