@@ -11,7 +11,7 @@ pub data Invalid { reason: Text }
 const rounding_allowance: Number = 1
 
 // These are the words that follow `beam` in a line that sends this beam.
-pub spec fn spell_beam(words: [Str], beam: Beam) -> Bool {
+pub spec fn spells_beam(words: [Str], beam: Beam) -> Bool {
   words.size == 5 + beam.speeds.size
     and 1 <= beam.speeds.size <= 4096
     and spells_field(words[0], "az", beam.aim.azimuth)
@@ -42,7 +42,7 @@ spec fn spells_cell(word: Str, cell: Speed?, limit: Limit) -> Bool {
 pub spec fn sends_beam(line: [u8], beam: Beam) -> Bool {
   text = line.utf8() else return false
   words = text.words().list()
-  words.size > 0 and words[0] == "beam" and spell_beam(words[1..], beam)
+  words.size > 0 and words[0] == "beam" and spells_beam(words[1..], beam)
 }
 
 // Returns none if the line isn't a command at all.
@@ -81,9 +81,9 @@ fn parse_level(word: Str) -> Level {
 }
 
 fn parse_beam(words: [Str]) -> Beam {
-  claim if succeeds { spell_beam(words, result) }
+  claim if succeeds { spells_beam(words, result) }
   claim every beam: Beam {
-    if spell_beam(words, beam) { succeeds }
+    if spells_beam(words, beam) { succeeds }
   }
 
   [azimuth, elevation, start, step, limit_field, _, ..] =
