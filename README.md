@@ -56,6 +56,8 @@ A wrong `wind` or `beam` gets `error REASON` and changes nothing. An unknown com
 | `?` | flagged, and left as it was sent. The evidence conflicts, or backs no reading. |
 | `.` | empty. |
 
+A wind backs a reading if it's within 0.666 of the limit of it. An earlier beam's wind at a distance is the median of its trusted speeds within 8 cells.
+
 A note marks touching cells whose winds differ by 20 m/s or more, and lie on both sides of calm or of the profile's wind. It's `clockwise` or `counterclockwise` (seen from above) between this beam and the last, and `converging` or `diverging` along the beam. It covers the cells `first` to `last`, counted from 0. `from` and `to` are its sharpest pair, with the earlier beam or the nearer cell first. It's `unsure` if it involves flagged values.
 
 ## How it decides
@@ -70,18 +72,34 @@ Some winds can't be told from their wraps. An echo with no trusted neighbors is 
 The rule for short runs has limits too. A steep stretch of more than 16 cells, one that has a gap in it or reaches the end of the beam, or one with a real step of the limit or more, may be a guess. It can come back a whole fold wrong, even marked `H`, and with `sure` notes on winds that don't exist. A step is steep from about two thirds of the limit, and flagged cells in or beside the stretch count toward the 16. A short run is also only as right as the cells at its ends.
 
 ## What's proved and what's tested
-Proved, for every beam that gets an answer:
+The proofs are about lines that get a reply. That the server doesn't panic or run out of time on one is only tested.
+
+Proved, from the line that you send to the text of its reply:
+- A `beam` line is read as it was written, cell by cell. If it's written properly, it's only refused for want of a profile or of time.
+- The `speeds` and `marks` lines have each cell in its place, and a speed loses nothing but trailing zeros.
 - Each value changes only by a whole multiple of twice the limit, and a flagged one doesn't change.
 - Empty cells stay empty, and no measured cell is emptied or moved.
+- A line that's answered with `error` leaves the profile and the remembered beams as they were.
+
+Proved of what's trusted and what's flagged:
+- A smooth beam whose evidence all agrees comes back trusted, with that reading. Smooth means that touching cells differ by at most 0.3 of the limit, and none is beyond 200 m/s. The evidence agrees if each cell's reading is backed by the profile, an earlier beam or the measured cell before it, and none of those backs another.
+- A trusted cell is marked `H` exactly when an earlier beam backs its speed, and none backs another reading.
+- Each of those three witnesses has a say in the weighing for just the reading that it backs. The cell before has none from more than 800 cells away, and values that were taken for noise take no part.
+- The weighing settles a reading exactly when it wins among all choices of folds for the whole beam, and wins again with all that lost counted twice. So it's never settled against a rival with half its support, unless the cells beside it make up the difference.
+- A value that's taken for noise, or isn't settled when the whole beam is first weighed, comes back flagged.
 - A run of 1 to 16 cells that joins the trusted wind at both its ends, in steps smaller than the limit, is never trusted with any other reading. That holds even if the run has flagged cells in it.
 - Each trusted value and its mark are what weighing the beam gives with the flagged cells empty. A beam is remembered for later corrections as if they had been empty too.
-- A value that's flagged when the whole beam is first weighed stays flagged.
+- The rounds of weighing come to an end.
 
-Those are about the beam as it was parsed, and the cells before they're written out. Reading and writing the lines is only tested. So are:
-- Which values conflict. The weighing is compared with trying every choice of folds.
-- That the right fold is chosen and small rotations survive, on made-up storms whose true winds are known. It hasn't been tried on a real radar's data.
-- That a short run is restored where it can be, and not just flagged.
+Those proofs take these as given, and they're only tested:
+- How much each witness weighs, and which values of a beam that isn't smooth are noise.
+- Reading a `wind` line, the wind that the profile predicts for a cell, how far out a cell is, and which earlier beams point near enough to count.
+
+Also only tested:
+- That the right fold is chosen and small rotations survive, on made-up storms whose true winds are known. It hasn't been tried on a real radar's data. Of 200 drawn tornadoes, at limits from 12 to 35 with up to 2 m/s of noise, 165 have no true step as large as the limit. None of those is trusted with a wrong speed, and 125 keep both their peaks unflagged. In the other 35, any wrong speed is within 1 km of the center's range.
+- That a short run is restored where it can be, and not just flagged. Of 3,000 wild cores of up to 16 cells, 1,132 are restored in full. In 123, flags stretch the run beyond 16 cells, and 2 of those are trusted with a wrong speed.
 - That a whole stream comes out the same if its flagged cells are sent empty.
-- The marks, the notes, and that connections don't affect each other.
+- The notes, and the angles at the top of a reply.
+- That each line reaches its own connection's stream, and its reply is sent. Drawn streams get the same answers with refused lines among them and another radar beside them.
 
 That no speed comes back beyond 200 m/s is checked on every value. Such a reading is flagged instead.
