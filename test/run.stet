@@ -43,21 +43,22 @@ fn stream_largest_beams(port: net.Port, radar: Int) {
 }
 
 // These speeds are on the edge of being noise, so the flags spread slowly from the beam's end.
-fn slowest_beam() -> Text {
+// This many take about 3 s. A full beam of them takes 6 to 8, too near the server's limit of 10.
+fn slow_beam() -> Text {
   pattern = "0 0.43 -0.12 0.01 0.14 -0.21 -0.15 -0.18 0.02 -0.3".words().list()
-  List.filled_by(4094, at => pattern[at % pattern.size]).join(" ")
+  List.filled_by(2894, at => pattern[at % pattern.size]).join(" ")
 }
 
 fn check_that_a_slow_beam_holds_nobody_up(port: net.Port) {
   var slow = connect(port, "0:0:0"), quick = connect(port, "0:0:0")
   start = Clock.monotonic()
-  slow.send_beam(1, slowest_beam())
+  slow.send_beam(1, slow_beam())
   _ = tasks.sleep(20ms)
   quick.send_beam(25, "1 2")
   if quick.read_speeds() != "1 2" { panic("the quick radar got wrong speeds") }
   quick_time = Clock.monotonic() - start
 
-  if slow.read_speeds() != slowest_beam() { panic("the slow beam was changed") }
+  if slow.read_speeds() != slow_beam() { panic("the slow beam was changed") }
   slow_time = Clock.monotonic() - start
   Console.print("quick beam: {quick_time}, slow beam: {slow_time}")
   if quick_time > 1s and quick_time > slow_time / 2 { panic("the quick radar had to wait") }
