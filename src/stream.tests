@@ -387,3 +387,24 @@ test "a steep core is restored, and marked low since the earlier beams dissent" 
   expect answer.cells[6..9].all(cell => cell is :trusted(_, :low))
   expect answer.notes.is_empty()
 }
+
+// Sends beams a degree apart in a calm profile, and returns what came back for the last.
+fn last_of(beams: [Str]) -> Text {
+  var stream = stream_in(west_wind(0)), last = ""
+  for turn, cells in beams {
+    last = shown(stream.answer(beam_of(Number(90 + turn), cells)).cells)
+  }
+
+  last
+}
+
+test "a small echo isn't folded to match a larger one in the beams before" {
+  before = "-15 -15 -15 . . . 15 15 15 15 15 15"
+  sent = each("-20 -20 -20 . . . 15 15 15 15 15 15", ". . -20 -20 . . 15 15 15 15 15 15")
+  expect last_of([before, before, before, sent]).replace("?", "") == sent
+}
+
+test "a wind behind a front isn't turned around when it's seen again" {
+  sent = "0 0 0 0 0 0 0 0 5 10 15 15 15 15 15 15 15 15 -5 -12 -20"
+  expect last_of([sent, sent, sent]) == sent
+}
