@@ -1,6 +1,6 @@
 // Works out which folds the profile and the neighbors back, and how strongly.
 import ./ballot { Choice, Evidence, Link, Reach, Vote, no_link }
-import ./beam { Beam, Confidence, Limit, Number, Speed, folded }
+import ./beam { Aim, Beam, Cell, Confidence, Limit, Number, Speed, folded }
 import ./history { Trace }
 import ./profile { Profile }
 
@@ -26,6 +26,23 @@ pub spec fn an_earlier_beam_backs(reading: Int, beam: Beam, at: Size, neighbors:
   any trace in neighbors {
     trace.wind_at(beam.aim.range_of(at)) is some(wind) and backs(wind.units, reading, beam.limit)
   }
+}
+
+// An earlier beam never backs a reading if its own trusted speed at that distance backs another.
+pub proof fn no_beam_speaks_against_itself(
+  aim: Aim,
+  cells: [Cell],
+  beside: Size,
+  beam: Beam,
+  at: Size,
+  speed: Speed,
+  fold: Int,
+) {
+  require aim.cell_at(beam.aim.range_of(at), cells.size) == some(beside)
+  require cells[beside] is :trusted(own, _) and backs(own.units, speed.units, beam.limit)
+  require fold != 0
+
+  claim not an_earlier_beam_backs(folded(speed, fold, beam.limit), beam, at, [Trace.of(aim, cells)])
 }
 
 // What `H` promises: an earlier beam backs this speed, and none backs another reading of the cell.

@@ -408,3 +408,33 @@ test "a wind behind a front isn't turned around when it's seen again" {
   sent = "0 0 0 0 0 0 0 0 5 10 15 15 15 15 15 15 15 15 -5 -12 -20"
   expect last_of([sent, sent, sent]) == sent
 }
+
+// A few small echoes, each with its own wind.
+fn draw_echoes(edit rng: random.Rng, limit: Limit) -> Beam {
+  var beam = beam_of(90, "", limit)
+  for _ in 0..rng.between(2, 4) {
+    wind = rng.between(-limit.units, limit.units)
+    for _ in 0..rng.between(1, 9) {
+      beam.speeds.push(wrap(Number.units(wind + rng.below(2_000_000)), limit))
+    }
+
+    beam.speeds.grow_by(rng.below(5), none)
+  }
+
+  beam
+}
+
+test "a beam that was all trusted keeps its speeds when it's seen again" {
+  var rng = random.new(1), tried = 0
+  for _ in 0..3000 {
+    limit = Number(rng.between(10, 35))
+    beam = draw_echoes(edit rng, limit)
+    var stream = stream_in(west_wind(0))
+    first = shown(stream.answer(beam).cells)
+    if first.has('?') { continue }
+    tried += 1
+    for _ in 0..3 { expect shown(stream.answer(beam).cells) == first }
+  }
+
+  expect tried > 1500
+}
