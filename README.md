@@ -56,12 +56,12 @@ A wrong `wind` or `beam` gets `error REASON` and changes nothing. An unknown com
 | `?` | flagged, and left as it was sent. The evidence conflicts, or backs no reading. |
 | `.` | empty. |
 
-A wind backs a reading if it's within 0.666 of the limit of it. An earlier beam's wind at a distance is the median of its trusted speeds within 8 cells.
+A wind backs a reading if it's within 0.666 of the limit of it. An earlier beam's wind at a distance is the median of its trusted speeds within 8 cells. If the nearest of those speeds is more than 0.666 of the limit from the median, it takes the median's place, but it can only back a value as it was sent.
 
 A note marks touching cells whose winds differ by 20 m/s or more, and lie on both sides of calm or of the profile's wind. It's `clockwise` or `counterclockwise` (seen from above) between this beam and the last, and `converging` or `diverging` along the beam. It covers the cells `first` to `last`, counted from 0. `from` and `to` are its sharpest pair, with the earlier beam or the nearer cell first. It's `unsure` if it involves flagged values.
 
 ## How it decides
-Specks and random stretches are flagged first. Then three kinds of evidence are weighed over the whole beam at once: each cell's neighbors along the beam, the trusted winds of the last three beams, and, far more weakly, the profile. Earlier beams speak only through a running median, so one side of a small rotation isn't bent to match the other. A reading stands if it would win even with the evidence against it counted twice. If anything is flagged, the rest is weighed again without it.
+Specks and random stretches are flagged first. Then three kinds of evidence are weighed over the whole beam at once: each cell's neighbors along the beam, the trusted winds of the last three beams, and, far more weakly, the profile. Earlier beams can only fold a value through a running median, so one side of a small rotation isn't bent to match the other. A reading stands if it would win even with the evidence against it counted twice. If anything is flagged, the rest is weighed again without it.
 
 A short run outranks all of that evidence. Take 1 to 16 touching cells, none empty, with a trusted cell touching each end. If they can be read so that every step from one end's speed to the other's is smaller than the limit, each comes back with that reading or flagged. That is what keeps a tornado's steep core. A cell that was weighed to another reading is restored, unless a flagged value lies in the way or two runs contradict each other. Then it's flagged.
 

@@ -23,8 +23,10 @@ pub spec fn an_earlier_beam_backs(reading: Int, beam: Beam, at: Size, neighbors:
 
   claim if result { reading.abs() <= 300_000_000 }
 
+  some(some(sent)) = beam.speeds.get(at) else return false
   any trace in neighbors {
-    trace.wind_at(beam.aim.range_of(at)) is some(wind) and backs(wind.units, reading, beam.limit)
+    trace.wind_at(beam.aim.range_of(at), sent, beam.limit) is some(wind)
+      and backs(wind.units, reading, beam.limit)
   }
 }
 
@@ -189,6 +191,8 @@ pub fn gather(beam: Beam, profile: Profile, neighbors: [Trace]) -> List<Evidence
 
 // Confidence is high if an earlier beam backs the fold, and none backs another.
 pub fn confidence(beam: Beam, at: Size, speed: Speed, fold: Int, neighbors: [Trace]) -> Confidence {
+  proved require at < beam.speeds.size and beam.speeds[at] == some(speed)
+
   claim every real: Speed {
     if real.units == folded(speed, fold, beam.limit) {
       (result is :high) == is_confirmed(real, beam, at, neighbors)
@@ -210,13 +214,17 @@ pub fn confidence(beam: Beam, at: Size, speed: Speed, fold: Int, neighbors: [Tra
 }
 
 fn beam_votes(beam: Beam, at: Size, speed: Speed, neighbors: [Trace]) -> List<Vote> {
+  proved require at < beam.speeds.size and beam.speeds[at] == some(speed)
+
   claim every fold: Int {
     has_vote_for(result, fold)
       == an_earlier_beam_backs(folded(speed, fold, beam.limit), beam, at, neighbors)
   }
 
   range = beam.aim.range_of(at)
-  neighbors.filter_map(trace => vote(speed, try trace.wind_at(range), beam.limit, beam_weight))
+  neighbors.filter_map(
+    trace => vote(speed, try trace.wind_at(range, speed, beam.limit), beam.limit, beam_weight)
+  )
 }
 
 // A witness backs the fold that brings `speed` nearest to it, more strongly the nearer that is. It

@@ -1,5 +1,5 @@
 // The trusted winds of the last few beams. Flagged values never get in here.
-import ./beam { Aim, Cell, Number, Speed }
+import ./beam { Aim, Cell, Limit, Number, Speed }
 
 const max_beams = 3
 
@@ -7,7 +7,8 @@ const max_beams = 3
 // speck of noise doesn't speak for the next beam, where the wind may really be the opposite.
 const window = 8
 
-pub data Trace { aim: Aim, winds: List<Speed?> }
+// `speeds` are the trusted ones, and `winds` are their medians.
+pub data Trace { aim: Aim, speeds: List<Speed?>, winds: List<Speed?> }
 
 // The wind is the middle one of the speeds within 8 cells of `at`, or none if there are none.
 spec fn is_median(wind: Speed?, speeds: [Speed?], at: Int) -> Bool {
@@ -18,11 +19,11 @@ spec fn is_median(wind: Speed?, speeds: [Speed?], at: Int) -> Bool {
 
 pub fn Trace.of(aim: Aim, cells: [Cell]) -> Trace {
   claim result.aim == aim and result.winds.size == cells.size
-  claim every at, wind in result.winds {
-    is_median(wind, cells.map(cell => cell.trusted_speed()), at)
-  }
+  claim result.speeds == cells.map(cell => cell.trusted_speed())
+  claim every at, wind in result.winds { is_median(wind, result.speeds, at) }
 
-  Trace { aim, winds: medians(cells.map(cell => cell.trusted_speed())) }
+  speeds = cells.map(cell => cell.trusted_speed())
+  Trace { aim, winds: medians(speeds), speeds }
 }
 
 // A beam is remembered just as it would be if its flagged cells were empty.
@@ -52,8 +53,35 @@ pub fn History.near(self, aim: Aim) -> List<Trace> {
   @traces.filter(trace => aim.is_near(trace.aim))
 }
 
-// Returns the trusted wind around a distance from the radar, if there was any.
-pub fn Trace.wind_at(self, range: Number) -> Speed? { @winds[try @aim.cell_at(range, @winds.size)] }
+// Returns the trusted wind around a distance from the radar, where a later beam measured `sent`.
+pub fn Trace.wind_at(self, range: Number, sent: Speed, limit: Limit) -> Speed? {
+  at = try @aim.cell_at(range, @winds.size)
+  median = try @winds[at]
+  local = try nearest(@speeds, at)
+  if is_close(median, local, limit) { return median }
+
+  // Beside a front or another echo, the median is the wind of somewhere else. But the local speed
+  // may be one side of a rotation, so it can only keep a value as it was sent, and never fold one.
+  if is_close(local, sent, limit) { local } else { none }
+}
+
+// Winds that are this close can't back different readings of a cell.
+fn is_close(a: Speed, b: Speed, limit: Limit) -> Bool {
+  1000 * (a.units - b.units).abs() <= 666 * limit.units
+}
+
+// Of two speeds that are equally near, this returns the one toward the radar.
+fn nearest(speeds: [Speed?], at: Size) -> Speed? {
+  claim never panics
+  claim if speeds.get(at) is some(some(own)) { result == some(own) }
+
+  for distance in 0..window + 1 {
+    if speeds.get(at - distance) is some(some(speed)) { return speed }
+    if speeds.get(at + distance) is some(some(speed)) { return speed }
+  }
+
+  none
+}
 
 fn medians(speeds: [Speed?]) -> List<Speed?> {
   claim result.size == speeds.size

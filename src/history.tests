@@ -24,13 +24,24 @@ test "a wind is looked up by distance, and a small feature doesn't show in it" {
   history.remember(aim(0), cells)
 
   trace = history.near(aim(0))[0]
-  expect trace.wind_at(each(875, 2250, 5874)) == some(5)
-  expect trace.wind_at(each(5875, 10_874)) == some(9)
-  expect trace.wind_at(each(874, 10_875)) is none
+  expect trace.wind_at(each(875, 2250, 5874), 0, 40) == some(5)
+  expect trace.wind_at(each(5875, 10_874), 0, 40) == some(9)
+  expect trace.wind_at(each(874, 10_875), 0, 40) is none
 }
 
 test "flagged values aren't remembered" {
   var history = History()
   history.remember(aim(0), [:flagged(5), :empty, :flagged(5)])
   expect history.near(aim(0))[0].winds == [none, none, none]
+}
+
+test "a local speed that's far from the median speaks, but only for a value as it was sent" {
+  cells = [Cell.trusted(-16.65, :low), :empty, :empty, :flagged(-20)]
+    + List.filled(5, Cell.trusted(0, :low))
+  trace = Trace.of(aim(0), cells)
+  range = each<Number>(1000, 1250, 1500)
+  expect trace.wind_at(range, -20, 25) == some(0)
+  expect trace.wind_at(range, -20, 24.999999) == some(-16.65)
+  expect trace.wind_at(range, 24, 24.999999) is none
+  expect trace.wind_at(1750, -20, 24.999999) == some(0)
 }

@@ -409,6 +409,12 @@ test "a wind behind a front isn't turned around when it's seen again" {
   expect last_of([sent, sent, sent]) == sent
 }
 
+test "a couplet beside a gap or the beam's end isn't folded to match its other side" {
+  (peak, edge, rest) = (each(17..=25), each("0", "."), each("", " . 0 0 0"))
+  sides = [-peak, peak].map(speed => "0 0 0 0 0 {edge} {speed} {speed}{rest}")
+  expect last_of([sides[0], sides[1]]).replace("?", "") == sides[1]
+}
+
 // A few small echoes, each with its own wind.
 fn draw_echoes(edit rng: random.Rng, limit: Limit) -> Beam {
   var beam = beam_of(90, "", limit)
