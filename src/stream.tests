@@ -444,3 +444,8 @@ test "a beam that was all trusted keeps its speeds when it's seen again" {
 
   expect tried > 1500
 }
+
+test "scattered random cells don't lead a calm echo a fold away" {
+  speckle = "2 . -12 . 3 . -10 . 4 . -9 . 1 . -12 . 0 . -11 . 1 . -13 . 1 . 15 . -20 . -5"
+  expect last_of(["{speckle} . 0 0 0"]).replace("?", "") == "{speckle} . 0 0 0"
+}
