@@ -449,3 +449,43 @@ test "scattered random cells don't lead a calm echo a fold away" {
   speckle = "2 . -12 . 3 . -10 . 4 . -9 . 1 . -12 . 0 . -11 . 1 . -13 . 1 . 15 . -20 . -5"
   expect last_of(["{speckle} . 0 0 0"]).replace("?", "") == "{speckle} . 0 0 0"
 }
+
+// Scans a round echo in a steady wind, with a profile that is 3 m/s too weak. Around the echo, the
+// share `speckle` of the cells is random, and the rest are empty.
+fn scan_in_clear_air(seed: u32, speckle: F64) -> Score {
+  var rng = random.new(seed), score = Score {}
+  (limit, wind) = (rng.between(12, 32), rng.between(3, 30))
+  var stream = stream_in(west_wind(Number(wind - 3)))
+  for turn in -20..10 {
+    var beam = beam_of(Number(90 + turn), "", Number(limit)), truth = List<Speed?>()
+    for out in -120..120 {
+      is_echo = turn * turn + out * out < 100
+      spread = if is_echo { 2_000_000 } else { beam.limit.units }
+      speed: Speed = Number(wind) + Number.units(rng.between(-spread, spread))
+      beam.speeds.push(if is_echo or rng.chance(speckle) { wrap(speed, beam.limit) } else { none })
+      truth.push(if is_echo { speed } else { none })
+    }
+
+    for at, cell in stream.answer(beam).cells {
+      real = truth[at] else continue
+      match cell.trusted_speed() {
+        none => score.flagged += 1
+        some(speed) if speed == real => score.right += 1
+        some(_) => score.wrong += 1
+      }
+    }
+  }
+
+  score
+}
+
+// Random cells that happen to run smoothly can't be told from a small echo, so a few still mislead.
+test "speckle of any thickness seldom leads an echo astray, or gets it flagged" {
+  set_time_limit(120s)
+  scores = [0.05, 0.1, 0.15, 0.3, 0.5, 0.7].flat_map(speckle => {
+    List.filled_by(50, seed => scan_in_clear_air(u32(seed), speckle))
+  })
+
+  expect scores.count(score => score.wrong > 0) <= 6
+  expect 100 * scores.sum(score => score.flagged) < scores.sum(score => score.right)
+}
