@@ -61,7 +61,7 @@ A wind backs a reading if it's within 0.666 of the limit of it. An earlier beam'
 A note marks touching cells whose winds differ by 20 m/s or more, and lie on both sides of calm or of the profile's wind. It's `clockwise` or `counterclockwise` (seen from above) between this beam and the last, and `converging` or `diverging` along the beam. It covers the cells `first` to `last`, counted from 0. `from` and `to` are its sharpest pair, with the earlier beam or the nearer cell first. It's `unsure` if it involves flagged values.
 
 ## How it decides
-Specks and random stretches are flagged first. Then three kinds of evidence are weighed over the whole beam at once: each cell's neighbors along the beam, the trusted winds of the last three beams, and, far more weakly, the profile. Earlier beams can only fold a value through a running median, so one side of a small rotation isn't bent to match the other. A reading stands if it would win even with the evidence against it counted twice. If anything is flagged, the rest is weighed again without it.
+Specks and random stretches are flagged first. So are scattered random cells, such as clear air leaves, unless the profile backs them. Then three kinds of evidence are weighed over the whole beam at once: each cell's neighbors along the beam, the trusted winds of the last three beams, and, far more weakly, the profile. Earlier beams can only fold a value through a running median, so one side of a small rotation isn't bent to match the other. A reading stands if it would win even with the evidence against it counted twice. If anything is flagged, the rest is weighed again without it.
 
 A short run outranks all of that evidence. Take 1 to 16 touching cells, none empty, with a trusted cell touching each end. If they can be read so that every step from one end's speed to the other's is smaller than the limit, each comes back with that reading or flagged. That is what keeps a tornado's steep core. A cell that was weighed to another reading is restored, unless a flagged value lies in the way or two runs contradict each other. Then it's flagged.
 
@@ -82,7 +82,7 @@ Proved, from the line that you send to the text of its reply:
 - A line that's answered with `error` leaves the profile and the remembered beams as they were.
 
 Proved of what's trusted and what's flagged:
-- A smooth beam whose evidence all agrees comes back trusted, with that reading. Smooth means that touching cells differ by at most 0.3 of the limit, and none is beyond 200 m/s. The evidence agrees if each cell's reading is backed by the profile, an earlier beam or the measured cell before it, and none of those backs another.
+- A smooth beam whose evidence all agrees comes back trusted, with that reading. Smooth means that touching cells differ by at most 0.3 of the limit, and none is beyond 200 m/s. If it has an echo of one or two cells that the profile doesn't back, the steps across its gaps have to be that small too. The evidence agrees if each cell's reading is backed by the profile, an earlier beam or the measured cell before it, and none of those backs another.
 - A trusted cell is marked `H` exactly when an earlier beam backs its speed, and none backs another reading.
 - Each of those three witnesses has a say in the weighing for just the reading that it backs. The cell before has none from more than 800 cells away, and values that were taken for noise take no part.
 - The weighing settles a reading exactly when it wins among all choices of folds for the whole beam, and wins again with all that lost counted twice. So it's never settled against a rival with half its support, unless the cells beside it make up the difference.
@@ -98,6 +98,7 @@ Those proofs take these as given, and they're only tested:
 Also only tested:
 - That the right fold is chosen and small rotations survive, on made-up storms whose true winds are known. It hasn't been tried on a real radar's data. Of 200 drawn tornadoes, at limits from 12 to 35 with up to 2 m/s of noise, 165 have no true step as large as the limit. None of those is trusted with a wrong speed, and 125 keep both their peaks unflagged. In the other 35, any wrong speed is within 1 km of the center's range.
 - That a short run is restored where it can be, and not just flagged. Of 3,000 wild cores of up to 16 cells, 1,132 are restored in full. In 123, flags stretch the run beyond 16 cells, and 2 of those are trusted with a wrong speed.
+- That speckle seldom leads an echo astray. Of 300 scans with 5% to 70% of the clear air filled at random, 3 trust a wrong speed in the echo.
 - That a whole stream comes out the same if its flagged cells are sent empty.
 - The notes, and the angles at the top of a reply.
 - That each line reaches its own connection's stream, and its reply is sent. Drawn streams get the same answers with refused lines among them and another radar beside them.

@@ -3,30 +3,148 @@
 import math { pi }
 import ./ballot { Choice }
 import ./beam { Beam, Limit, Speed, folded }
+import ./evidence { backs }
+import ./profile { Profile }
 
 // A stretch is judged by this many steps on each side, which is more than a tornado disturbs.
 const window = 8
 const min_steps = 8
 
+// A rotation may have a hole or two in it, and still not be speckle.
+const min_gaps = 3
+
 // Coherence is 1 if all the steps are alike, and about 0.3 if the speeds are random.
 const min_coherence = 0.55
 
 // Returns whether each cell is noise.
-pub fn find(beam: Beam) -> List<Bool> {
+pub fn find(beam: Beam, profile: Profile) -> List<Bool> {
   claim result.size == beam.speeds.size
 
   // A smooth wind has no noise in it, however it was wrapped.
   claim every choice: Choice {
-    if beam.is_smooth(choice.folds) { not result.has(true) }
+    if beam.is_smooth(choice.folds) and has_no_speckle(beam, profile) { not result.has(true) }
   } by {
     smooth_steps_are_gentle(beam, choice.folds)
   }
 
+  is_random = random_stretches(beam)
+  is_speckle = speckle(beam, profile)
+  List.filled_by(beam.speeds.size, at => {
+    beam.speeds[at] is not none and (is_speck(beam, at) or is_random[at] or is_speckle[at])
+  })
+}
+
+// Clear air leaves random cells that are too scattered to have many steps between them. They show
+// as a random stretch once the gaps are closed up. A real wind that's seen in few places can look
+// the same, so the cells that the profile backs are spared, since they can't lead each other
+// astray.
+fn speckle(beam: Beam, profile: Profile) -> List<Bool> {
+  claim result.size == beam.speeds.size
+  claim if has_gentle_steps(beam) and has_no_speckle(beam, profile) { not result.has(true) }
+
+  places = measured_places(beam)
+  closed_up = Beam { ..beam, speeds: places.map(at => beam.speeds[at]) }
+  var is_scattered = List.filled(beam.speeds.size, false)
+  for middle, is_random in random_stretches(closed_up) {
+    if not is_random { continue }
+    stretch = places[max(middle - window, 0)..min(middle + window + 1, places.size)]
+    if count_gaps(stretch) < min_gaps { continue }
+    for at in stretch { is_scattered[at] = true }
+  }
+
+  List.filled_by(beam.speeds.size, at => {
+    is_scattered[at]
+      and beam.speeds[at] is some(speed)
+      and not is_in_smooth_echo(beam, at)
+      and not is_backed(speed, profile.speed_at(beam.aim, at), beam.limit)
+  })
+}
+
+fn is_backed(speed: Speed, wind: Speed, limit: Limit) -> Bool {
+  claim every fold: Int {
+    if backs(wind.units, folded(speed, fold, limit), limit) { result }
+  } by {
+    small_step_is_the_distance(wind, speed, fold, limit)
+  }
+
+  1000 * distance(speed, wind, limit) <= 666 * limit.units
+}
+
+fn count_gaps(places: [Int]) -> Int {
+  var gaps = 0
+  for k in 1..places.size {
+    if places[k] > places[k - 1] + 1 { gaps += 1 }
+  }
+
+  gaps
+}
+
+// The profile backs each echo of one or two cells, or else the steps across the gaps are gentle
+// too.
+pub spec fn has_no_speckle(beam: Beam, profile: Profile) -> Bool {
+  opaque
+
+  is_gentle_across_gaps(beam) or every at, speed in beam.speeds {
+    if speed is some(sent) {
+      is_inside(beam, at - 1) or is_inside(beam, at) or is_inside(beam, at + 1) or any fold: Int {
+        backs(profile.speed_at(beam.aim, at).units, folded(sent, fold, beam.limit), beam.limit)
+      }
+    }
+  }
+}
+
+spec fn is_gentle_across_gaps(beam: Beam) -> Bool {
+  places = beam.measured()
+  every k in 1..places.size {
+    if beam.speeds[places[k - 1]] is some(from) and beam.speeds[places[k]] is some(to) {
+      is_gentle(from, to, beam.limit)
+    }
+  }
+}
+
+// This cell and those on both its sides are measured.
+spec fn is_inside(beam: Beam, at: Int) -> Bool {
+  0 < at < beam.speeds.size - 1
+    and beam.speeds[at - 1] is not none
+    and beam.speeds[at] is not none
+    and beam.speeds[at + 1] is not none
+}
+
+fn measured_places(beam: Beam) -> List<Int> {
+  claim result == beam.measured()
+
+  var places = List<Int>()
+  for at, speed in beam.speeds {
+    invariant places == beam.measured_before(at)
+
+    if speed is not none { places.push(at) }
+  }
+
+  places
+}
+
+// Returns whether the steps around each cell are incoherent.
+fn random_stretches(beam: Beam) -> List<Bool> {
+  claim result.size == beam.speeds.size
+  claim if has_gentle_steps(beam) { not result.has(true) }
+
   steps = List.filled_by(beam.speeds.size, at => step_to(beam, at))
   List.filled_by(beam.speeds.size, at => {
-    around = steps[max(at + 1 - window, 0)..min(at + 1 + window, steps.size)]
-    beam.speeds[at] is not none and (is_speck(beam, at) or is_incoherent(around))
+    is_incoherent(steps[max(at + 1 - window, 0)..min(at + 1 + window, steps.size)])
   })
+}
+
+// The cell is one of three that touch, with gentle steps between them.
+fn is_in_smooth_echo(beam: Beam, at: Size) -> Bool {
+  is_smooth_around(beam, at - 1) or is_smooth_around(beam, at) or is_smooth_around(beam, at + 1)
+}
+
+fn is_smooth_around(beam: Beam, at: Int) -> Bool {
+  claim if has_gentle_steps(beam) and is_inside(beam, at) { result }
+
+  if not 0 < at < beam.speeds.size - 1 { return false }
+  [some(before), some(speed), some(after)] = beam.speeds[at - 1..at + 2] else return false
+  is_gentle(before, speed, beam.limit) and is_gentle(speed, after, beam.limit)
 }
 
 // A speck is far from the cells on both its sides, which are close to each other.

@@ -1,9 +1,11 @@
 import random
 import ./beam { Limit, Number }
-import ./helpers { beam_of }
+import ./helpers { beam_of, west_wind }
 
 fn found(cells: Str, limit: Limit = 25) -> Text {
-  find(beam_of(90, cells, limit)).map(is_noise => if is_noise { "x" } else { "-" }).join("")
+  find(beam_of(90, cells, limit), west_wind(0))
+    .map(is_noise => if is_noise { "x" } else { "-" })
+    .join("")
 }
 
 test "a speck is noise, but a wrap, a front and a small peak aren't" {
@@ -39,5 +41,27 @@ test "a speck doesn't make a rotation near it look like noise" {
 test "nearly all of a random stretch is noise" {
   var rng = random.new(1), beam = beam_of(90, "")
   for _ in 0..2000 { beam.speeds.push(Number(rng.between(-25, 24))) }
-  expect find(beam).count(is_noise => is_noise) > 1900
+  expect find(beam, west_wind(0)).count(is_noise => is_noise) > 1900
+}
+
+test "nearly all speckle that the profile doesn't back is noise, however scattered it is" {
+  share = each(0.05, 0.2, 0.5)
+  var rng = random.new(1), beam = beam_of(90, ""), unbacked = List<Int>()
+  for at in 0..4000 {
+    beam.speeds.push(if rng.chance(share) { Number(rng.between(-25, 24)) } else { none })
+    if beam.speeds[at] is some(speed) and speed.abs() >= 17 { unbacked.push(at) }
+  }
+
+  is_noise = find(beam, west_wind(0))
+  expect 10 * unbacked.count(at => is_noise[at]) > 9 * unbacked.size
+}
+
+test "speckle has at least three gaps" {
+  expect found("9 18 9 . 18 9 . 18 9 . 18 9") == "-x--x--x--x-"
+  expect found("9 18 9 . 18 9 18 9 . 18 9") == "-----------"
+}
+
+test "a smooth echo and a cell that the profile backs aren't speckle" {
+  expect found("5 . 16.65 . 5 . 16.650001 . 5 . 17 . 5 12.5 20") == "------x---x----"
+  expect found("5 . 16.65 . 5 . 16.650001 . 5 . 17 . 5 12.5 20.1") == "------x---x---x"
 }

@@ -479,13 +479,18 @@ fn scan_in_clear_air(seed: u32, speckle: F64) -> Score {
   score
 }
 
-// Random cells that happen to run smoothly can't be told from a small echo, so a few still mislead.
+// A handful of random cells may happen to run smoothly, so the thinnest speckle can still mislead.
 test "speckle of any thickness seldom leads an echo astray, or gets it flagged" {
   set_time_limit(120s)
   scores = [0.05, 0.1, 0.15, 0.3, 0.5, 0.7].flat_map(speckle => {
     List.filled_by(50, seed => scan_in_clear_air(u32(seed), speckle))
   })
 
-  expect scores.count(score => score.wrong > 0) <= 6
+  expect scores.count(score => score.wrong > 0) <= 6  // 3 today
   expect 100 * scores.sum(score => score.flagged) < scores.sum(score => score.right)
+}
+
+test "a real wind near the profile is all trusted, however patchy and gusty it is" {
+  cells = "2 . -12 . 3 . -10 . 4 . -9 . 1 . -12 . 0 . -11 . 1 . 15"
+  expect last_of([cells]) == cells
 }

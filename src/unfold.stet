@@ -34,7 +34,10 @@ spec fn is_marked_truly(cell: Cell, beam: Beam, at: Size, neighbors: [Trace]) ->
 
 // Read with these folds, the beam is a smooth, possible wind that all the evidence agrees with.
 spec fn is_plain(folds: [Int], beam: Beam, profile: Profile, neighbors: [Trace]) -> Bool {
+  opaque
+
   beam.is_smooth(folds)
+    and noise.has_no_speckle(beam, profile)
     and evidence.all_agrees(folds, beam, profile, neighbors)
     and every at, speed in beam.speeds {
       if speed is some(sent) { is_possible(sent, folds[at], beam.limit) }
@@ -75,6 +78,7 @@ pub fn unfold(beam: Beam, profile: Profile, history: History) -> List<Cell> {
   }
 
   neighbors = history.near(beam.aim)
+  prove identical(neighbors, history.near(beam.aim))
 
   // A value that ends up flagged has had a say in its round. So the rest are judged again without
   // it, until a round flags nothing. Only that round's corrections are used.
@@ -104,19 +108,57 @@ pub fn unfold(beam: Beam, profile: Profile, history: History) -> List<Cell> {
     // A round can't restore a run that has flagged values in it, or one whose ends are in doubt.
     // So the cells that still stray from their runs are set aside too.
     marked = with_flags(beam, cells)
-    prove every choice: Choice {
-      if is_plain(choice.folds, beam, profile, neighbors) {
-        is_restored(marked, beam, choice.folds) and runs.is_all_smooth(marked, beam)
-      }
-    }
-
+    proof last_round_stands(marked, cells, beam, rest, profile, neighbors)
     checked = runs.flag_strays(beam, marked)
     if checked == marked {
       prove identical(without_flagged(beam, marked), rest)
+      prove every choice: Choice {
+        if is_plain(choice.folds, beam, profile, history.near(beam.aim)) {
+          is_restored(marked, beam, choice.folds)
+        }
+      } by {
+        prove is_plain(choice.folds, beam, profile, neighbors)
+      }
+
       return marked
     }
 
     rest = without_flagged(rest, checked)
+  }
+}
+
+// What the last round found of the `rest` holds of the whole beam, once its flags are put back.
+proof fn last_round_stands(
+  marked: [Cell],
+  cells: [Cell],
+  beam: Beam,
+  rest: Beam,
+  profile: Profile,
+  neighbors: [Trace],
+) {
+  require rest.aim == beam.aim, rest.limit == beam.limit
+  require marked.size == cells.size == rest.speeds.size == beam.speeds.size
+  require every at, cell in cells {
+    is_marked_truly(cell, rest, at, neighbors)
+      and if rest.speeds[at] == beam.speeds[at] {
+        marked[at] == cell
+      } else {
+        marked[at] is :flagged(_)
+      }
+  }
+
+  require every choice: Choice {
+    if is_plain(choice.folds, rest, profile, neighbors) { is_restored(cells, rest, choice.folds) }
+  }
+
+  require identical(rest, beam)
+    or every choice: Choice { not is_plain(choice.folds, beam, profile, neighbors) }
+
+  claim every at, cell in marked { is_marked_truly(cell, beam, at, neighbors) }
+  claim every choice: Choice {
+    if is_plain(choice.folds, beam, profile, neighbors) {
+      is_restored(marked, beam, choice.folds) and runs.is_all_smooth(marked, beam)
+    }
   }
 }
 
@@ -176,7 +218,7 @@ fn judge(beam: Beam, profile: Profile, neighbors: [Trace]) -> List<Cell> {
 
 // Noise takes no part in the ballot, so the cells on its two sides are linked across it.
 fn settled_folds(beam: Beam, profile: Profile, neighbors: [Trace]) -> List<Int?> {
-  spec voters = without_noise(beam)
+  spec voters = without_noise(beam, profile)
   claim result.size == beam.speeds.size
   claim every at, speed in voters.speeds { speed is not none or result[at] is none }
   claim every k, at in voters.measured() {
@@ -190,7 +232,7 @@ fn settled_folds(beam: Beam, profile: Profile, neighbors: [Trace]) -> List<Int?>
     }
   }
 
-  clean = without_noise(beam)
+  clean = without_noise(beam, profile)
   row = evidence.gather(clean, profile, neighbors)
   reach = reach_at(beam.limit)
   prove every choice: Choice {
@@ -206,15 +248,15 @@ fn settled_folds(beam: Beam, profile: Profile, neighbors: [Trace]) -> List<Int?>
   in_place(ballot.settle(row, reach), clean)
 }
 
-fn without_noise(beam: Beam) -> Beam {
+fn without_noise(beam: Beam, profile: Profile) -> Beam {
   claim result.aim == beam.aim
     and result.limit == beam.limit
     and result.speeds.size == beam.speeds.size
   claim every at, speed in result.speeds {
-    speed == if noise.find(beam)[at] { none } else { beam.speeds[at] }
+    speed == if noise.find(beam, profile)[at] { none } else { beam.speeds[at] }
   }
 
-  is_noise = noise.find(beam)
+  is_noise = noise.find(beam, profile)
   speeds = List.filled_by(beam.speeds.size, at => if is_noise[at] { none } else { beam.speeds[at] })
   Beam { ..beam, speeds }
 }
