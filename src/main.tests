@@ -176,6 +176,16 @@ test "a wrong beam is refused, and the stream goes on" with scenarios {
   })
 }
 
+test "a degree sign in Latin-1 gets its line refused, and the stream goes on" with scenarios {
+  with_server(() => {
+    start("a", west_wind: 40)
+    expect send("a", beam_line(90, "-10")) == answer(90, "40", "L")
+    reply = write_bytes("a", concat(["wind 0:270", [0xb0], ":5\n"]), 1s)
+    expect reply.bytes().starts_with("error a level must be ")
+    expect send("a", beam_line(91, "-9")) == answer(91, "41", "H")
+  })
+}
+
 test "quit, an unknown command and an endless line close the connection" with scenarios {
   (line, last_words) = each(
     ("quit", "bye\n"),
