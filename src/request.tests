@@ -56,3 +56,12 @@ test "a profile is a rising list of levels" {
   expect refusal("wind 0:361:0") == "a level's direction must be from 0 to 360"
   expect refusal("wind 0:0:-1") == "a level's speed must be from 0 to 150"
 }
+
+test "a wind or a beam is read or refused whatever is in it, and is never an unknown command" (
+  damage: List<u8>,
+) {
+  line = concat([each("wind ", "wind 0:0:", "beam ", "{header} 1 "), damage])
+  request = parse(line) catch Invalid(_) { return }
+  expect request is some(:wind(_) | :beam(_))
+  expect line.is_ascii()
+}
