@@ -40,7 +40,7 @@ spec fn spells_cell(word: Str, cell: Speed?, limit: Limit) -> Bool {
 }
 
 pub spec fn sends_beam(line: [u8], beam: Beam) -> Bool {
-  text = line.utf8() else return false
+  text = line.utf8_lossy()
   words = text.words().list()
   words.size > 0 and words[0] == "beam" and spells_beam(words[1..], beam)
 }
@@ -53,7 +53,8 @@ pub fn parse(line: [u8]) -> Request? fails Invalid {
     if sends_beam(line, beam) { succeeds and result is some(:beam(_)) }
   }
 
-  words = (try line.utf8()).words().list()
+  text = line.utf8_lossy()
+  words = text.words().list()
   match words {
     ["wind", ..] => :wind(parse_profile(words[1..]))
     ["beam", ..] => :beam(parse_beam(words[1..]))
