@@ -44,9 +44,9 @@ fn stream_largest_beams(port: net.Port, radar: Int) {
 
 // These speeds are on the edge of being noise, so the flags spread slowly from the beam's end.
 // This many take about 3 s. A full beam of them takes 6 to 8, too near the server's limit of 10.
-fn slow_beam() -> Text {
+fn slow_beam(size: Size = 2894) -> Text {
   pattern = "0 0.43 -0.12 0.01 0.14 -0.21 -0.15 -0.18 0.02 -0.3".words().list()
-  List.filled_by(2894, at => pattern[at % pattern.size]).join(" ")
+  List.filled_by(size, at => pattern[at % pattern.size]).join(" ")
 }
 
 fn check_that_a_slow_beam_holds_nobody_up(port: net.Port) {
@@ -64,6 +64,24 @@ fn check_that_a_slow_beam_holds_nobody_up(port: net.Port) {
   if quick_time > 1s and quick_time > slow_time / 2 { panic("the quick radar had to wait") }
 }
 
+// These would fill the helper threads for a minute. The server is stopped before it has done them.
+fn check_that_many_slow_beams_hold_nobody_up(port: net.Port) {
+  var quick = connect(port, "0:0:0"), crowd = List<Client>()
+  for _ in 0..80 { crowd.push(connect(port, "0:0:0")) }
+  for edit slow in crowd { slow.send_beam(1, slow_beam(4094)) }
+  _ = tasks.sleep(500ms)
+
+  cells = List.filled(4096, "1").join(" ")
+  start = Clock.monotonic()
+  for _ in 0..100 {
+    quick.send_beam(25, cells)
+    if quick.read_speeds() != cells { panic("the quick radar got wrong speeds") }
+    if Clock.monotonic() - start > 20s { panic("the quick radar had to wait for the crowd") }
+  }
+
+  Console.print("100 quick beams beside 80 slow ones: {Clock.monotonic() - start}")
+}
+
 fn main() {
   program = Env.get("PROGRAM") else panic("PROGRAM isn't set")
   port = settings.port("PORT") else panic("PORT isn't set")
@@ -74,6 +92,7 @@ fn main() {
 
   _ = tasks.map_index(50, radar => stream_largest_beams(port, radar))
   check_that_a_slow_beam_holds_nobody_up(port)
+  check_that_many_slow_beams_hold_nobody_up(port)
 
   if exec.stop(server, :term, 10s) is not :exited(0) { panic("the server didn't stop cleanly") }
 }
