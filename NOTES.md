@@ -23,4 +23,5 @@
 - The profile is blended between its levels, and is that of the nearest level beyond them.
 - Blank lines are ignored.
 - A connection is closed after 15 minutes of silence, or a minute of it partway through a line.
+- A beam that's moved to the slow lane is logged as a stopped task, but is still answered. Its wait there has no limit.
 - A beam that takes 10 seconds of processor time gets an error, and changes nothing.

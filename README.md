@@ -65,7 +65,7 @@ Specks and random stretches are flagged first. So are scattered random cells, su
 
 A short run outranks all of that evidence. Take 1 to 16 touching cells, none empty, with a trusted cell touching each end. If they can be read so that every step from one end's speed to the other's is smaller than the limit, each comes back with that reading or flagged. That is what keeps a tornado's steep core. A cell that was weighed to another reading is restored, unless a flagged value lies in the way or two runs contradict each other. Then it's flagged.
 
-A beam of 4096 cells takes 3 to 30 ms. A contrived one can take seconds, on a thread where it doesn't block other radars.
+A beam of 4096 cells takes 3 to 30 ms. A contrived one can take seconds. So a beam that needs more than 100 ms of processor time starts again in a slow lane, where such beams take turns and only hold each other up. Ordinary beams share the cores, with no quota for a client.
 
 Some winds can't be told from their wraps. An echo with no trusted neighbors is placed by the profile, so if that is off by more than 4/3 of the limit, the echo can be a whole fold wrong, and later beams will agree with it.
 

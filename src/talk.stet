@@ -1,6 +1,7 @@
-// Handles one connection, which is one radar's stream. Connections share nothing.
+// Handles one connection, which is one radar's stream. Connections share no data.
 import cores
 import net
+import semaphore
 import tasks
 import server/listener
 import ./beam { Beam }
@@ -21,6 +22,12 @@ pub const options: listener.Options = listener.Options {
   limits: tasks.Limits { cpu: :per_slice(10s), memory: 32 << 20 },
 }
 
+// Beams that need more processor time than this take turns, so that they can't fill the helper
+// threads. The largest ordinary beam takes about 30 ms.
+const quick_cpu = 100ms
+
+pub shared port SlowLane = semaphore.Semaphore
+
 pub fn handle_connection(edit connection: listener.Connection) {
   var stream = Stream()
   loop {
@@ -35,8 +42,8 @@ pub fn handle_connection(edit connection: listener.Connection) {
 
 data Response { text: Text, is_last: Bool = false }
 
-// The list of ports keeps out any state that connections could share.
-fn respond(edit stream: Stream, line: [u8]) -> Response uses tasks {
+// The list of ports keeps out any data that connections could share.
+fn respond(edit stream: Stream, line: [u8]) -> Response uses tasks, SlowLane {
   // A line that's refused, for any reason, changes nothing.
   claim if fails or result.text.starts_with("error") { identical(stream, old stream) }
 
@@ -73,23 +80,44 @@ spec fn answers(text: [u8], before: Stream, after: Stream, beam: Beam) -> Bool {
 }
 
 // A beam usually takes milliseconds, but one whose flags spread a few cells in each round can take
-// seconds. So the work is done on a helper thread, where it doesn't hold up other radars.
-// The listener's limit on each time slice doesn't reach that thread, so the work has its own.
+// seconds. That one starts again in the slow lane.
 fn answer_beam(edit stream: Stream, beam: Beam, max_cpu: Duration = 10s) -> Text {
   claim if fails or result.starts_with("error") { identical(stream, old stream) }
   claim if succeeds { answers(result, old stream, stream, beam) }
 
+  var outcome = advance_within(quick_cpu, stream, beam)
+  if outcome is none {
+    outcome = semaphore.with_permit(
+      SlowLane,
+      () => advance_within(max_cpu, stream, beam),
+    ) catch tasks.CancelReason(_) {
+      fail listener.EndReason.aborted
+    }
+  }
+
+  (advanced, text) = outcome else return "error the beam took too long\n"
+  stream = advanced
+  text
+}
+
+// Works on a helper thread, and returns none if time runs out. The listener's limit on each time
+// slice doesn't reach that thread, so the work has its own.
+fn advance_within(cpu: Duration, stream: Stream, beam: Beam) -> (Stream, Text)? {
+  claim if succeeds and result is some((advanced, text)) {
+    answers(text, stream, advanced, beam)
+      and if text.starts_with("error") { identical(advanced, stream) }
+  }
+
   outcome = tasks.isolated(
-    limits: tasks.Limits { cpu: :total(max_cpu) },
+    limits: tasks.Limits { cpu: :total(cpu) },
     () => cores.compute(() => advance(copy stream, beam)),
   ) catch stop {
-    if stop.reason is :cpu { return "error the beam took too long\n" }
+    if stop.reason is :cpu { return none }
     fail listener.EndReason.stopped(stop.reason)
   }
 
-  (advanced, text) = outcome else fail listener.EndReason.aborted  // The connection was canceled.
-  stream = advanced
-  text
+  if outcome is none { fail listener.EndReason.aborted }  // The connection was canceled.
+  outcome
 }
 
 fn advance(take stream: Stream, beam: Beam) -> (Stream, Text) {

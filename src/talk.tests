@@ -1,8 +1,9 @@
 import sim
 import ./helpers { beam_of, west_wind }
 
-test "a beam that takes too long is refused, and changes nothing" {
-  sim.allow_panics(2)  // The limit stops the helper thread, and then the task that waits for it.
+test "a beam that takes too long is refused, and changes nothing"
+    with SlowLane = semaphore.Semaphore.new(1) {
+  sim.allow_panics(4)  // Each limit stops the helper thread, and then the task that waits for it.
   var stream = Stream()
   stream.set_profile(west_wind(0))
   before = stream
