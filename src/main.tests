@@ -209,6 +209,17 @@ test "a radar may pause for up to 15 minutes" with scenarios {
   })
 }
 
+test "half a line is given a minute" with scenarios {
+  with_server(() => {
+    start("a")
+    expect send("a", "beam az=90") == ""
+    wait(55s)
+    expect send("a", "") == ""
+    wait(5s)
+    expect send("a", "") == "error silent for too long\n"
+  })
+}
+
 test "a shutdown doesn't wait for an idle client" with scenarios {
   with_server(() => {
     start("a")

@@ -65,3 +65,13 @@ test "a wind or a beam is read or refused whatever is in it, and is never an unk
   expect request is some(:wind(_) | :beam(_))
   expect line.is_ascii()
 }
+
+test "any two levels are read as they were written, if they rise" (low: Level, high: Level) {
+  words = [low, high].map(level => "{level.height}:{level.from}:{level.strength}")
+  line = "wind {words.join(" ")}"
+  if low.height < high.height {
+    expect parse(line) == some(:wind(Profile { levels: [low, high] }))
+  } else {
+    expect refusal(line) == "each level must be higher than the one before"
+  }
+}

@@ -1,3 +1,4 @@
+import random
 import ./beam { Bearing }
 import ./helpers { beam_of, west_wind }
 
@@ -56,4 +57,45 @@ test "a note on a flagged value isn't sure" {
   var beam = trusted(91, "15 15")
   beam.cells[1] = :flagged(15)
   expect notes(beam, trusted(90, "-15 -15"), west_wind(0)).map(n => n.is_sure) == [true, false]
+}
+
+fn draw_cells(edit rng: random.Rng) -> List<Cell> {
+  List.filled_by(30, _ => {
+    speed: Speed = Number(5 * rng.between(-5, 10))
+    match rng.below(6) {
+      0 => Cell.empty
+      1 => Cell.flagged(speed)
+      else => Cell.trusted(speed, :low)
+    }
+  })
+}
+
+test "each opposing pair is in one true note, and a note has no other pairs" (seed: u32) {
+  var rng = random.new(seed)
+  left = Unfolded { aim: beam_of(89, "").aim, cells: draw_cells(edit rng) }
+  right = Unfolded { aim: beam_of(90, "").aim, cells: draw_cells(edit rng) }
+  found = notes(right, left, west_wind(30))
+  kind = each(Kind.all)
+  back = if kind is :converging | :diverging { 1 } else { 0 }
+  sign = if kind is :counterclockwise | :diverging { 1 } else { -1 }
+
+  var shown_pairs = List<Note>()
+  for at in back..right.cells.size {
+    (other, cell) = (if back == 1 { right.cells[at - 1] } else { left.cells[at] }, right.cells[at])
+    covering = found.filter(note => note.kind == kind and note.first + back <= at <= note.last)
+    if other.speed() is some(from)
+        and cell.speed() is some(to)
+        and (to - from) * sign >= 20
+        and [Number(0), Number(30)].any(wind => min(from, to) < wind < max(from, to)) {
+      expect covering.size == 1
+      note = covering[0]
+      expect note.is_sure == not (other is :flagged(_) or cell is :flagged(_))
+      expect (to - from).abs() <= (note.to - note.from).abs()
+      if (note.from, note.to) == (from, to) { shown_pairs.push(note) }
+    } else {
+      expect covering.is_empty()
+    }
+  }
+
+  expect found.all(note => note.kind != kind or shown_pairs.has(note))
 }
