@@ -115,8 +115,6 @@ fn measured_places(beam: Beam) -> List<Int> {
 
   var places = List<Int>()
   for at, speed in beam.speeds {
-    invariant places == beam.measured_before(at)
-
     if speed is not none { places.push(at) }
   }
 

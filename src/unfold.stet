@@ -101,6 +101,8 @@ pub fn unfold(beam: Beam, profile: Profile, history: History) -> List<Cell> {
 
     cells = judge(rest, profile, neighbors)
     if cells.any(cell => cell is :flagged(_)) {
+      // A plain beam would have been all trusted in the first round.
+      prove every choice: Choice { not is_plain(choice.folds, rest, profile, neighbors) }
       rest = without_flagged(rest, cells)
       continue
     }
