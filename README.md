@@ -69,6 +69,8 @@ A beam of 4096 cells takes 3 to 30 ms. A contrived one can take seconds. So a be
 
 Some winds can't be told from their wraps. An echo with no trusted neighbors is placed by the profile, so if that is off by more than 4/3 of the limit, the echo can be a whole fold wrong, and later beams will agree with it.
 
+The same can happen with a good profile. If a whole echo's wind changes by more than 4/3 of the limit from one beam to the next, as when a rotation fills a small echo, that's taken for a wrap. Such a change across a gap can be too, and so can a handful of lone random cells that happen to line up. The rest of that echo then comes back a whole fold wrong, marked `H`, until it ends or you send `reset`. So `H` says that the beams agree, and not that they're right.
+
 The rule for short runs has limits too. A steep stretch of more than 16 cells, one that has a gap in it or reaches the end of the beam, or one with a real step of the limit or more, may be a guess. It can come back a whole fold wrong, even marked `H`, and with `sure` notes on winds that don't exist. A step is steep from about two thirds of the limit, and flagged cells in or beside the stretch count toward the 16. A short run is also only as right as the cells at its ends.
 
 ## What's proved and what's tested
@@ -84,6 +86,7 @@ Proved, from the line that you send to the text of its reply:
 Proved of what's trusted and what's flagged:
 - A smooth beam whose evidence all agrees comes back trusted, with that reading. Smooth means that touching cells differ by at most 0.3 of the limit, and none is beyond 200 m/s. If it has an echo of one or two cells that the profile doesn't back, the steps across its gaps have to be that small too. The evidence agrees if each cell's reading is backed by the profile, an earlier beam or the measured cell before it, and none of those backs another.
 - A trusted cell is marked `H` exactly when an earlier beam backs its speed, and none backs another reading.
+- An earlier beam never backs a reading if its own trusted speed at that distance backs another.
 - Each of those three witnesses has a say in the weighing for just the reading that it backs. The cell before has none from more than 800 cells away, and values that were taken for noise take no part.
 - The weighing settles a reading exactly when it wins among all choices of folds for the whole beam, and wins again with all that lost counted twice. So it's never settled against a rival with half its support, unless the cells beside it make up the difference.
 - A value that's taken for noise, or isn't settled when the whole beam is first weighed, comes back flagged.
@@ -93,10 +96,11 @@ Proved of what's trusted and what's flagged:
 
 Those proofs take these as given, and they're only tested:
 - How much each witness weighs, and which values of a beam that isn't smooth are noise.
+- When an earlier beam speaks by its median and when by its nearest speed, and which is nearest to an empty cell.
 - Reading a `wind` line, the wind that the profile predicts for a cell, how far out a cell is, and which earlier beams point near enough to count.
 
 Also only tested:
-- That the right fold is chosen and small rotations survive, on made-up storms whose true winds are known. It hasn't been tried on a real radar's data. Of 200 drawn tornadoes, at limits from 12 to 35 with up to 2 m/s of noise, 165 have no true step as large as the limit. None of those is trusted with a wrong speed, and 125 keep both their peaks unflagged. In the other 35, any wrong speed is within 1 km of the center's range.
+- That the right fold is chosen and small rotations survive, on made-up storms whose true winds are known. It hasn't been tried on a real radar's data. Of 200 drawn tornadoes, at limits from 12 to 35 with up to 2 m/s of noise, 165 have no true step as large as the limit. None of those is trusted with a wrong speed, and 130 keep both their peaks unflagged. In the other 35, any wrong speed is within 1 km of the center's range.
 - That a short run is restored where it can be, and not just flagged. Of 3,000 wild cores of up to 16 cells, 1,132 are restored in full. In 123, flags stretch the run beyond 16 cells, and 2 of those are trusted with a wrong speed.
 - That speckle seldom leads an echo astray. Of 300 scans with 5% to 70% of the clear air filled at random, 3 trust a wrong speed in the echo.
 - That a whole stream comes out the same if its flagged cells are sent empty.

@@ -161,7 +161,7 @@ test "tornadoes of all kinds survive, at any limit and in noise" {
     if score.kept == score.real { whole += 1 }
   }
 
-  // Flagging a core hides it too. Today 125 keep both their peaks, and 790 cells are flagged.
+  // Flagging a core hides it too. Today 130 keep both their peaks, and 739 cells are flagged.
   expect readable == 165
   expect whole >= 115
   expect flagged <= 900
