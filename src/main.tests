@@ -74,6 +74,70 @@ test "a wrapped rotation is restored and noted, where an ambiguous one is left a
   })
 }
 
+// Sends beams a degree apart on a new connection, and returns the reply to each.
+fn sweep(connection: Str, beams: [Text], wind: Str = "0:0:0") -> List<Text> {
+  expect send(connection, "wind {wind}\n") == "ok\n"
+  var replies = List<Text>()
+  for turn, cells in beams {
+    line = "beam az={90 + turn} el=0 start=20000 step=250 limit=25 {cells}\n"
+    replies.push(send(connection, line))
+  }
+
+  replies
+}
+
+fn equal_cells(size: Size, speed: Int) -> Text { List.filled(size, "{speed}").join(" ") }
+
+const small_rotation: List<Text> = [
+  "-12 -18 -20 -18 -12",
+  "12 18 20 18 12",
+  "6 9 10 9 6",
+  "2 3 3 3 2",
+  "0 0 0 0 0",
+]
+
+test "a rotation that fills a small echo is flagged and noted, and the calm after it is calm"
+    with scenarios {
+  with_server(() => {
+    note = "note counterclockwise first=0 last=4 from=-20 to=20 unsure\n"
+    expect sweep("a", small_rotation) == [
+      answer(90, small_rotation[0], "LLLLL"),
+      answer(91, small_rotation[1], "?????", note),
+      answer(92, small_rotation[2], "LLLLL"),
+      answer(93, small_rotation[3], "HHHHH"),
+      answer(94, small_rotation[4], "HHHHH"),
+    ]
+  })
+}
+
+test "a calm echo elsewhere in the beam doesn't vouch for one that's adrift" with scenarios {
+  with_server(() => {
+    beams = small_rotation.map(cells => "0 0 0 {". ".repeat(100)}{cells}")
+    gap = ".".repeat(100)
+    note = "note counterclockwise first=103 last=107 from=-20 to=20 unsure\n"
+    expect sweep("a", beams) == [
+      answer(90, beams[0], "LLL{gap}LLLLL"),
+      answer(91, beams[1], "HHH{gap}?????", note),
+      answer(92, beams[2], "HHH{gap}LLLLL"),
+      answer(93, beams[3], "HHH{gap}HHHHH"),
+      answer(94, beams[4], "HHH{gap}HHHHH"),
+    ]
+  })
+}
+
+test "a wrong guess in a wide echo ends once it's adrift" with scenarios {
+  with_server(() => {
+    replies = sweep("a", [-15, 20, 9, 3, 0].map(speed => equal_cells(20, speed)))
+    note = "note counterclockwise first=0 last=19 from=-30 to=9 unsure\n"
+    expect replies[1..] == [
+      answer(91, equal_cells(20, -30), "H".repeat(20)),
+      answer(92, equal_cells(20, 9), "?".repeat(20), note),
+      answer(93, equal_cells(20, 3), "L".repeat(20)),
+      answer(94, equal_cells(20, 0), "H".repeat(20)),
+    ]
+  })
+}
+
 test "the README's example gets its answer" with scenarios {
   with_server(() => {
     lines = """
