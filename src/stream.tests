@@ -187,6 +187,18 @@ test "a small couplet that was never wrapped is never changed" {
   }
 }
 
+// With no wind around it to hold it, such an echo may be flagged. But it mustn't be turned around.
+test "a small echo that never wrapped is never changed, however its wind swings" (seed: u32) {
+  var rng = random.new(seed), stream = stream_in(west_wind(0))
+  (limit, size) = (rng.between(8, 35), rng.between(1, 16))
+  for turn in 0..8 {
+    wind = rng.between(2 - limit, limit - 2)
+    cells = List.filled_by(size, _ => "{wind + rng.between(-1, 1)}").join(" ")
+    beam = beam_of(Number(90 + turn), cells, Number(limit))
+    expect stream.answer(beam).cells.map(cell => cell.speed()) == beam.speeds
+  }
+}
+
 test "the limit may change from beam to beam" {
   var stream = stream_in(west_wind(40))
   limits: List<Limit> = [25, 8.3, 30, 12]

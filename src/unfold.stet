@@ -1,6 +1,7 @@
 // Decides what each value of a beam really was.
 import ./ballot { Choice }
 import ./beam { Beam, Cell, Limit, Number, Speed, folded, is_restored, max_speed }
+import ./echoes { has_echo_adrift }
 import ./evidence
 import ./history { History, Trace }
 import ./noise
@@ -53,6 +54,7 @@ pub fn unfold(beam: Beam, profile: Profile, history: History) -> List<Cell> {
   claim terminates
   claim is_faithful(result, beam)
   claim keeps_short_runs(result, beam)
+  claim not has_echo_adrift(result, beam, profile)
   claim every at, cell in result { is_marked_truly(cell, beam, at, history.near(beam.aim)) }
 
   // A beam whose evidence all agrees comes back trusted, with that reading.

@@ -1,0 +1,40 @@
+// Holds each echo to the profile.
+//
+// Earlier beams outweigh the profile, so one wrong guess could carry an echo a whole fold away for
+// as long as it lasts. If all of an echo is far from the profile, nothing says which is right.
+import ./beam { Beam, Cell }
+import ./profile { Profile }
+
+spec fn is_trusted(cells: [Cell], at: Int) -> Bool {
+  0 <= at < cells.size and cells[at] is :trusted(_, _)
+}
+
+// The 9 cells from `start` on are empty, flagged or outside the beam.
+spec fn is_gap(cells: [Cell], start: Int) -> Bool {
+  every at in start..start + 9 { not is_trusted(cells, at) }
+}
+
+// An echo runs from one trusted cell to another, with a gap on each side and none inside.
+spec fn is_echo(cells: [Cell], first: Int, last: Int) -> Bool {
+  first <= last
+    and is_trusted(cells, first)
+    and is_trusted(cells, last)
+    and is_gap(cells, first - 9)
+    and is_gap(cells, last + 1)
+    and every start in first..last { not is_gap(cells, start) }
+}
+
+// All of an echo's speeds are more than 4/3 of the limit from the profile's wind. If it spans at
+// most 16 cells, more than the limit is enough.
+spec fn is_adrift(cells: [Cell], first: Int, last: Int, beam: Beam, profile: Profile) -> Bool {
+  is_echo(cells, first, last) and every at in first..=last {
+    if cells[at] is :trusted(speed, _) {
+      distance = (speed.units - profile.speed_at(beam.aim, at).units).abs()
+      3 * distance > 4 * beam.limit.units or (last - first < 16 and distance > beam.limit.units)
+    }
+  }
+}
+
+pub spec fn has_echo_adrift(cells: [Cell], beam: Beam, profile: Profile) -> Bool {
+  any first in 0..cells.size, last in 0..cells.size { is_adrift(cells, first, last, beam, profile) }
+}
