@@ -5,6 +5,9 @@
 import ./beam { Beam, Cell }
 import ./profile { Profile }
 
+const max_hole = 8  // More empty or flagged cells in a row than this part two echoes.
+const max_small_span = 16
+
 spec fn is_trusted(cells: [Cell], at: Int) -> Bool {
   0 <= at < cells.size and cells[at] is :trusted(_, _)
 }
@@ -37,4 +40,50 @@ spec fn is_adrift(cells: [Cell], first: Int, last: Int, beam: Beam, profile: Pro
 
 pub spec fn has_echo_adrift(cells: [Cell], beam: Beam, profile: Profile) -> Bool {
   any first in 0..cells.size, last in 0..cells.size { is_adrift(cells, first, last, beam, profile) }
+}
+
+// Flags the cells of each echo that's adrift, as they were sent.
+pub fn flag_adrift(beam: Beam, cells: [Cell], profile: Profile) -> List<Cell> {
+  require cells.size == beam.speeds.size
+
+  var checked = copy cells
+  for first in 0..cells.size {
+    last = end_of_echo(cells, first) else continue
+    if is_anchored(cells, first, last, beam, profile) { continue }
+    for at in first..last + 1 {
+      if cells[at] is :trusted(_, _) {
+        checked[at] = :flagged(beam.speeds[at] else panic("a trusted cell was measured"))
+      }
+    }
+  }
+
+  checked
+}
+
+// Returns the last cell of the echo that starts at `first`, or none if no echo starts there.
+fn end_of_echo(cells: [Cell], first: Size) -> Size? {
+  if cells[first] is not :trusted(_, _) { return none }
+  for at in reverse max(first - max_hole - 1, 0)..first {
+    if cells[at] is :trusted(_, _) { return none }
+  }
+
+  var last = first
+  for at in first + 1..cells.size {
+    if at - last - 1 > max_hole { break }
+    if cells[at] is :trusted(_, _) { last = at }
+  }
+
+  last
+}
+
+// One speed that's near enough to the profile's wind keeps the whole echo.
+fn is_anchored(cells: [Cell], first: Size, last: Size, beam: Beam, profile: Profile) -> Bool {
+  thirds = if last - first + 1 <= max_small_span { 3 } else { 4 }
+  for at in first..last + 1 {
+    speed = cells[at].trusted_speed() else continue
+    distance = (speed.units - profile.speed_at(beam.aim, at).units).abs()
+    if 3 * distance <= thirds * beam.limit.units { return true }
+  }
+
+  false
 }

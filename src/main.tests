@@ -46,11 +46,13 @@ test "earlier beams correct a later one, through errors and profiles, until a re
     with scenarios {
   with_server(() => {
     start("a", west_wind: 40)
-    expect send("a", beam_line(90, "-10")) == answer(90, "40", "L")
+    expect send("a", beam_line(90, "-11 . -11")) == answer(90, "39 . 39", "L.L")
     start("a")
     for _ in 0..3 { expect send("a", beam_line(90, "0 x")).starts_with("error ") }
-    expect send("a", beam_line(91, "-9")) == answer(91, "41", "H")
-    expect send("a", "reset\n" + beam_line(92, "-9")) == "ok\n" + answer(92, "-9", "L")
+
+    // The 23 keeps the echo from being adrift, and is too far from 41 to back it.
+    expect send("a", beam_line(91, "23 . -9")) == answer(91, "23 . 41", "H.H")
+    expect send("a", "reset\n" + beam_line(92, "23 . -9")) == "ok\n" + answer(92, "23 . -9", "?.L")
   })
 }
 
@@ -66,7 +68,7 @@ test "a wrapped rotation is restored and noted, where an ambiguous one is left a
       "note counterclockwise first=2 last=4 from=-12 to=36 sure\n",
     )
 
-    start("b")
+    start("b", west_wind: 4)
     _ = send("b", beam_line(90, ". 22 ."))
     expect send("b", beam_line(91, ". -22 ."))
       == answer(91, ". -22 .", ".?.", "note clockwise first=1 last=1 from=22 to=-22 unsure\n")

@@ -57,10 +57,13 @@ pub fn unfold(beam: Beam, profile: Profile, history: History) -> List<Cell> {
   claim not has_echo_adrift(result, beam, profile)
   claim every at, cell in result { is_marked_truly(cell, beam, at, history.near(beam.aim)) }
 
-  // A beam whose evidence all agrees comes back trusted, with that reading.
+  // A beam whose evidence all agrees comes back trusted with that reading, unless that very reading
+  // has an echo adrift.
+  spec reading = weigh(beam, beam, profile, history.near(beam.aim))
   claim every choice: Choice {
     if is_plain(choice.folds, beam, profile, history.near(beam.aim)) {
       is_restored(result, beam, choice.folds)
+        or (is_restored(reading, beam, choice.folds) and has_echo_adrift(reading, beam, profile))
     }
   }
 
@@ -82,9 +85,21 @@ pub fn unfold(beam: Beam, profile: Profile, history: History) -> List<Cell> {
   neighbors = history.near(beam.aim)
   prove identical(neighbors, history.near(beam.aim))
 
+  // Only a finished reading is held to the profile, since an echo may look adrift in an early round
+  // and not in the last. One that's adrift has had a say, so the rest are weighed again without it.
+  var rest = beam
+  loop {
+    cells = weigh(beam, rest, profile, neighbors)
+    checked = echoes.flag_adrift(beam, cells, profile)
+    if checked == cells { return cells }
+    rest = without_flagged(beam, checked)
+  }
+}
+
+// Reads the values that are left in `rest`, and flags the beam's others.
+fn weigh(beam: Beam, take rest: Beam, profile: Profile, neighbors: [Trace]) -> List<Cell> {
   // A value that ends up flagged has had a say in its round. So the rest are judged again without
   // it, until a round flags nothing. Only that round's corrections are used.
-  var rest = beam
   loop {
     decreases rest.speeds.count(speed => speed is not none)
     invariant rest.aim == beam.aim and rest.limit == beam.limit
@@ -116,14 +131,6 @@ pub fn unfold(beam: Beam, profile: Profile, history: History) -> List<Cell> {
     checked = runs.flag_strays(beam, marked)
     if checked == marked {
       prove identical(without_flagged(beam, marked), rest)
-      prove every choice: Choice {
-        if is_plain(choice.folds, beam, profile, history.near(beam.aim)) {
-          is_restored(marked, beam, choice.folds)
-        }
-      } by {
-        prove is_plain(choice.folds, beam, profile, neighbors)
-      }
-
       return marked
     }
 

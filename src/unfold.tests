@@ -19,8 +19,8 @@ test "a wind that grows along the beam is followed far from the profile" {
 }
 
 test "a link fades across a gap, until it's gone" {
-  expect alone("15 24 {". ".repeat(each(8, 9, 799))}-24", 0).ends_with(" 26")
-  expect alone("15 24 {". ".repeat(800)}-24", 0).ends_with(" -24?")
+  expect alone("15 24 {". ".repeat(each(8, 9, 799))}-24", 5).ends_with(" 26")
+  expect alone("15 24 {". ".repeat(800)}-24", 5).ends_with(" -24?")
 }
 
 test "a link across a gap allows for the profile's change with height" {
@@ -53,17 +53,19 @@ fn after(winds: [Speed], cells: Str) -> List<Cell> {
   unfold(beam, west_wind(0), history)
 }
 
+// In these three tests, the 22 keeps the echo from being adrift. It's too far from any reading of
+// the next cell to have a say in it.
 test "earlier beams outweigh the rough profile" {
-  expect after([38], "-10 . -9") == [:trusted(40, :high), :empty, :trusted(41, :high)]
+  expect after([38], "22 . -10 . -9")[2..] == [:trusted(40, :high), :empty, :trusted(41, :high)]
 }
 
 test "earlier beams that disagree leave a value alone and flagged" {
-  expect shown(after([38, -8], "-10 . -9")) == "-10? . -9?"
-  expect shown(after([38, 38, -8], "-10 . -9")) == "-10? . -9?"
+  expect shown(after([38, -8], "22 . -10 . -9")) == "22 . -10? . -9?"
+  expect shown(after([38, 38, -8], "22 . -10 . -9")) == "22 . -10? . -9?"
 }
 
 test "a faint dissent only lowers the confidence" {
-  expect after([40, 40, 2], "-10") == [:trusted(40, :low)]
+  expect after([38, 38, 2], "22 . -10")[2..] == [:trusted(40, :low)]
 }
 
 test "a small dip that joins the wind around it isn't taken for a wrap" {
