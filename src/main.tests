@@ -140,6 +140,45 @@ test "a wrong guess in a wide echo ends once it's adrift" with scenarios {
   })
 }
 
+test "one speed that's just the limit from the profile keeps a small echo" with scenarios {
+  with_server(() => {
+    expect sweep("a", ["12 12 12", "22 22 22", "-25 -24 -23"])[2] == answer(92, "25 26 27", "HHH")
+    expect sweep("b", ["12 12 12", "22 22 22", "-24 -24 -23"])[2]
+      == answer(92, "-24 -24 -23", "???", "note clockwise first=0 last=2 from=22 to=-24 unsure\n")
+  })
+}
+
+test "an echo of more than 16 cells may be up to 4/3 of the limit from the profile" with scenarios {
+  (size, sent, restored) =
+    each<(Size, Int, Int?)>((17, -20, 30), (16, -20, none), (17, -17, 33), (17, -16, none))
+  expected = if restored is some(speed) {
+    answer(92, equal_cells(size, speed), "H".repeat(size))
+  } else {
+    note = "note clockwise first=0 last={size - 1} from=22 to={sent} unsure\n"
+    answer(92, equal_cells(size, sent), "?".repeat(size), note)
+  }
+
+  with_server(() => {
+    expect sweep("a", [12, 22, sent].map(speed => equal_cells(size, speed)))[2] == expected
+  })
+}
+
+test "nine empty cells part two echoes, and eight don't" with scenarios {
+  with_server(() => {
+    near = "0 6 12 18 24{" .".repeat(8)}"
+    expect sweep("a", ["{near} -20 -20 -20"]) == [answer(90, "{near} 30 30 30", "LLLLL........LLL")]
+    expect sweep("b", ["{near} . -20 -20 -20"])
+      == [answer(90, "{near} . -20 -20 -20", "LLLLL.........???")]
+  })
+}
+
+test "a small echo in a gale is restored if the profile has the gale too" with scenarios {
+  with_server(() => {
+    expect sweep("a", ["-10 -9 -8", "-9 -8 -7"], wind: "0:270:40")
+      == [answer(90, "40 41 42", "LLL"), answer(91, "41 42 43", "HHH")]
+  })
+}
+
 test "the README's example gets its answer" with scenarios {
   with_server(() => {
     lines = """

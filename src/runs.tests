@@ -1,21 +1,4 @@
-import ./beam { Number, Speed }
-import ./helpers { beam_of, shown }
-
-// Takes cells as `shown` writes them, and the beam that a radar with a limit of 25 sent for them.
-fn judged(words: Str) -> (Beam, List<Cell>) {
-  var beam = beam_of(90, words.replace("?", "")), cells = List<Cell>()
-  for at, word in words.words().list() {
-    speed: Speed = beam.speeds[at] else {
-      cells.push(:empty)
-      continue
-    }
-
-    cells.push(if word.ends_with("?") { :flagged(speed) } else { :trusted(speed, :low) })
-    beam.speeds[at] = Number.units((speed + 25).units.floor_mod(50_000_000) - 25_000_000)
-  }
-
-  (beam, cells)
-}
+import ./helpers { judged, shown }
 
 fn flagged(words: Str) -> Text {
   (beam, cells) = judged(words)

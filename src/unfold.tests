@@ -86,6 +86,23 @@ test "flagged values in a run can get the rest of it flagged, but never correcte
   expect alone("{calm}-24 2 2 2 {calm}", 0) == "{calm}-24? 2 2 2 {calm}".trim()
 }
 
+const gap = ". . . . . . . . ."  // This is just enough to part two echoes.
+
+// Only the 30s back the last echo, as 22 or as 25.
+test "an echo that's adrift has no say in the next one" {
+  last = each("22", "-25")
+  expect alone("0 6 12 18 24 {gap} -20 -20 {". ".repeat(799)}{last}", 0)
+    == "0 6 12 18 24 {gap} -20? -20? {". ".repeat(799)}{last}?"
+}
+
+// The last echo is 10 as long as the 26 leads it. Without that, the 45 makes it 60.
+test "an echo that goes adrift once another is flagged is flagged too" {
+  beam = beam_of(90, "0 0 0 3 10 17 24 -19 -12 -5 {gap} -10 -17 -24 {gap} 10")
+  near = "0 0 0 3 10 17 24 31 38 45 {gap}"
+  expect shown(weigh(beam, beam, west_wind(0), [])) == "{near} 40 33 26 {gap} 10"
+  expect shown(unfold(beam, west_wind(0), History())) == "{near} -10? -17? -24? {gap} 10?"
+}
+
 // A drifting wind, with gaps, noise and jumps, as the radar would wrap it.
 fn rough_beam(edit rng: random.Rng, azimuth: Int, limit: Limit) -> Beam {
   var wind = rng.between(-20, 20), beam = beam_of(Number(azimuth), "", limit)
