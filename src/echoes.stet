@@ -42,15 +42,56 @@ pub spec fn has_echo_adrift(cells: [Cell], beam: Beam, profile: Profile) -> Bool
   any first in 0..cells.size, last in 0..cells.size { is_adrift(cells, first, last, beam, profile) }
 }
 
+// No cell of an echo that's adrift in `cells` is still trusted in `checked`.
+pub spec fn drops_echoes_adrift(
+  checked: [Cell],
+  cells: [Cell],
+  beam: Beam,
+  profile: Profile,
+) -> Bool {
+  every first in 0..cells.size, last in 0..cells.size {
+    if is_adrift(cells, first, last, beam, profile) {
+      every at in first..=last { not is_trusted(checked, at) }
+    }
+  }
+}
+
+// Each cell is the same, or else was trusted and is now flagged as it was sent.
+spec fn only_flags(checked: [Cell], cells: [Cell], beam: Beam) -> Bool {
+  checked.size == cells.size == beam.speeds.size and every at in 0..cells.size {
+    checked[at] == cells[at]
+      or (is_trusted(cells, at) and checked[at] is :flagged(sent) and beam.speeds[at] == some(sent))
+  }
+}
+
 // Flags the cells of each echo that's adrift, as they were sent.
 pub fn flag_adrift(beam: Beam, cells: [Cell], profile: Profile) -> List<Cell> {
   require cells.size == beam.speeds.size
 
+  claim only_flags(result, cells, beam)
+  claim drops_echoes_adrift(result, cells, beam, profile)
+  claim (result == cells) == not has_echo_adrift(cells, beam, profile)
+
   var checked = copy cells
   for first in 0..cells.size {
+    invariant only_flags(checked, cells, beam)
+    invariant checked == cells or has_echo_adrift(cells, beam, profile)
+    invariant every start in 0..first, end in 0..cells.size {
+      if is_adrift(cells, start, end, beam, profile) {
+        every at in start..=end { not is_trusted(checked, at) }
+      }
+    }
+
     last = end_of_echo(cells, first) else continue
     if is_anchored(cells, first, last, beam, profile) { continue }
+    prove is_adrift(cells, first, last, beam, profile)
+    spec before = checked
     for at in first..last + 1 {
+      invariant only_flags(checked, cells, beam)
+      invariant every cell in 0..cells.size {
+        is_trusted(checked, cell) == (is_trusted(before, cell) and not first <= cell < at)
+      }
+
       if cells[at] is :trusted(_, _) {
         checked[at] = :flagged(beam.speeds[at] else panic("a trusted cell was measured"))
       }
@@ -62,6 +103,11 @@ pub fn flag_adrift(beam: Beam, cells: [Cell], profile: Profile) -> List<Cell> {
 
 // Returns the last cell of the echo that starts at `first`, or none if no echo starts there.
 fn end_of_echo(cells: [Cell], first: Size) -> Size? {
+  claim if result is some(last) { is_echo(cells, first, last) }
+  claim every end in 0..cells.size {
+    if is_echo(cells, first, end) { result == some(end) }
+  }
+
   if cells[first] is not :trusted(_, _) { return none }
   for at in reverse max(first - max_hole - 1, 0)..first {
     if cells[at] is :trusted(_, _) { return none }
@@ -69,6 +115,10 @@ fn end_of_echo(cells: [Cell], first: Size) -> Size? {
 
   var last = first
   for at in first + 1..cells.size {
+    invariant first <= last < at and is_trusted(cells, last)
+    invariant every hole in last + 1..at { not is_trusted(cells, hole) }
+    invariant every start in first..=last { not is_gap(cells, start) }
+
     if at - last - 1 > max_hole { break }
     if cells[at] is :trusted(_, _) { last = at }
   }
@@ -78,6 +128,10 @@ fn end_of_echo(cells: [Cell], first: Size) -> Size? {
 
 // One speed that's near enough to the profile's wind keeps the whole echo.
 fn is_anchored(cells: [Cell], first: Size, last: Size, beam: Beam, profile: Profile) -> Bool {
+  claim if is_echo(cells, first, last) {
+    result == not is_adrift(cells, first, last, beam, profile)
+  }
+
   thirds = if last - first + 1 <= max_small_span { 3 } else { 4 }
   for at in first..last + 1 {
     speed = cells[at].trusted_speed() else continue

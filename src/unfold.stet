@@ -51,15 +51,21 @@ spec fn is_possible(sent: Speed, fold: Int, limit: Limit) -> Bool {
 }
 
 pub fn unfold(beam: Beam, profile: Profile, history: History) -> List<Cell> {
+  // This is the beam as it's read before its echoes are held to the profile.
+  spec reading = weigh(beam, beam, profile, history.near(beam.aim))
+
   claim terminates
   claim is_faithful(result, beam)
   claim keeps_short_runs(result, beam)
   claim not has_echo_adrift(result, beam, profile)
   claim every at, cell in result { is_marked_truly(cell, beam, at, history.near(beam.aim)) }
 
+  // An echo that's adrift is flagged, and a reading that has none loses nothing.
+  claim echoes.drops_echoes_adrift(result, reading, beam, profile)
+  claim has_echo_adrift(reading, beam, profile) or result == reading
+
   // A beam whose evidence all agrees comes back trusted with that reading, unless that very reading
   // has an echo adrift.
-  spec reading = weigh(beam, beam, profile, history.near(beam.aim))
   claim every choice: Choice {
     if is_plain(choice.folds, beam, profile, history.near(beam.aim)) {
       is_restored(result, beam, choice.folds)
@@ -87,33 +93,90 @@ pub fn unfold(beam: Beam, profile: Profile, history: History) -> List<Cell> {
 
   // Only a finished reading is held to the profile, since an echo may look adrift in an early round
   // and not in the last. One that's adrift has had a say, so the rest are weighed again without it.
-  var rest = beam
+  var cells = weigh(beam, beam, profile, neighbors)
+  spec first = cells
   loop {
-    cells = weigh(beam, rest, profile, neighbors)
+    decreases count_trusted(cells)
+    invariant is_weighed(cells, beam, neighbors)
+    invariant every at, cell in judge(without_flagged(beam, cells), profile, neighbors) {
+      cell == if cells[at] is :flagged(_) { :empty } else { cells[at] }
+    }
+
+    invariant every at in 0..cells.size {
+      cells[at] is not :trusted(_, _) or first[at] is :trusted(_, _)
+    }
+
+    invariant identical(cells, first)
+      or (has_echo_adrift(first, beam, profile)
+        and echoes.drops_echoes_adrift(cells, first, beam, profile))
+
     checked = echoes.flag_adrift(beam, cells, profile)
     if checked == cells { return cells }
-    rest = without_flagged(beam, checked)
+    prove any at in 0..cells.size { cells[at] is :trusted(_, _) and checked[at] is :flagged(_) }
+    prove count_trusted(checked) < count_trusted(cells)
+    cells = weigh(beam, without_flagged(beam, checked), profile, neighbors)
+    prove every at in 0..cells.size {
+      cells[at] is not :trusted(_, _) or checked[at] is :trusted(_, _)
+    }
+
+    prove count_trusted(cells) <= count_trusted(checked)
   }
 }
 
-// Reads the values that are left in `rest`, and flags the beam's others.
-fn weigh(beam: Beam, take rest: Beam, profile: Profile, neighbors: [Trace]) -> List<Cell> {
+spec fn count_trusted(cells: [Cell]) -> Int { cells.count(cell => cell is :trusted(_, _)) }
+
+// This holds of any finished reading, whichever values were set aside before it.
+spec fn is_weighed(cells: [Cell], beam: Beam, neighbors: [Trace]) -> Bool {
+  is_faithful(cells, beam)
+    and keeps_short_runs(cells, beam)
+    and every at, cell in cells { is_marked_truly(cell, beam, at, neighbors) }
+}
+
+// Reads the values that are left in `kept`, and flags the beam's others.
+fn weigh(beam: Beam, kept: Beam, profile: Profile, neighbors: [Trace]) -> List<Cell> {
+  proved require kept.aim == beam.aim and kept.limit == beam.limit
+  proved require kept.speeds.size == beam.speeds.size
+  proved require every at, speed in kept.speeds { speed is none or speed == beam.speeds[at] }
+
+  claim terminates
+  claim is_weighed(result, beam, neighbors)
+  claim every at, speed in kept.speeds { speed is not none or result[at] is not :trusted(_, _) }
+  claim every choice: Choice {
+    if identical(kept, beam) and is_plain(choice.folds, beam, profile, neighbors) {
+      is_restored(result, beam, choice.folds)
+    }
+  }
+
+  claim every at, fold in settled_folds(kept, profile, neighbors) {
+    if fold is none { result[at] is not :trusted(_, _) }
+  }
+
+  claim every at, cell in judge(kept, profile, neighbors) {
+    if cell is :flagged(_) { result[at] is :flagged(_) }
+  }
+
+  claim every at, cell in judge(without_flagged(beam, result), profile, neighbors) {
+    cell == if result[at] is :flagged(_) { :empty } else { result[at] }
+  }
+
   // A value that ends up flagged has had a say in its round. So the rest are judged again without
   // it, until a round flags nothing. Only that round's corrections are used.
+  var rest = kept
   loop {
     decreases rest.speeds.count(speed => speed is not none)
     invariant rest.aim == beam.aim and rest.limit == beam.limit
     invariant rest.speeds.size == beam.speeds.size
-    invariant every at, speed in rest.speeds { speed is none or speed == beam.speeds[at] }
-    invariant identical(rest, beam) or every at, cell in judge(beam, profile, neighbors) {
+    invariant every at, speed in rest.speeds { speed is none or speed == kept.speeds[at] }
+    invariant identical(rest, kept) or every at, cell in judge(kept, profile, neighbors) {
       if cell is :flagged(_) { rest.speeds[at] is none }
     }
 
-    invariant identical(rest, beam) or every at, fold in settled_folds(beam, profile, neighbors) {
+    invariant identical(rest, kept) or every at, fold in settled_folds(kept, profile, neighbors) {
       if fold is none { rest.speeds[at] is none }
     }
 
-    invariant identical(rest, beam)
+    invariant identical(rest, kept)
+      or not identical(kept, beam)
       or every choice: Choice { not is_plain(choice.folds, beam, profile, neighbors) }
 
     cells = judge(rest, profile, neighbors)
@@ -131,6 +194,12 @@ fn weigh(beam: Beam, take rest: Beam, profile: Profile, neighbors: [Trace]) -> L
     checked = runs.flag_strays(beam, marked)
     if checked == marked {
       prove identical(without_flagged(beam, marked), rest)
+      prove every choice: Choice {
+        if identical(kept, beam) and is_plain(choice.folds, beam, profile, neighbors) {
+          identical(rest, beam) and is_restored(marked, beam, choice.folds)
+        }
+      }
+
       return marked
     }
 
@@ -162,12 +231,9 @@ proof fn last_round_stands(
     if is_plain(choice.folds, rest, profile, neighbors) { is_restored(cells, rest, choice.folds) }
   }
 
-  require identical(rest, beam)
-    or every choice: Choice { not is_plain(choice.folds, beam, profile, neighbors) }
-
   claim every at, cell in marked { is_marked_truly(cell, beam, at, neighbors) }
   claim every choice: Choice {
-    if is_plain(choice.folds, beam, profile, neighbors) {
+    if identical(rest, beam) and is_plain(choice.folds, beam, profile, neighbors) {
       is_restored(marked, beam, choice.folds) and runs.is_all_smooth(marked, beam)
     }
   }
