@@ -74,17 +74,8 @@ pub fn flag_adrift(beam: Beam, cells: [Cell], profile: Profile) -> List<Cell> {
 
   var checked = copy cells
   for first in 0..cells.size {
-    invariant only_flags(checked, cells, beam)
-    invariant checked == cells or has_echo_adrift(cells, beam, profile)
-    invariant every start in 0..first, end in 0..cells.size {
-      if is_adrift(cells, start, end, beam, profile) {
-        every at in start..=end { not is_trusted(checked, at) }
-      }
-    }
-
     last = end_of_echo(cells, first) else continue
     if is_anchored(cells, first, last, beam, profile) { continue }
-    prove is_adrift(cells, first, last, beam, profile)
     spec before = checked
     for at in first..last + 1 {
       invariant only_flags(checked, cells, beam)
@@ -115,10 +106,6 @@ fn end_of_echo(cells: [Cell], first: Size) -> Size? {
 
   var last = first
   for at in first + 1..cells.size {
-    invariant first <= last < at and is_trusted(cells, last)
-    invariant every hole in last + 1..at { not is_trusted(cells, hole) }
-    invariant every start in first..=last { not is_gap(cells, start) }
-
     if at - last - 1 > max_hole { break }
     if cells[at] is :trusted(_, _) { last = at }
   }

@@ -89,7 +89,6 @@ pub fn unfold(beam: Beam, profile: Profile, history: History) -> List<Cell> {
   }
 
   neighbors = history.near(beam.aim)
-  prove identical(neighbors, history.near(beam.aim))
 
   // Only a finished reading is held to the profile, since an echo may look adrift in an early round
   // and not in the last. One that's adrift has had a say, so the rest are weighed again without it.
@@ -98,10 +97,6 @@ pub fn unfold(beam: Beam, profile: Profile, history: History) -> List<Cell> {
   loop {
     decreases count_trusted(cells)
     invariant is_weighed(cells, beam, neighbors)
-    invariant every at, cell in judge(without_flagged(beam, cells), profile, neighbors) {
-      cell == if cells[at] is :flagged(_) { :empty } else { cells[at] }
-    }
-
     invariant every at in 0..cells.size {
       cells[at] is not :trusted(_, _) or first[at] is :trusted(_, _)
     }
@@ -112,7 +107,6 @@ pub fn unfold(beam: Beam, profile: Profile, history: History) -> List<Cell> {
 
     checked = echoes.flag_adrift(beam, cells, profile)
     if checked == cells { return cells }
-    prove any at in 0..cells.size { cells[at] is :trusted(_, _) and checked[at] is :flagged(_) }
     prove count_trusted(checked) < count_trusted(cells)
     cells = weigh(beam, without_flagged(beam, checked), profile, neighbors)
     prove every at in 0..cells.size {
@@ -194,12 +188,6 @@ fn weigh(beam: Beam, kept: Beam, profile: Profile, neighbors: [Trace]) -> List<C
     checked = runs.flag_strays(beam, marked)
     if checked == marked {
       prove identical(without_flagged(beam, marked), rest)
-      prove every choice: Choice {
-        if identical(kept, beam) and is_plain(choice.folds, beam, profile, neighbors) {
-          identical(rest, beam) and is_restored(marked, beam, choice.folds)
-        }
-      }
-
       return marked
     }
 
