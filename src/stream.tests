@@ -498,7 +498,7 @@ test "speckle of any thickness seldom leads an echo astray, or gets it flagged" 
     List.filled_by(50, seed => scan_in_clear_air(u32(seed), speckle))
   })
 
-  expect scores.count(score => score.wrong > 0) <= 6  // 3 today
+  expect scores.count(score => score.wrong > 0) <= 2  // 0 today
   expect 100 * scores.sum(score => score.flagged) < scores.sum(score => score.right)
 }
 
