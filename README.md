@@ -53,7 +53,7 @@ A wrong `wind` or `beam` gets `error REASON` and changes nothing. An unknown com
 |-|-|
 | `H` | trusted. An earlier beam backs it, and none backs another reading. |
 | `L` | trusted, but it rests on its own beam or the profile, or an earlier beam dissents. |
-| `?` | flagged, and left as it was sent. The evidence conflicts, or backs no reading. |
+| `?` | flagged, and left as it was sent. The evidence conflicts or backs no reading, or its echo is adrift from the profile. |
 | `.` | empty. |
 
 A wind backs a reading if it's within 0.666 of the limit of it. An earlier beam's wind at a distance is the median of its trusted speeds within 8 cells. If the nearest of those speeds is more than 0.666 of the limit from the median, it takes the median's place, but it can only back a value as it was sent.
@@ -65,11 +65,15 @@ Specks and random stretches are flagged first. So are scattered random cells, su
 
 A short run outranks all of that evidence. Take 1 to 16 touching cells, none empty, with a trusted cell touching each end. If they can be read so that every step from one end's speed to the other's is smaller than the limit, each comes back with that reading or flagged. That is what keeps a tornado's steep core. A cell that was weighed to another reading is restored, unless a flagged value lies in the way or two runs contradict each other. Then it's flagged.
 
+Last, each echo is held to the profile. An echo is a group of trusted cells, and more than 8 empty or flagged cells in a row part it from the next. It's *adrift* if every one of its speeds is more than 4/3 of the limit from the profile's wind at that cell. A small echo, which spans at most 16 cells from its first trusted cell to its last, is adrift if every one is more than the limit itself from it. One cell at the bound or nearer keeps the whole echo. The cells of an echo that's adrift come back flagged and as they were sent, and the rest of the beam is weighed again without them. So in a calm profile, a rotation that fills a small echo isn't taken for a wrap. One side of it is flagged, with an `unsure` note.
+
 A beam of 4096 cells takes 3 to 30 ms. A contrived one can take seconds. So a beam that needs more than 100 ms of processor time starts again in a slow lane, where such beams take turns and only hold each other up. Ordinary beams share the cores, with no quota for a client.
 
 Some winds can't be told from their wraps. An echo with no trusted neighbors is placed by the profile, so if that is off by more than 4/3 of the limit, the echo can be a whole fold wrong, and later beams will agree with it.
 
-The same can happen with a good profile. If a whole echo's wind changes by more than 4/3 of the limit from one beam to the next, as when a rotation fills a small echo, that's taken for a wrap. Such a change across a gap can be too, and so can a handful of lone random cells that happen to line up. The rest of that echo then comes back a whole fold wrong, marked `H`, until it ends or you send `reset`. So `H` says that the beams agree, and not that they're right.
+A real wind that's far enough from the profile to be adrift, all through its echo, is flagged even if the earlier beams had it right. Later beams may then place it a whole fold wrong. The remedy for both is to send a better profile.
+
+A wrong guess that isn't adrift can still stand, even with a good profile. If a whole echo's wind changes by more than 4/3 of the limit from one beam to the next, that's taken for a wrap. Such a change across a gap can be too, and so can a handful of lone random cells that happen to line up. The rest of that echo then comes back a whole fold wrong, marked `H`, until it goes adrift or ends, or you send `reset`. So `H` says that the beams agree, and not that they're right.
 
 The rule for short runs has limits too. A steep stretch of more than 16 cells, one that has a gap in it or reaches the end of the beam, or one with a real step of the limit or more, may be a guess. It can come back a whole fold wrong, even marked `H`, and with `sure` notes on winds that don't exist. A step is steep from about two thirds of the limit, and flagged cells in or beside the stretch count toward the 16. A short run is also only as right as the cells at its ends.
 
@@ -84,7 +88,8 @@ Proved, from the line that you send to the text of its reply:
 - A line that's answered with `error` leaves the profile and the remembered beams as they were.
 
 Proved of what's trusted and what's flagged:
-- A smooth beam whose evidence all agrees comes back trusted, with that reading. Smooth means that touching cells differ by at most 0.3 of the limit, and none is beyond 200 m/s. If it has an echo of one or two cells that the profile doesn't back, the steps across its gaps have to be that small too. The evidence agrees if each cell's reading is backed by the profile, an earlier beam or the measured cell before it, and none of those backs another.
+- No reply has an echo that's adrift. If the weighing and the short runs leave one, its cells come back flagged. If they leave none, the reply has just the speeds and marks that they gave.
+- A smooth beam whose evidence all agrees comes back trusted with that reading, unless that reading has an echo adrift. Smooth means that touching cells differ by at most 0.3 of the limit, and none is beyond 200 m/s. If it has an echo of one or two cells that the profile doesn't back, the steps across its gaps have to be that small too. The evidence agrees if each cell's reading is backed by the profile, an earlier beam or the measured cell before it, and none of those backs another.
 - A trusted cell is marked `H` exactly when an earlier beam backs its speed, and none backs another reading.
 - An earlier beam never backs a reading if its own trusted speed at that distance backs another.
 - Each of those three witnesses has a say in the weighing for just the reading that it backs. The cell before has none from more than 800 cells away, and values that were taken for noise take no part.
@@ -102,7 +107,9 @@ Those proofs take these as given, and they're only tested:
 Also only tested:
 - That the right fold is chosen and small rotations survive, on made-up storms whose true winds are known. It hasn't been tried on a real radar's data. Of 200 drawn tornadoes, at limits from 12 to 35 with up to 2 m/s of noise, 165 have no true step as large as the limit. None of those is trusted with a wrong speed, and 130 keep both their peaks unflagged. In the other 35, any wrong speed is within 1 km of the center's range.
 - That a short run is restored where it can be, and not just flagged. Of 3,000 wild cores of up to 16 cells, 1,132 are restored in full. In 123, flags stretch the run beyond 16 cells, and 2 of those are trusted with a wrong speed.
-- That speckle seldom leads an echo astray. Of 300 scans with 5% to 70% of the clear air filled at random, 3 trust a wrong speed in the echo.
+- That speckle seldom leads an echo astray. Of 300 scans with 5% to 70% of the clear air filled at random, none trusts a wrong speed in the echo.
+- That in a calm profile, a small, even echo that never wrapped is never changed, however its wind swings from beam to beam.
+- Which of a beam's other echoes are kept when one is adrift.
 - That a whole stream comes out the same if its flagged cells are sent empty.
 - The notes, and the angles at the top of a reply.
 - That each line reaches its own connection's stream, and its reply is sent. Drawn streams get the same answers with refused lines among them and another radar beside them.
