@@ -14,6 +14,9 @@ None.
 8. A run of 1 to 16 touching cells that joins the trusted wind at both its ends, in steps smaller than the limit, is never trusted with any other reading.
 9. No echo is trusted while it's adrift from the profile, as README.md defines that. Its cells come back flagged.
 10. A reply with no echo adrift loses nothing to rule 9.
+11. Each listed rotation has two trusted speeds, exactly as their replies gave them. A flagged value counts as an empty cell.
+12. Every pair with no better rival, as README.md defines those, is found, and nothing else.
+13. Neither `sweep` nor `rotations` changes any beam's reply.
 
 ## Other rules
 - A reading stands only if it would still win with all the evidence against it counted twice. Otherwise the value is flagged, and it stays flagged even inside a short run (rule 8).
@@ -32,3 +35,8 @@ None.
 - A connection is closed after 15 minutes of silence, or a minute of it partway through a line.
 - A beam that's moved to the slow lane is logged as a stopped task, but is still answered. Its wait there has no limit.
 - A beam that takes 10 seconds of processor time gets an error, and changes nothing.
+- `sweep` needs no profile.
+- `rotations` takes `delta` and then `width`, and both may have decimals.
+- A beam at 360° is kept as one at 0°, so it has the smallest left azimuth in a tie.
+- After a beam is skipped for having too many cells, a shorter one that fits is still kept.
+- Beams don't slow down as a sweep fills.
