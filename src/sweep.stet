@@ -1,0 +1,55 @@
+// The beams that are kept to be searched for rotations. Flagged values never get in here.
+import ./beam { Aim, Beam, Cell, Limit, Number, Speed }
+
+const max_beams = 1500
+const max_total_cells = 1_500_000
+const max_tilt: Number = 0.3  // degrees from the first beam
+
+// A bearing in which north is only ever 0.
+pub type Azimuth = Number where 0 <= it < 360
+
+// `speeds` are the trusted ones.
+pub data KeptBeam { azimuth: Azimuth, limit: Limit, speeds: List<Speed?> }
+
+fn KeptBeam.of(beam: Beam, cells: [Cell]) -> KeptBeam {
+  KeptBeam {
+    azimuth: if beam.aim.azimuth == 360 { 0 } else { beam.aim.azimuth },
+    limit: beam.limit,
+    speeds: cells.map(cell => cell.trusted_speed()),
+  }
+}
+
+pub type Sweep {
+  pub readonly first: Aim? = none,          // of the first beam that was kept
+  pub readonly beams: List<KeptBeam> = [],  // clockwise from north
+  pub readonly skipped: Int = 0,
+  total_cells: Int = 0,
+}
+
+pub fn Sweep.new() -> Sweep { Sweep {} }
+
+// Keeps a beam with the cells of its reply, or counts it as skipped.
+pub fn Sweep.add(edit self, beam: Beam, cells: [Cell]) {
+  kept = KeptBeam.of(beam, cells)
+  place = @beams.partition_point(other => other.azimuth < kept.azimuth)
+  is_repeat = place < @beams.size and @beams[place].azimuth == kept.azimuth
+  if is_repeat or not @lines_up_with(beam.aim) or not @has_room_for(cells.size) {
+    @skipped += 1
+    return
+  }
+
+  if @first is none { @first = beam.aim }
+  @total_cells += cells.size
+  @beams.insert(place, kept)
+}
+
+fn Sweep.lines_up_with(self, aim: Aim) -> Bool {
+  first = @first else return true
+  aim.start == first.start
+    and aim.step == first.step
+    and (aim.elevation - first.elevation).abs() <= max_tilt
+}
+
+fn Sweep.has_room_for(self, cells: Size) -> Bool {
+  @beams.size < max_beams and @total_cells + cells <= max_total_cells
+}
