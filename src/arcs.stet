@@ -1,0 +1,36 @@
+// Arcs around the radar, in degrees clockwise, and how wide they are at a distance.
+import ./beam { Number }
+import ./sweep { Azimuth }
+
+pub type Arc = Number where 0 <= it < 360
+pub type Range = Number where 0 <= it <= 42_000_000  // meters, past the last cell of any beam
+pub type Width = Number where 1 <= it <= 20_000      // meters
+
+const max_arc: Number = 30
+
+// A range times an arc, both in a Number's units, is this fraction of a meter. It has pi to 24
+// digits, which rounds every width of up to 20 km correctly. A float wouldn't.
+const numerator: i128 = 1_783_366_216_531
+const denominator: i128 = 567_663_097_408 * 180 * 1_000_000 * 1_000_000
+
+pub fn between(left: Azimuth, right: Azimuth) -> Arc {
+  if left <= right { right - left } else { right - left + 360 }
+}
+
+// Rounds down.
+pub fn middle(left: Azimuth, right: Azimuth) -> Azimuth {
+  azimuth = left + Number.units(between(left, right).units / 2)
+  if azimuth < 360 { azimuth } else { azimuth - 360 }
+}
+
+// Rounds to the nearest meter.
+pub fn width(arc: Arc, range: Range) -> Int {
+  Int((2 * numerator * i128(range.units) * i128(arc.units) + denominator) / (2 * denominator))
+}
+
+// Returns the largest arc that a pair may span at this distance.
+pub fn widest(range: Range, max_width: Width) -> Arc {
+  meters = max_width.units / 1_000_000
+  if width(max_arc, range) <= meters { return max_arc }
+  Number.units(Int((denominator * i128(2 * meters + 1) - 1) / (2 * numerator * i128(range.units))))
+}
