@@ -334,3 +334,205 @@ test "a shutdown doesn't wait for an idle client" with scenarios {
     expect checkpoint().at - since.at < 1000
   })
 }
+
+fn begin_sweep(connection: Str) { expect send(connection, "wind 0:0:0\nsweep\n") == "ok\nok\n" }
+
+const usual_fields = "el=0.5 start=20000 step=250 limit=25"
+
+fn send_beam(connection: Str, azimuth: F64, cells: Str, fields: Str = usual_fields) -> Text {
+  send(connection, "beam az={azimuth.to_fixed(1)} {fields} {cells}\n")
+}
+
+// Sends beams a degree apart.
+fn send_beams(connection: Str, from: F64, beams: [Text]) {
+  for turn, cells in beams {
+    expect send_beam(connection, from + F64(turn), cells).starts_with("beam ")
+  }
+}
+
+fn ask(connection: Str, delta: F64, width: Int) -> Text {
+  send(connection, "rotations delta={delta} width={width}\n")
+}
+
+fn listing(beams: Int, rotations: [Str], skipped: Int = 0) -> Text {
+  lines = rotations.map(rotation => "rotation {rotation}\n").join("")
+  "rotations beams={beams} skipped={skipped} found={rotations.size}\n{lines}end\n"
+}
+
+const storm: List<Text> = [
+  "0 0 0 0 0 0 0",
+  "0 -3 -6 -8 -6 -3 0",
+  "0 -8 -16 -22 -16 -8 0",
+  "0 10 20 -20 20 10 0",
+  "0 3 6 8 6 3 0",
+  "0 0 0 0 0 0 0",
+]
+
+const storm_core = "counterclockwise az=90.5 range=20750 width=362 left=-22 right=30 delta=52 sure"
+
+test "a storm has one rotation, which is sure once the beams beside it have come" with scenarios {
+  with_server(() => {
+    begin_sweep("a")
+    send_beams("a", 88, storm[..4])
+    expect ask("a", 30, 2000) == listing(4, [storm_core.replace("sure", "unsure")])
+
+    send_beams("a", 92, storm[4..])
+    expect ask("a", 30, 2000) == listing(6, [storm_core])
+    expect ask("a", 15, 2000) == listing(6, [storm_core])
+    expect ask("a", 36, 362) == listing(6, [storm_core])
+    expect ask("a", 36.1, 2000) == "rotations beams=6 skipped=0 found=0\nend\n"
+    expect ask("a", 30, 361) == listing(6, [
+      "counterclockwise az=90.5 range=20500 width=358 left=-16 right=20 delta=36 sure",
+    ])
+  })
+}
+
+test "a rotation is found whichever way the radar turns, and across north" with scenarios {
+  with_server(() => {
+    begin_sweep("a")
+    for turn, cells in reverse storm { _ = send_beam("a", F64(88 + turn), cells) }
+    expect ask("a", 30, 2000) == listing(6, [storm_core])
+
+    begin_sweep("b")
+    send_beams("b", 0.5, storm[3..])
+    send_beams("b", 357.5, storm[..3])
+    expect ask("b", 30, 2000) == listing(6, [storm_core.replace("az=90.5", "az=0")])
+  })
+}
+
+test "flagged values make no rotation, but one can span them" with scenarios {
+  with_server(() => {
+    begin_sweep("a")
+    send_beams("a", 90, small_rotation[..3])
+    expect ask("a", 30, 2000) == listing(3, [])
+    expect ask("a", 25, 2000) == listing(3, [
+      "counterclockwise az=91 range=20500 width=716 left=-20 right=10 delta=30 unsure",
+    ])
+  })
+}
+
+test "a broad rotation is found, though it gets no note" with scenarios {
+  with_server(() => {
+    begin_sweep("a")
+    for turn, speed in [10, 20, 20, 10, 0, -10, -20, -10] {
+      expect not send_beam("a", F64(86 + turn), equal_cells(3, speed)).contains("note")
+    }
+
+    expect ask("a", 30, 2000)
+      == listing(8, ["clockwise az=90 range=20000 width=1396 left=20 right=-20 delta=40 unsure"])
+    expect ask("a", 30, 1100)
+      == listing(8, ["clockwise az=89.5 range=20000 width=1047 left=20 right=-10 delta=30 unsure"])
+  })
+}
+
+test "a stronger rival hides a rotation, whichever way it turns" with scenarios {
+  with_server(() => {
+    begin_sweep("a")
+    send_beams("a", 89, [
+      equal_cells(15, 0),
+      "0 -10 -20 -20 -10 0 0 0 0 0 8 16 18 8 0",
+      "0 10 20 20 10 0 0 0 0 0 -8 -16 -18 -8 0",
+      equal_cells(15, 0),
+    ])
+    strong = "counterclockwise az=90.5 range=20500 width=358 left=-20 right=20 delta=40 sure"
+    weak = "clockwise az=90.5 range=23000 width=401 left=18 right=-18 delta=36 sure"
+    expect ask("a", 30, 2249) == listing(4, [strong, weak])
+    expect ask("a", 30, 2250) == listing(4, [strong])
+  })
+}
+
+test "a skipped beam is answered as usual, and a refused one isn't counted" with scenarios {
+  with_server(() => {
+    begin_sweep("a")
+    start("no sweep")
+    replies = ["a", "no sweep"].map(radar => {
+      send_beams(radar, 88, storm)
+      send_beam(radar, 90, storm[0])
+        + send_beam(radar, 94, storm[0], usual_fields.replace("el=0.5", "el=0.9"))
+        + send_beam(radar, 95, storm[0], usual_fields.replace("step=250", "step=500"))
+        + send_beam(radar, 96, storm[0], usual_fields.replace("el=0.5", "el=0.8"))
+    })
+
+    expect replies[0] == replies[1] and replies[0].count("end\n") == 4
+    expect send_beam("a", 97, "999").starts_with("error ")
+    expect ask("a", 30, 2000) == listing(7, [storm_core], skipped: 3)
+
+    expect send("no wind", "sweep\n") == "ok\n"
+    expect send_beam("no wind", 90, "0").starts_with("error ")
+    expect ask("no wind", 30, 2000) == listing(0, [])
+  })
+}
+
+test "a sweep lasts through errors and profiles, until another or a reset" with scenarios {
+  with_server(() => {
+    expect ask("a", 30, 2000) == "error send sweep before rotations\n"
+    begin_sweep("a")
+    send_beams("a", 88, storm)
+    for line in [
+      "rotations",
+      "rotations delta=0.5 width=2000",
+      "rotations delta=30 width=20001",
+      "sweep now",
+    ] {
+      expect send("a", "{line}\n").starts_with("error ")
+    }
+
+    start("a", west_wind: 40)
+    expect ask("a", 30, 2000) == listing(6, [storm_core])
+
+    begin_sweep("a")
+    expect ask("a", 30, 2000) == listing(0, [])
+    expect send_beam("a", 94, storm[0]).contains("marks HHHHHHH\n")
+    expect send("a", "reset\n") == "ok\n"
+    expect ask("a", 30, 2000) == "error send sweep before rotations\n"
+  })
+}
+
+test "all the rotations are counted, and the best 100 are listed" with scenarios {
+  with_server(() => {
+    begin_sweep("a")
+    fields = usual_fields.replace("limit=25", "limit=60")
+    _ = send_beam("a", 90, "0 -10 -20 -20 -10 0 ".repeat(101), fields)
+    _ = send_beam("a", 90.1, "0 10 20 20 10 0 ".repeat(101), fields)
+    reply = ask("a", 30, 500)
+    lines = reply.lines()
+    expect lines.size == 102 and lines[0] == "rotations beams=2 skipped=0 found=101"
+    expect lines[100]
+      == "rotation counterclockwise az=90.05 range=169000 width=295 left=-20 right=20 delta=40 unsure"
+  })
+}
+
+test "the beam after the 1,500th is skipped" with scenarios {
+  with_server(() => {
+    begin_sweep("a")
+    for turn in 0..1501 { _ = send_beam("a", 0.2 * F64(turn), "0") }
+    expect ask("a", 30, 2000) == listing(1500, [], skipped: 1)
+  })
+}
+
+test "radars that sweep at once each get their own rotations" with scenarios {
+  with_server(() => {
+    replies = simulate(only: [], () => tasks.map_index(3, i => {
+      begin_sweep("radar-{i}")
+      send_beams("radar-{i}", F64(88 + i), storm)
+      ask("radar-{i}", 30, 2000)
+    }))
+
+    for i, reply in replies {
+      expect reply == listing(6, [storm_core.replace("az=90", "az={90 + i}")])
+    }
+  })
+}
+
+test "sweeps and searches change no other reply" (steps: Steps, restart: u8) with scenarios {
+  lines = List.filled_by(steps.size, at => line_for(steps[at], 90 + at % 5))
+  with_server(() => {
+    start("no sweep")
+    begin_sweep("a")
+    for at, line in lines {
+      if at == restart % 12 { expect send("a", "sweep\n") == "ok\n" }
+      _ = ask("a", 1, 20_000)
+      expect send("a", line) == send("no sweep", line)
+    }
+  })
+}

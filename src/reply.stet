@@ -1,5 +1,6 @@
 // Writes the lines that the server sends.
 import ./beam { Aim, Cell, Number }
+import ./rotations { Report, Rotation }
 import ./shear { Note }
 
 // The second and third lines of this reply have each cell's speed and mark, in order.
@@ -81,9 +82,25 @@ fn marks_line(cells: [Cell]) -> Text {
 }
 
 fn note_line(note: Note) -> Text {
-  certainty = if note.is_sure { "sure" } else { "unsure" }
   speeds = "from={number(note.from)} to={number(note.to)}"
-  "note {note.kind.name} first={note.first} last={note.last} {speeds} {certainty}"
+  "note {note.kind.name} first={note.first} last={note.last} {speeds} {certainty(note.is_sure)}"
+}
+
+pub fn rotations_text(report: Report) -> Text {
+  heading = "rotations beams={report.beams} skipped={report.skipped} found={report.found}\n"
+  heading + report.best.map(rotation => "{rotation_line(rotation)}\n").join("") + "end\n"
+}
+
+fn rotation_line(rotation: Rotation) -> Text {
+  Rotation { azimuth, range, width, left, right, is_sure } = rotation
+  turn = if right > left { "counterclockwise" } else { "clockwise" }
+  place = "az={number(azimuth)} range={number(range)} width={width}"
+  speeds = "left={number(left)} right={number(right)} delta={number((right - left).abs())}"
+  "rotation {turn} {place} {speeds} {certainty(is_sure)}"
+}
+
+fn certainty(is_sure: Bool) -> Str {
+  if is_sure { "sure" } else { "unsure" }
 }
 
 fn mark(cell: Cell) -> Str {

@@ -1,8 +1,10 @@
 // Reads the lines that a client sends.
+import ./arcs { Width }
 import ./beam { Aim, Beam, Bearing, Elevation, Limit, Number, Speed, Start, Step, max_cells }
+import ./pairs { Delta, Query }
 import ./profile { Height, Level, Profile, Strength, is_rising }
 
-pub type Request = wind(Profile) | beam(Beam) | reset | quit
+pub type Request = wind(Profile) | beam(Beam) | sweep | rotations(Query) | reset | quit
 
 // The line is a command, but something in it is wrong.
 pub data Invalid { reason: Text }
@@ -58,6 +60,9 @@ pub fn parse(line: [u8]) -> Request? fails Invalid {
   match words {
     ["wind", ..] => :wind(parse_profile(words[1..]))
     ["beam", ..] => :beam(parse_beam(words[1..]))
+    ["sweep"] => :sweep
+    ["sweep", ..] => refuse("expected nothing after sweep")
+    ["rotations", ..] => :rotations(parse_query(words[1..]))
     ["reset"] => :reset
     ["quit"] => :quit
     else => none
@@ -113,6 +118,14 @@ fn parse_cell(word: Str, at: Int, limit: Limit) -> Speed? {
   fastest = limit + rounding_allowance
   if speed < -fastest or speed > fastest { refuse("cell {at} is beyond the limit") }
   speed
+}
+
+fn parse_query(words: [Str]) -> Query {
+  [delta, width] = words else refuse("expected rotations delta=D width=W")
+  Query {
+    min_delta: Delta.of(field(delta, "delta")) else refuse("delta must be from 1 to 400"),
+    max_width: Width.of(field(width, "width")) else refuse("width must be from 1 to 20000"),
+  }
 }
 
 // Reads a word such as `az=12.5`.

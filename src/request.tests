@@ -75,3 +75,25 @@ test "any two levels are read as they were written, if they rise" (low: Level, h
     expect refusal(line) == "each level must be higher than the one before"
   }
 }
+
+test "a query is read exactly, and only within its bounds" {
+  expect parse("rotations delta=1 width=20000")
+    == some(:rotations(Query { min_delta: 1, max_width: 20_000 }))
+  expect parse("rotations delta=400 width=1.5")
+    == some(:rotations(Query { min_delta: 400, max_width: 1.5 }))
+  expect refusal("rotations delta={each("0.999999", "400.000001")} width=1")
+    == "delta must be from 1 to 400"
+  expect refusal("rotations delta=1 width={each("0.999999", "20000.000001")}")
+    == "width must be from 1 to 20000"
+  expect refusal("rotations {each("", "delta=1", "delta=1 width=1 now")}")
+    == "expected rotations delta=D width=W"
+  expect refusal("rotations width=1 delta=1") == "expected delta="
+}
+
+test "a sweep or a query is read or refused whatever is in it, and is never an unknown command" (
+  damage: List<u8>,
+) {
+  line = concat([each("sweep ", "rotations ", "rotations delta=1 width=1"), damage])
+  request = parse(line) catch Invalid(_) { return }
+  expect request is some(:sweep | :rotations(_))
+}

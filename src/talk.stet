@@ -4,11 +4,14 @@ import net
 import semaphore
 import tasks
 import server/listener
-import ./beam { Beam }
+import ./beam { Beam, Cell }
 import ./history { Trace }
+import ./pairs { Query }
 import ./reply
 import ./request
+import ./rotations
 import ./stream { Stream }
+import ./sweep { Sweep }
 import ./unfold { unfold }
 
 const max_line_size = 64 << 10  // The longest beam fits, with every decimal written.
@@ -29,12 +32,13 @@ const quick_cpu = 100ms
 pub shared port SlowLane = semaphore.Semaphore
 
 pub fn handle_connection(edit connection: listener.Connection) {
-  var stream = Stream()
+  // The sweep is kept out of the stream, since that's copied for each beam.
+  var stream = Stream(), sweep: Sweep? = none
   loop {
     connection.mark_idle()
     line = connection.read_line(max_line_size)
     if line.trim().is_empty() { continue }
-    response = respond(edit stream, line)
+    response = respond(edit stream, edit sweep, line)
     connection.send(response.text)
     if response.is_last { return }
   }
@@ -43,7 +47,7 @@ pub fn handle_connection(edit connection: listener.Connection) {
 data Response { text: Text, is_last: Bool = false }
 
 // The list of ports keeps out any data that connections could share.
-fn respond(edit stream: Stream, line: [u8]) -> Response uses tasks, SlowLane {
+fn respond(edit stream: Stream, edit sweep: Sweep?, line: [u8]) -> Response uses tasks, SlowLane {
   // A line that's refused, for any reason, changes nothing.
   claim if fails or result.text.starts_with("error") { identical(stream, old stream) }
 
@@ -60,9 +64,15 @@ fn respond(edit stream: Stream, line: [u8]) -> Response uses tasks, SlowLane {
       stream.set_profile(profile)
       Response { text: "ok\n" }
     }
-    :beam(beam) => Response { text: answer_beam(edit stream, beam) }
+    :beam(beam) => Response { text: answer_beam(edit stream, edit sweep, beam) }
+    :sweep => {
+      sweep = Sweep()
+      Response { text: "ok\n" }
+    }
+    :rotations(query) => Response { text: answer_rotations(sweep, query) }
     :reset => {
       stream.forget_beams()
+      sweep = none
       Response { text: "ok\n" }
     }
     :quit => Response { text: "bye\n", is_last: true }
@@ -81,7 +91,12 @@ spec fn answers(text: [u8], before: Stream, after: Stream, beam: Beam) -> Bool {
 
 // A beam usually takes milliseconds, but one whose flags spread a few cells in each round can take
 // seconds. That one starts again in the slow lane.
-fn answer_beam(edit stream: Stream, beam: Beam, max_cpu: Duration = 10s) -> Text {
+fn answer_beam(
+  edit stream: Stream,
+  edit sweep: Sweep?,
+  beam: Beam,
+  max_cpu: Duration = 10s,
+) -> Text {
   claim if fails or result.starts_with("error") { identical(stream, old stream) }
   claim if succeeds { answers(result, old stream, stream, beam) }
 
@@ -95,22 +110,46 @@ fn answer_beam(edit stream: Stream, beam: Beam, max_cpu: Duration = 10s) -> Text
     }
   }
 
-  (advanced, text) = outcome else return "error the beam took too long\n"
-  stream = advanced
-  text
+  advanced = outcome else return "error the beam took too long\n"
+  stream = advanced.stream
+  if edit sweep is some(open) and advanced.cells is some(cells) { open.add(beam, cells) }
+  advanced.text
+}
+
+// `cells` is none if the beam was refused.
+data Advanced { stream: Stream, text: Text, cells: List<Cell>? = none }
+
+fn advance_within(cpu: Duration, stream: Stream, beam: Beam) -> Advanced? {
+  claim if succeeds and result is some(advanced) {
+    answers(advanced.text, stream, advanced.stream, beam)
+      and if advanced.text.starts_with("error") { identical(advanced.stream, stream) }
+  }
+
+  compute_within(cpu, () => advance(copy stream, beam))
+}
+
+fn advance(take stream: Stream, beam: Beam) -> Advanced {
+  claim if result.text.starts_with("error") { identical(result.stream, old stream) }
+  claim answers(result.text, old stream, result.stream, beam)
+
+  answer = stream.add(beam)
+    else return Advanced { stream, text: "error send wind before the first beam\n" }
+  text = reply.beam_text(beam.aim, answer.cells, answer.notes)
+  Advanced { stream, text, cells: answer.cells }
+}
+
+fn answer_rotations(sweep: Sweep?, query: Query, max_cpu: Duration = 10s) -> Text {
+  open = sweep else return "error send sweep before rotations\n"
+  report = compute_within(max_cpu, () => rotations.find(open, query))
+  reply.rotations_text(report else return "error the search took too long\n")
 }
 
 // Works on a helper thread, and returns none if time runs out. The listener's limit on each time
 // slice doesn't reach that thread, so the work has its own.
-fn advance_within(cpu: Duration, stream: Stream, beam: Beam) -> (Stream, Text)? {
-  claim if succeeds and result is some((advanced, text)) {
-    answers(text, stream, advanced, beam)
-      and if text.starts_with("error") { identical(advanced, stream) }
-  }
-
+fn compute_within<R: Copy + Owned>(cpu: Duration, work: pure fn() -> R) -> R? {
   outcome = tasks.isolated(
     limits: tasks.Limits { cpu: :total(cpu) },
-    () => cores.compute(() => advance(copy stream, beam)),
+    () => cores.compute(() => work()),
   ) catch stop {
     if stop.reason is :cpu { return none }
     fail listener.EndReason.stopped(stop.reason)
@@ -118,14 +157,6 @@ fn advance_within(cpu: Duration, stream: Stream, beam: Beam) -> (Stream, Text)? 
 
   if outcome is none { fail listener.EndReason.aborted }  // The connection was canceled.
   outcome
-}
-
-fn advance(take stream: Stream, beam: Beam) -> (Stream, Text) {
-  claim if result.1.starts_with("error") { identical(result.0, old stream) }
-  claim answers(result.1, old stream, result.0, beam)
-
-  answer = stream.add(beam) else return (stream, "error send wind before the first beam\n")
-  (stream, reply.beam_text(beam.aim, answer.cells, answer.notes))
 }
 
 pub fn send_goodbye(socket: net.Conn, reason: listener.EndReason) {

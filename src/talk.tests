@@ -4,14 +4,15 @@ import ./helpers { beam_of, west_wind }
 test "a beam that takes too long is refused, and changes nothing"
     with SlowLane = semaphore.Semaphore.new(1) {
   sim.allow_panics(4)  // Each limit stops the helper thread, and then the task that waits for it.
-  var stream = Stream()
+  var stream = Stream(), sweep: Sweep? = Sweep()
   stream.set_profile(west_wind(0))
   before = stream
 
   // These speeds are on the edge of being noise, so the flags spread slowly from the beam's end.
   cells = "0 0.43 -0.12 0.01 0.14 -0.21 -0.15 -0.18 0.02 -0.3 ".repeat(409) + "0 0.43 -0.12 0.01"
   slow = beam_of(90, cells, limit: 1)
-  expect answer_beam(edit stream, slow, max_cpu: 50ms) == "error the beam took too long\n"
-  expect stream == before
-  expect answer_beam(edit stream, beam_of(90, "1")).starts_with("beam ")
+  expect answer_beam(edit stream, edit sweep, slow, max_cpu: 50ms)
+    == "error the beam took too long\n"
+  expect stream == before and sweep == Sweep()
+  expect answer_beam(edit stream, edit sweep, beam_of(90, "1")).starts_with("beam ")
 }
