@@ -21,8 +21,10 @@ pub const options: listener.Options = listener.Options {
   read_timeout: 60s,
   shutdown_timeout: 4s,
   files_per_connection: 0,
-  memory_per_connection: 1 << 20,
-  limits: tasks.Limits { cpu: :per_slice(10s), memory: 32 << 20 },
+  memory_per_connection: 13 << 20,  // A full sweep takes 12 MB.
+
+  // A search takes up to 50 MB more, if the sweep has the most beams and one of the longest.
+  limits: tasks.Limits { cpu: :per_slice(10s), memory: 96 << 20 },
 }
 
 // Beams that need more processor time than this take turns, so that they can't fill the helper

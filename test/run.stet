@@ -1,6 +1,7 @@
 // Tries the built server on real sockets, with the largest beams and many radars at once.
 import exec
 import net
+import random
 import settings
 import tasks
 import server/listener
@@ -18,8 +19,8 @@ fn connect(port: net.Port, wind: Str) -> Client {
 
 fn Client.read_line(edit self) -> Text { @lines.read_line(1 << 20).utf8_lossy() }
 
-fn Client.send_beam(edit self, limit: Int, cells: Str) {
-  @lines.send("beam az=90 el=0 start=0 step=30 limit={limit} {cells}\n")
+fn Client.send_beam(edit self, limit: Int, cells: Str, azimuth: F64 = 90.0) {
+  @lines.send("beam az={azimuth.to_fixed(2)} el=0 start=0 step=30 limit={limit} {cells}\n")
   @lines.flush()
 }
 
@@ -82,6 +83,54 @@ fn check_that_many_slow_beams_hold_nobody_up(port: net.Port) {
   Console.print("100 quick beams beside 80 slow ones: {Clock.monotonic() - start}")
 }
 
+// Sends a sweep of beams with these sizes, `turn` degrees apart. Their speeds are a rough 0 to 4,
+// but for one rotation of 14 m/s between the beams 100 and 101.
+fn send_sweep(port: net.Port, sizes: [Int], turn: F64) -> Client {
+  var client = connect(port, "0:0:0"), rng = random.new(1)
+  client.lines.send("sweep\n")
+  if client.read_line() != "ok" { panic("the sweep was refused") }
+  for beam, size in sizes {
+    var cells = List.filled_by(size, _ => "{rng.below(5)}")
+    if beam == 100 or beam == 101 {
+      for at in 200..204 {
+        cells[at] = if beam == 100 { "-5" } else { "9" }
+      }
+    }
+
+    client.send_beam(50, cells.join(" "), azimuth: turn * F64(beam))
+    _ = client.read_speeds()
+  }
+
+  client
+}
+
+// This query has the most pairs.
+fn Client.ask(edit self) {
+  @lines.send("rotations delta=1 width=20000\n")
+  @lines.flush()
+}
+
+fn Client.check_rotations(edit self, counts: Str) {
+  heading = @read_line()
+  if not heading.starts_with("rotations {counts} ") { panic("the search got: {heading}") }
+  best = @read_line()
+  if not best.contains(" range=6000 ") or not best.contains(" left=-5 right=9 delta=14 ") {
+    panic("the best rotation was: {best}")
+  }
+
+  while @read_line() != "end" {}
+}
+
+// This sweep takes the most memory to search, and the beam after it takes the most to unfold.
+fn check_that_a_full_sweep_fits(port: net.Port) {
+  sizes = List.filled_by(1500, beam => if beam % 5 == 0 { 4096 } else { 226 })
+  var full = send_sweep(port, sizes, 0.2)
+  full.send_beam(1, "-0.000001 ".repeat(4096))
+  _ = full.read_speeds()
+  full.ask()
+  full.check_rotations("beams=1500 skipped=1")
+}
+
 fn main() {
   program = Env.get("PROGRAM") else panic("PROGRAM isn't set")
   port = settings.port("PORT") else panic("PORT isn't set")
@@ -92,6 +141,7 @@ fn main() {
 
   _ = tasks.map_index(50, radar => stream_largest_beams(port, radar))
   check_that_a_slow_beam_holds_nobody_up(port)
+  check_that_a_full_sweep_fits(port)
   check_that_many_slow_beams_hold_nobody_up(port)
 
   if exec.stop(server, :term, 10s) is not :exited(0) { panic("the server didn't stop cleanly") }
