@@ -33,6 +33,12 @@ const quick_cpu = 100ms
 
 pub shared port SlowLane = semaphore.Semaphore
 
+// Searching an ordinary sweep takes up to 350 ms, so those searches take turns too. They have a
+// lane of their own, or they'd wait behind work that takes seconds.
+const ordinary_search_cpu = 1s
+
+pub shared port SearchLane = semaphore.Semaphore
+
 pub fn handle_connection(edit connection: listener.Connection) {
   // The sweep is kept out of the stream, since that's copied for each beam.
   var stream = Stream(), sweep: Sweep? = none
@@ -49,7 +55,8 @@ pub fn handle_connection(edit connection: listener.Connection) {
 data Response { text: Text, is_last: Bool = false }
 
 // The list of ports keeps out any data that connections could share.
-fn respond(edit stream: Stream, edit sweep: Sweep?, line: [u8]) -> Response uses tasks, SlowLane {
+fn respond(edit stream: Stream, edit sweep: Sweep?, line: [u8]) -> Response
+    uses tasks, SlowLane, SearchLane {
   // A line that's refused, for any reason, changes nothing.
   claim if fails or result.text.starts_with("error") { identical(stream, old stream) }
 
@@ -104,12 +111,7 @@ fn answer_beam(
 
   var outcome = advance_within(quick_cpu, stream, beam)
   if outcome is none {
-    outcome = semaphore.with_permit(
-      SlowLane,
-      () => advance_within(max_cpu, stream, beam),
-    ) catch tasks.CancelReason(_) {
-      fail listener.EndReason.aborted
-    }
+    outcome = in_turn(SlowLane, () => advance_within(max_cpu, stream, beam))
   }
 
   advanced = outcome else return "error the beam took too long\n"
@@ -142,8 +144,26 @@ fn advance(take stream: Stream, beam: Beam) -> Advanced {
 
 fn answer_rotations(sweep: Sweep?, query: Query, max_cpu: Duration = 10s) -> Text {
   open = sweep else return "error send sweep before rotations\n"
-  report = compute_within(max_cpu, () => rotations.find(open, query))
+  var report = search_within(quick_cpu, open, query)
+  if report is none {
+    report = in_turn(SearchLane, () => search_within(ordinary_search_cpu, open, query))
+  }
+
+  if report is none {
+    report = in_turn(SlowLane, () => search_within(max_cpu, open, query))
+  }
+
   reply.rotations_text(report else return "error the search took too long\n")
+}
+
+fn search_within(cpu: Duration, sweep: Sweep, query: Query) -> rotations.Report? {
+  compute_within(cpu, () => rotations.find(sweep, query))
+}
+
+fn in_turn<R: Any>(lane: port semaphore.Semaphore, work: fn() -> R fails listener.EndReason) -> R {
+  semaphore.with_permit(lane, () => work()) catch tasks.CancelReason(_) {
+    fail listener.EndReason.aborted
+  }
 }
 
 // Works on a helper thread, and returns none if time runs out. The listener's limit on each time

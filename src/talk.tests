@@ -1,5 +1,6 @@
 import sim
-import ./helpers { beam_of, west_wind }
+import ./beam { Number }
+import ./helpers { beam_of, judged, west_wind }
 
 test "a beam that takes too long is refused, and changes nothing"
     with SlowLane = semaphore.Semaphore.new(1) {
@@ -15,4 +16,22 @@ test "a beam that takes too long is refused, and changes nothing"
     == "error the beam took too long\n"
   expect stream == before and sweep == Sweep()
   expect answer_beam(edit stream, edit sweep, beam_of(90, "1")).starts_with("beam ")
+}
+
+test "a search that takes too long is refused"
+    with SlowLane = semaphore.Semaphore.new(1), SearchLane = semaphore.Semaphore.new(1) {
+  set_time_limit(120s)
+  sim.allow_panics(6)
+
+  // These beams are so close together that any two might be a pair.
+  (beam, cells) = judged("0 ".repeat(1000))
+  var sweep = Sweep(), turned = copy beam
+  for turn in 0..1500 {
+    turned.aim.azimuth = Number.units(turn)
+    sweep.add(turned, cells)
+  }
+
+  query = Query { min_delta: 1, max_width: 20_000 }
+  expect answer_rotations(sweep, query, max_cpu: 50ms) == "error the search took too long\n"
+  expect answer_rotations(Sweep(), query).starts_with("rotations ")
 }

@@ -131,6 +131,34 @@ fn check_that_a_full_sweep_fits(port: net.Port) {
   full.check_rotations("beams=1500 skipped=1")
 }
 
+fn Client.check_that_search_is_quick(edit self, beside: Str) {
+  start = Clock.monotonic()
+  @ask()
+  @check_rotations("beams=720 skipped=0")
+  time = Clock.monotonic() - start
+  Console.print("an ordinary search beside {beside}: {time}")
+
+  // It takes under a second, but this allows for a slow and busy machine.
+  if time > 10s { panic("the search had to wait for {beside}") }
+}
+
+// The slow sweep has a billion pairs to try. That takes about 4 s, or too long on a slow machine,
+// so the server is stopped without waiting for it.
+fn check_that_slow_searches_hold_nobody_up(port: net.Port, edit ordinary: Client) {
+  var slow = send_sweep(port, List.filled(1500, 1000), 0.01), quick = connect(port, "0:0:0")
+  for _ in 0..10 { slow.ask() }
+
+  for _ in 0..20 {
+    _ = tasks.sleep(100ms)
+    start = Clock.monotonic()
+    quick.send_beam(25, "1 2")
+    if quick.read_speeds() != "1 2" { panic("the quick radar got wrong speeds") }
+    if Clock.monotonic() - start > 1s { panic("the quick radar had to wait for a search") }
+  }
+
+  ordinary.check_that_search_is_quick("slow searches")
+}
+
 fn main() {
   program = Env.get("PROGRAM") else panic("PROGRAM isn't set")
   port = settings.port("PORT") else panic("PORT isn't set")
@@ -142,7 +170,11 @@ fn main() {
   _ = tasks.map_index(50, radar => stream_largest_beams(port, radar))
   check_that_a_slow_beam_holds_nobody_up(port)
   check_that_a_full_sweep_fits(port)
+
+  var ordinary = send_sweep(port, List.filled(720, 1840), 0.5)
+  check_that_slow_searches_hold_nobody_up(port, edit ordinary)
   check_that_many_slow_beams_hold_nobody_up(port)
+  ordinary.check_that_search_is_quick("80 slow beams")
 
   if exec.stop(server, :term, 10s) is not :exited(0) { panic("the server didn't stop cleanly") }
 }
