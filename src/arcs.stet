@@ -13,7 +13,18 @@ const max_arc: Number = 30
 const numerator: i128 = 1_783_366_216_531
 const denominator: i128 = 567_663_097_408 * 180 * 1_000_000 * 1_000_000
 
+// These two take a Number's units.
+pub spec fn turn(from: Int, to: Int) -> Int { (to - from).floor_mod(360_000_000) }
+
+pub spec fn meters(arc: Int, range: Int) -> Int {
+  (2 * 1_783_366_216_531 * range * arc + 567_663_097_408 * 180_000_000_000_000).floor_div(
+    2 * 567_663_097_408 * 180_000_000_000_000
+  )
+}
+
 pub fn between(left: Azimuth, right: Azimuth) -> Arc {
+  claim result.units == turn(left.units, right.units)
+
   if left <= right { right - left } else { right - left + 360 }
 }
 
@@ -25,12 +36,19 @@ pub fn middle(left: Azimuth, right: Azimuth) -> Azimuth {
 
 // Rounds to the nearest meter.
 pub fn width(arc: Arc, range: Range) -> Int {
+  claim result == meters(arc.units, range.units)
+
   Int((2 * numerator * i128(range.units) * i128(arc.units) + denominator) / (2 * denominator))
 }
 
 // Returns the largest arc that a pair may span at this distance.
 pub fn widest(range: Range, max_width: Width) -> Arc {
-  meters = max_width.units / 1_000_000
-  if width(max_arc, range) <= meters { return max_arc }
-  Number.units(Int((denominator * i128(2 * meters + 1) - 1) / (2 * numerator * i128(range.units))))
+  claim every arc in 0..360_000_000 {
+    (arc <= result.units)
+      == (arc <= 30_000_000 and meters(arc, range.units) * 1_000_000 <= max_width.units)
+  }
+
+  whole = max_width.units / 1_000_000
+  if width(max_arc, range) <= whole { return max_arc }
+  Number.units(Int((denominator * i128(2 * whole + 1) - 1) / (2 * numerator * i128(range.units))))
 }

@@ -22,8 +22,7 @@ pub data Report { beams: Size, skipped: Int, found: Size = 0, best: List<Rotatio
 
 pub fn find(sweep: Sweep, query: Query) -> Report {
   counts = Report { beams: sweep.beams.size, skipped: sweep.skipped }
-  aim = sweep.first else return counts
-  search = Search { beams: sweep.beams, aim, query }
+  search = Search.of(sweep, query) else return counts
   found = rivals.unbeaten_pairs(search)
   best = found.first_items(max_listed).map(pair => describe(search, pair))
   Report { ..counts, found: found.size, best }

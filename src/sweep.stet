@@ -25,6 +25,16 @@ pub type Sweep {
   pub readonly skipped: Int = 0,
   total_cells: Int = 0,
 }
+  claim is_clockwise(@beams)
+  claim (@first is none) == @beams.is_empty()
+  claim @total_cells == @beams.sum(kept => kept.speeds.size)
+  claim @beams.size <= 1500 and @total_cells <= 1_500_000
+
+pub spec fn is_clockwise(beams: [KeptBeam]) -> Bool {
+  every right in 0..beams.size {
+    every left in 0..right { beams[left].azimuth < beams[right].azimuth }
+  }
+}
 
 pub fn Sweep.new() -> Sweep { Sweep {} }
 
