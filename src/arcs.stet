@@ -30,6 +30,8 @@ pub fn between(left: Azimuth, right: Azimuth) -> Arc {
 
 // Rounds down.
 pub fn middle(left: Azimuth, right: Azimuth) -> Azimuth {
+  claim turn(left.units, result.units) == turn(left.units, right.units) / 2
+
   azimuth = left + Number.units(between(left, right).units / 2)
   if azimuth < 360 { azimuth } else { azimuth - 360 }
 }

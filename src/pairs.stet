@@ -13,6 +13,12 @@ pub type Search { pub readonly beams: [KeptBeam], pub readonly aim: Aim, pub rea
 
 // Returns none if the sweep has no beams.
 pub fn Search.of(sweep: Sweep, query: Query) -> Search? {
+  claim if result is some(search) {
+    search.beams == sweep.beams and sweep.first == some(search.aim) and search.query == query
+  } else {
+    sweep.beams.is_empty()
+  }
+
   Search { beams: sweep.beams, aim: try sweep.first, query }
 }
 

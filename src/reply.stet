@@ -87,6 +87,8 @@ fn note_line(note: Note) -> Text {
 }
 
 pub fn rotations_text(report: Report) -> Text {
+  claim result.starts_with("rotations ")
+
   heading = "rotations beams={report.beams} skipped={report.skipped} found={report.found}\n"
   heading + report.best.map(rotation => "{rotation_line(rotation)}\n").join("") + "end\n"
 }

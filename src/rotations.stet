@@ -20,7 +20,28 @@ pub data Rotation {
 // `found` counts all the rotations, and `best` lists the best of them in order.
 pub data Report { beams: Size, skipped: Int, found: Size = 0, best: List<Rotation> = [] }
 
+spec fn lists(report: Report, search: Search, found: [Pair]) -> Bool {
+  report.best.size <= report.found == found.size
+    and every at, rotation in report.best { describes(rotation, search, found[at]) }
+}
+
+spec fn describes(rotation: Rotation, search: Search, pair: Pair) -> Bool {
+  search.trusted(pair.left, pair.at) == some(rotation.left.units)
+    and search.trusted(pair.right, pair.at) == some(rotation.right.units)
+    and arcs.turn(search.azimuth(pair.left), rotation.azimuth.units) == search.arc_of(pair) / 2
+    and rotation.range.units == search.range_of(pair)
+    and rotation.width == arcs.meters(search.arc_of(pair), search.range_of(pair))
+}
+
 pub fn find(sweep: Sweep, query: Query) -> Report {
+  claim result.beams == sweep.beams.size and result.skipped == sweep.skipped
+  claim result.best.size == min(result.found, 100)
+  claim if Search.of(sweep, query) is some(search) {
+    lists(result, search, rivals.unbeaten_pairs(search))
+  } else {
+    result.found == 0
+  }
+
   counts = Report { beams: sweep.beams.size, skipped: sweep.skipped }
   search = Search.of(sweep, query) else return counts
   found = rivals.unbeaten_pairs(search)
@@ -29,6 +50,8 @@ pub fn find(sweep: Sweep, query: Query) -> Report {
 }
 
 fn describe(search: Search, pair: Pair) -> Rotation {
+  claim describes(result, search, pair)
+
   Pair { at, left, right } = pair
   range = search.aim.range_of(at)
   Rotation {

@@ -38,8 +38,48 @@ pub spec fn is_clockwise(beams: [KeptBeam]) -> Bool {
 
 pub fn Sweep.new() -> Sweep { Sweep {} }
 
+spec fn Sweep.skips(self, aim: Aim, size: Int) -> Bool {
+  if @first is some(first)
+      and (aim.start != first.start
+        or aim.step != first.step
+        or (aim.elevation.units - first.elevation.units).abs() > 300_000) {
+    return true
+  }
+
+  @beams.any(kept => kept.azimuth.units == aim.azimuth.units % 360_000_000)
+    or @beams.size + 1 > 1500
+    or @beams.sum(kept => kept.speeds.size) + size > 1_500_000
+}
+
+spec fn KeptBeam.is_of(self, beam: Beam, cells: [Cell]) -> Bool {
+  @azimuth.units == beam.aim.azimuth.units % 360_000_000
+    and @limit == beam.limit
+    and @speeds.size == cells.size
+    and every at, cell in cells {
+      if cell is :trusted(speed, _) { @speeds[at] == some(speed) } else { @speeds[at] is none }
+    }
+}
+
+// The beam is either counted as skipped, or is kept among the others.
+pub spec fn is_added(before: Sweep, after: Sweep, beam: Beam, cells: [Cell]) -> Bool {
+  if before.skips(beam.aim, cells.size) {
+    return after.skipped == before.skipped + 1
+      and after.first == before.first
+      and after.beams == before.beams
+  }
+
+  after.skipped == before.skipped
+    and after.first == some(before.first else beam.aim)
+    and any place in 0..after.beams.size {
+      after.beams[place].is_of(beam, cells)
+        and after.beams[..place] + after.beams[place + 1..] == before.beams
+    }
+}
+
 // Keeps a beam with the cells of its reply, or counts it as skipped.
 pub fn Sweep.add(edit self, beam: Beam, cells: [Cell]) {
+  claim is_added(old self, self, beam, cells)
+
   kept = KeptBeam.of(beam, cells)
   place = @beams.partition_point(other => other.azimuth < kept.azimuth)
   is_repeat = place < @beams.size and @beams[place].azimuth == kept.azimuth

@@ -11,7 +11,7 @@ import ./reply
 import ./request
 import ./rotations
 import ./stream { Stream }
-import ./sweep { Sweep }
+import ./sweep { Sweep, is_added }
 import ./unfold { unfold }
 
 const max_line_size = 64 << 10  // The longest beam fits, with every decimal written.
@@ -58,10 +58,24 @@ data Response { text: Text, is_last: Bool = false }
 fn respond(edit stream: Stream, edit sweep: Sweep?, line: [u8]) -> Response
     uses tasks, SlowLane, SearchLane {
   // A line that's refused, for any reason, changes nothing.
-  claim if fails or result.text.starts_with("error") { identical(stream, old stream) }
+  claim if fails or result.text.starts_with("error") {
+    identical(stream, old stream) and identical(sweep, old sweep)
+  }
 
   claim if succeeds and request.parse(line) returns some(:beam(beam)) {
     answers(result.text, old stream, stream, beam)
+      and (result.text.starts_with("error") or records(old sweep, sweep, old stream, beam))
+  }
+
+  // A beam's reply is worked out from the stream alone, so these two can't change one.
+  claim if succeeds and request.parse(line) returns some(:sweep) {
+    identical(stream, old stream) and sweep == some(Sweep())
+  }
+
+  claim if succeeds and request.parse(line) returns some(:rotations(query)) {
+    identical(stream, old stream)
+      and identical(sweep, old sweep)
+      and lists_rotations(result.text, sweep, query)
   }
 
   parsed = request.parse(line) catch e { return Response { text: "error {e.reason}\n" } }
@@ -98,6 +112,20 @@ spec fn answers(text: [u8], before: Stream, after: Stream, beam: Beam) -> Bool {
     and after.history.traces == before.history.traces.last_items(2) + [Trace.of(beam.aim, cells)]
 }
 
+// If there's a sweep, it gets the same cells as the reply.
+spec fn records(before: Sweep?, after: Sweep?, stream: Stream, beam: Beam) -> Bool {
+  open = before else return after is none
+  stream.profile is some(wind)
+    and after is some(added)
+    and is_added(open, added, beam, unfold(beam, wind, stream.history))
+}
+
+spec fn lists_rotations(text: [u8], sweep: Sweep?, query: Query) -> Bool {
+  open = sweep else return text.starts_with("error")
+  text == "error the search took too long\n"
+    or text == reply.rotations_text(rotations.find(open, query)).bytes
+}
+
 // A beam usually takes milliseconds, but one whose flags spread a few cells in each round can take
 // seconds. That one starts again in the slow lane.
 fn answer_beam(
@@ -106,7 +134,12 @@ fn answer_beam(
   beam: Beam,
   max_cpu: Duration = 10s,
 ) -> Text {
-  claim if fails or result.starts_with("error") { identical(stream, old stream) }
+  claim if fails or result.starts_with("error") {
+    identical(stream, old stream) and identical(sweep, old sweep)
+  } else {
+    records(old sweep, sweep, old stream, beam)
+  }
+
   claim if succeeds { answers(result, old stream, stream, beam) }
 
   var outcome = advance_within(quick_cpu, stream, beam)
@@ -123,9 +156,17 @@ fn answer_beam(
 // `cells` is none if the beam was refused.
 data Advanced { stream: Stream, text: Text, cells: List<Cell>? = none }
 
+spec fn has_cells(advanced: Advanced, before: Stream, beam: Beam) -> Bool {
+  cells = advanced.cells else return advanced.text.starts_with("error")
+  advanced.text.starts_with("beam ")
+    and before.profile is some(wind)
+    and cells == unfold(beam, wind, before.history)
+}
+
 fn advance_within(cpu: Duration, stream: Stream, beam: Beam) -> Advanced? {
   claim if succeeds and result is some(advanced) {
     answers(advanced.text, stream, advanced.stream, beam)
+      and has_cells(advanced, stream, beam)
       and if advanced.text.starts_with("error") { identical(advanced.stream, stream) }
   }
 
@@ -135,6 +176,7 @@ fn advance_within(cpu: Duration, stream: Stream, beam: Beam) -> Advanced? {
 fn advance(take stream: Stream, beam: Beam) -> Advanced {
   claim if result.text.starts_with("error") { identical(result.stream, old stream) }
   claim answers(result.text, old stream, result.stream, beam)
+  claim has_cells(result, old stream, beam)
 
   answer = stream.add(beam)
     else return Advanced { stream, text: "error send wind before the first beam\n" }
@@ -143,6 +185,8 @@ fn advance(take stream: Stream, beam: Beam) -> Advanced {
 }
 
 fn answer_rotations(sweep: Sweep?, query: Query, max_cpu: Duration = 10s) -> Text {
+  claim if succeeds { lists_rotations(result, sweep, query) }
+
   open = sweep else return "error send sweep before rotations\n"
   var report = search_within(quick_cpu, open, query)
   if report is none {
@@ -157,6 +201,8 @@ fn answer_rotations(sweep: Sweep?, query: Query, max_cpu: Duration = 10s) -> Tex
 }
 
 fn search_within(cpu: Duration, sweep: Sweep, query: Query) -> rotations.Report? {
+  claim if succeeds and result is some(report) { report == rotations.find(sweep, query) }
+
   compute_within(cpu, () => rotations.find(sweep, query))
 }
 
