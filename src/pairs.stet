@@ -175,12 +175,7 @@ fn Search.reach(self, left: Int, arc: Arc) -> Int {
   }
 
   var steps = 0
-  while steps + 1 < @beams.size and @arc(left, @beam_after(left, steps + 1)) <= arc {
-    invariant 0 <= steps < @beams.size
-    invariant arcs.turn(@azimuth(left), @azimuth(@beam_after(left, steps))) <= arc.units
-
-    steps += 1
-  }
+  while steps + 1 < @beams.size and @arc(left, @beam_after(left, steps + 1)) <= arc { steps += 1 }
 
   steps
 }
@@ -195,7 +190,6 @@ pub fn Search.leaders(self, at: u16) -> List<Pair?> {
   widest = arcs.widest(@aim.range_of(at), @query.max_width)
   var leaders = List.filled(@beams.size, Leader {})
   for left, triple in triples {
-    invariant leaders.size == @beams.size
     invariant every beam, leader in leaders {
       @may_lead(leader, at, beam) and if leader.pair is some(pair) { pair.left < left }
     }

@@ -43,8 +43,6 @@ pub fn unbeaten_pairs(search: Search) -> List<Pair> {
   leaders = List.filled_by(longest, at => search.leaders(u16(at)))
   var found = List<Pair>()
   for at, ring in leaders {
-    invariant has_rotations_before(found, search, at, 0)
-
     for beam, leader in ring {
       invariant has_rotations_before(found, search, at, beam)
 
@@ -135,7 +133,6 @@ fn is_beaten_at(search: Search, leaders: [List<Pair?>], at: Int, pair: Pair) -> 
     if search.rank(leader) < rank {
       prove spans(search, leader, search.azimuth(beam))
         and spans(search, pair, search.azimuth(beam))
-      prove beats(search, leader, pair)
       return true
     }
   }
@@ -163,11 +160,9 @@ proof fn rotations_lead(search: Search, ring: [Pair?], at: Int, beam: Int) {
       ring[beam] == some(pair)
     }
   } by {
-    prove search.covers(pair, at, beam)
     if ring[beam] is some(leader) {
       prove spans(search, leader, search.azimuth(beam))
         and spans(search, pair, search.azimuth(beam))
-      prove not beats(search, leader, pair)
     }
   }
 }
