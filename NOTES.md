@@ -33,10 +33,11 @@ None.
 - The profile is blended between its levels, and is that of the nearest level beyond them.
 - Blank lines are ignored.
 - A connection is closed after 15 minutes of silence, or a minute of it partway through a line.
-- A beam that's moved to the slow lane is logged as a stopped task, but is still answered. Its wait there has no limit.
+- A beam or a search that's moved to another lane is logged as a stopped task, but is still answered. Its wait there has no limit.
 - A beam that takes 10 seconds of processor time gets an error, and changes nothing.
 - `sweep` needs no profile.
 - `rotations` takes `delta` and then `width`, and both may have decimals.
 - A beam at 360° is kept as one at 0°, so it has the smallest left azimuth in a tie.
 - After a beam is skipped for having too many cells, a shorter one that fits is still kept.
+- A long search can delay another radar's search by a second, if that one needs over 100 ms. Only slow beams and searches of over a second wait for all of it.
 - Beams don't slow down as a sweep fills.

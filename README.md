@@ -1,6 +1,6 @@
 # Unfolding Radar Winds
 
-A TCP server that restores the wrapped wind speeds in a weather radar's beams. You stream in one beam at a time, and each comes straight back with corrected speeds, a confidence mark for every cell, and notes on sharp opposing winds.
+A TCP server that restores the wrapped wind speeds in a weather radar's beams. You stream in one beam at a time, and each comes straight back with corrected speeds, a confidence mark for every cell, and notes on sharp opposing winds. It can also keep a sweep of beams, and list the rotations in it.
 
     stet build
     tmp/main --listen 127.0.0.1:9000
@@ -44,10 +44,12 @@ Send one command on each line, and read the replies as you go. Speeds are in m/s
 |-|-|-|
 | `wind HEIGHT:FROM:SPEED …` | Sets the wind profile for the beams that follow, as levels that rise above the radar. FROM is where the wind comes from. Calm is `wind 0:0:0`. | `ok` |
 | `beam az=A el=E start=S step=D limit=L CELL …` | Unfolds a beam of 1 to 4096 cells. The first is centered at S, and they're D apart. L is the radar's limit, from 1 to 150. A cell is a speed, or `.` if it's empty. | lines up to `end` |
-| `reset` | Forgets the earlier beams, and keeps the profile. | `ok` |
+| `sweep` | Begins an empty sweep, in place of any other. | `ok` |
+| `rotations delta=D width=W` | Lists the sweep's [rotations](#rotations) so far, and changes nothing. D is from 1 to 400, and W from 1 to 20,000. | lines up to `end` |
+| `reset` | Forgets the earlier beams and ends the sweep, but keeps the profile. | `ok` |
 | `quit` | Closes the connection. | `bye` |
 
-A wrong `wind` or `beam` gets `error REASON` and changes nothing. An unknown command, or a line over 64 KiB, gets an error and closes the connection.
+A wrong `wind`, `beam`, `sweep` or `rotations` gets `error REASON` and changes nothing. So does `rotations` with no sweep. An unknown command, or a line over 64 KiB, gets an error and closes the connection.
 
 | Mark | The cell is |
 |-|-|
@@ -60,6 +62,52 @@ A wind backs a reading if it's within 0.666 of the limit of it. An earlier beam'
 
 A note marks touching cells whose winds differ by 20 m/s or more, and lie on both sides of calm or of the profile's wind. It's `clockwise` or `counterclockwise` (seen from above) between this beam and the last, and `converging` or `diverging` along the beam. It covers the cells `first` to `last`, counted from 0. `from` and `to` are its sharpest pair, with the earlier beam or the nearer cell first. It's `unsure` if it involves flagged values.
 
+## Rotations
+Send `sweep`, then the beams in any order, and ask for the rotations of at least D m/s that are at most W meters across:
+
+```
+wind 0:0:0
+sweep
+beam az=88 el=0.5 start=20000 step=250 limit=25 0 0 0 0 0 0 0
+beam az=89 el=0.5 start=20000 step=250 limit=25 0 -3 -6 -8 -6 -3 0
+beam az=90 el=0.5 start=20000 step=250 limit=25 0 -8 -16 -22 -16 -8 0
+beam az=91 el=0.5 start=20000 step=250 limit=25 0 10 20 -20 20 10 0
+beam az=92 el=0.5 start=20000 step=250 limit=25 0 3 6 8 6 3 0
+beam az=93 el=0.5 start=20000 step=250 limit=25 0 0 0 0 0 0 0
+rotations delta=30 width=2000
+```
+
+The last reply counts the kept beams, the skipped ones and all the rotations, and lists the best 100, best first. Its 30 is the wrapped -20.
+
+```
+rotations beams=6 skipped=0 found=1
+rotation counterclockwise az=90.5 range=20750 width=362 left=-22 right=30 delta=52 sure
+end
+```
+
+A sweep keeps each beam that's answered, with the trusted speeds of its reply. A flagged value counts as an empty cell. A refused beam is neither kept nor skipped, and `wind` doesn't end the sweep. A beam is answered but skipped if:
+- its `start` or `step` differs from the first kept beam's, or its elevation does by more than 0.3°,
+- its azimuth is already kept (360 is 0), or
+- it would take the sweep past 1,500 beams or 1,500,000 cells, counting empty ones.
+
+A *pair* is two trusted cells at the same distance, in different kept beams, with anything between them. Its arc runs clockwise from its left cell to its right, and may cross north. All of this must be true:
+- The arc is at most 30°.
+- Its width, the distance times the arc in radians, rounded to the nearest meter, is at most W.
+- Its delta, the size of the difference between its speeds, is at least D.
+- One cell nearer or one further, the same two beams are both trusted, and differ the same way by at least D.
+
+The better of two pairs has the greater delta, then the smaller arc, then the smaller distance, then the smaller left azimuth. Two pairs are *rivals* if their arcs share any azimuth, even an end, and their distances differ by at most W. A *rotation* is a pair with no better rival.
+
+It's `counterclockwise` if the right speed is greater, and otherwise `clockwise`. `az` is the arc's middle, rounded down to 6 decimals. It's `sure` if both its cells pass these tests, and otherwise `unsure`:
+- The cells before and after it in its beam are trusted, and within half that beam's limit of it.
+- The next kept beam on each side is within 5°, and trusted at that distance.
+
+The list has limits:
+- A stronger rival hides a rotation, even if it turns the other way or is hidden itself. A smaller W can part them.
+- A rotation that's seen at only one distance is missed.
+- A front can pass for a rotation, since the wind differs across it too.
+- A wrong fold gives a wrong delta, even in a rotation that's `sure`.
+
 ## How it decides
 Specks and random stretches are flagged first. So are scattered random cells, such as clear air leaves, unless the profile backs them. Then three kinds of evidence are weighed over the whole beam at once: each cell's neighbors along the beam, the trusted winds of the last three beams, and, far more weakly, the profile. Earlier beams can only fold a value through a running median, so one side of a small rotation isn't bent to match the other. A reading stands if it would win even with the evidence against it counted twice. If anything is flagged, the rest is weighed again without it.
 
@@ -68,6 +116,8 @@ A short run outranks all of that evidence. Take 1 to 16 touching cells, none emp
 Last, each echo is held to the profile. An echo is a group of trusted cells, and more than 8 empty or flagged cells in a row part it from the next. It's *adrift* if every one of its speeds is more than 4/3 of the limit from the profile's wind at that cell. A small echo, which spans at most 16 cells from its first trusted cell to its last, is adrift if every one is more than the limit itself from it. One cell at the bound or nearer keeps the whole echo. The cells of an echo that's adrift come back flagged and as they were sent, and the rest of the beam is weighed again without them. So in a calm profile, a rotation that fills a small echo isn't taken for a wrap. One side of it is flagged, with an `unsure` note.
 
 A beam of 4096 cells takes 3 to 30 ms. A contrived one can take seconds. So a beam that needs more than 100 ms of processor time starts again in a slow lane, where such beams take turns and only hold each other up. Ordinary beams share the cores, with no quota for a client.
+
+On a sweep of 720 beams of 1,840 cells, `rotations` takes 20 to 500 ms. With 1,500 beams crowded into 15°, it can take 7 s. A search that needs more than 100 ms starts again in a lane where searches take turns of up to a second, and one that needs more than that goes to the slow lane. It gets an error after 10 seconds of processor time there. A full sweep takes 12 MB, and searching it 10 to 50 MB more. The server admits as many radars as could each fill a sweep in half its memory, which is about 40 for each GB.
 
 Some winds can't be told from their wraps. An echo with no trusted neighbors is placed by the profile, so if that is off by more than 4/3 of the limit, the echo can be a whole fold wrong, and later beams will agree with it.
 
@@ -85,7 +135,7 @@ Proved, from the line that you send to the text of its reply:
 - The `speeds` and `marks` lines have each cell in its place, and a speed loses nothing but trailing zeros.
 - Each value changes only by a whole multiple of twice the limit, and a flagged one doesn't change.
 - Empty cells stay empty, and no measured cell is emptied or moved.
-- A line that's answered with `error` leaves the profile and the remembered beams as they were.
+- A line that's answered with `error` leaves the profile, the remembered beams and the sweep as they were.
 
 Proved of what's trusted and what's flagged:
 - No reply has an echo that's adrift. If the weighing and the short runs leave one, its cells come back flagged. If they leave none, the reply has just the speeds and marks that they gave.
@@ -104,7 +154,14 @@ Those proofs take these as given, and they're only tested:
 - When an earlier beam speaks by its median and when by its nearest speed, and which is nearest to an empty cell.
 - Reading a `wind` line, the wind that the profile predicts for a cell, how far out a cell is, and which earlier beams point near enough to count.
 
+Proved of sweeps and rotations:
+- Each beam that's answered during a sweep is kept or skipped by the rules above. One that's kept has exactly its reply's trusted speeds, and nothing for a flagged value.
+- Unless time runs out, every pair with no better rival is found once, and nothing else is. All are counted, and the best 100 are listed in order.
+- Each listed rotation has its two cells' trusted speeds, and their middle azimuth, distance and width. Widths take pi to 24 digits.
+- `sweep` and `rotations` leave alone all that a beam's reply is worked out from, and `rotations` leaves the sweep alone too.
+
 Also only tested:
+- Reading a `sweep` or `rotations` line, that `reset` ends a sweep and `wind` doesn't, and whether a rotation is `sure`. So is writing the list as text, with each rotation's delta and the way that it turns.
 - That the right fold is chosen and small rotations survive, on made-up storms whose true winds are known. It hasn't been tried on a real radar's data. Of 200 drawn tornadoes, at limits from 12 to 35 with up to 2 m/s of noise, 165 have no true step as large as the limit. None of those is trusted with a wrong speed, and 130 keep both their peaks unflagged. In the other 35, any wrong speed is within 1 km of the center's range.
 - That a short run is restored where it can be, and not just flagged. Of 3,000 wild cores of up to 16 cells, 1,132 are restored in full. In 123, flags stretch the run beyond 16 cells, and 2 of those are trusted with a wrong speed.
 - That speckle seldom leads an echo astray. Of 300 scans with 5% to 70% of the clear air filled at random, none trusts a wrong speed in the echo.

@@ -1,6 +1,7 @@
 // Compares the search with a slow model, which follows README.md word for word.
 import random
 import ./beam { Aim, Beam, Cell, Limit, Start, Step }
+import ./helpers { judged }
 
 data Answered { beam: Beam, cells: List<Cell> }
 
@@ -142,5 +143,75 @@ test "the search agrees with the model" (seed: u32) {
     }
 
     expect find(sweep, query) == model(beams, query)
+  }
+}
+
+// Each line is an azimuth and its cells, as in "90: 1 . 2?".
+fn sweep_of(lines: Str, start: Start = 1000, step: Step = 250) -> Sweep {
+  var sweep = Sweep()
+  for line in lines.lines() {
+    (azimuth, some(words)) = line.cut(':') else panic("{line} has no cells")
+    (beam, cells) = judged(words)
+    aim = Aim {
+      azimuth: Number.read(azimuth) else panic("{line} has no azimuth"),
+      elevation: 0,
+      start,
+      step,
+    }
+
+    sweep.add(Beam { ..beam, aim }, cells)
+  }
+
+  sweep
+}
+
+test "a rotation is sure up to each bound, and unsure past any one" {
+  lines = """
+    85: . 1 .
+    90: -7.5 -20 -19
+    91: 19 20 7.5
+    96: . 2 .
+    """
+  query = Query { min_delta: 20, max_width: 1000 }
+  expect find(sweep_of(lines), query).best.map(rotation => rotation.is_sure) == [true]
+
+  (good, bad) = each(
+    ("85:", "84.999999:"),
+    ("96:", "96.000001:"),
+    ("-7.5", "-7.499999"),
+    (" 7.5", " 7.499999"),
+    ("-7.5", "-7.5?"),
+    (" 7.5", ""),
+    (". 1 .", ". 1? ."),
+    (". 2 .", "."),
+  )
+  expect find(sweep_of(lines.replace(good, bad)), query).best.map(rotation => rotation.is_sure)
+    == [false]
+}
+
+test "a rival hides a pair that it only touches, even if it's hidden itself" {
+  query = Query { min_delta: 10, max_width: 1000 }
+  chain = "340: 0 0\n10: 40 40\n40: 10 10\n"
+  expect find(sweep_of(chain + "70: 30 30"), query).found == 1
+  expect find(sweep_of(chain + "40.000001: 10 10\n70: 30 30"), query).found == 2
+}
+
+test "a rotation is found at the radar, and at the greatest distance" {
+  query = Query { min_delta: 400, max_width: 1 }
+  near = find(sweep_of("0: -200 -200\n30: 200 200", start: 0), query)
+  expect near.best
+    == [Rotation { azimuth: 15, range: 0, width: 0, left: -200, right: 200, is_sure: false }]
+
+  gap = ". ".repeat(4094)
+  lines = "359.999999: {gap}200 200\n360: {gap}-200 -200"
+  far = find(sweep_of(lines, start: 1_000_000, step: 10_000), query)
+  expect far.found == 2
+  expect far.best[1] == Rotation {
+    azimuth: 359.999999,
+    range: 41_950_000,
+    width: 1,
+    left: 200,
+    right: -200,
+    is_sure: false,
   }
 }
