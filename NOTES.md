@@ -1,7 +1,7 @@
 # Notes
 
 ## Open questions about the spec
-None.
+- Must a full sweep fit on every connection at once? The server assumes so, and admits about 40 radars for each GB of memory. If few radars sweep, a lower `memory_per_connection` in src/talk.stet would admit up to 500, but then many full sweeps could use up the memory.
 
 ## Rules that must always hold
 1. A speed only ever changes by a whole multiple of twice the radar's limit.
