@@ -1,7 +1,7 @@
 # Notes
 
 ## Open questions about the spec
-- Must a full sweep fit on every connection at once? The server assumes so, and admits about 40 radars for each GB of memory. If few radars sweep, a lower `memory_per_connection` in src/talk.stet would admit up to 500, but then many full sweeps could use up the memory.
+- Should -64 and -64.5 be empty even where the radar could have measured them, at limits from 63 and 63.5? The ticket on empty codes makes no exception, but emptying them would drop real winds, such as a tornado's peak, against rule 2. So there they're still speeds, and a file from such a radar that uses them as codes has to be rewritten, or its empty cells are read as winds.
 
 ## Rules that must always hold
 1. A speed only ever changes by a whole multiple of twice the radar's limit.
@@ -17,6 +17,8 @@
 11. Each listed rotation has two trusted speeds, exactly as their replies gave them. A flagged value counts as an empty cell.
 12. Every pair with no better rival, as README.md defines those, is found, and nothing else.
 13. Neither `sweep` nor `rotations` changes any beam's reply.
+14. An empty cell gives the same results, however it's written.
+15. A full sweep fits on every connection at once. The owner accepts about 40 radars for each GB.
 
 ## Other rules
 - A reading stands only if it would still win with all the evidence against it counted twice. Otherwise the value is flagged, and it stays flagged even inside a short run (rule 8).
@@ -26,7 +28,8 @@
 - Rule 9 also flags a real wind that's so far from the profile, and lets a wrong guess inside its bounds stand. The owner accepts both, and doesn't want the rule sharpened.
 - All the echoes that are adrift in a reading are flagged together, even if one led another there.
 - The profile is sent once and stays in force, and a beam before the first profile is refused.
-- A measured speed may be up to 1 m/s past the limit, since radars round. One that's further out, such as -999 for "missing", gets the beam refused.
+- A measured speed may be up to 1 m/s past the limit, since radars round. One that's further out gets the beam refused, unless it's -64, -64.5, -999, -9999 or -32768. Those are empty cells, and so is `nan` in any case.
+- Zeros after the sixth decimal don't count against a number, so `5.0000000` is 5 and `-999.0000000` is a code.
 - Only those of the last three beams that point within 5° in azimuth and 2° in elevation are neighbors. They're matched by distance, so the spacing and the limit may change from beam to beam.
 - A rotation is only noted if the radar turned more than it tilted. Each cell is compared with just the one at its center in the last beam, so a coarse beam after a fine one can miss a small rotation.
 - Scattered cells that the profile doesn't back are flagged. One that it backs can be trusted, even if it's really noise.
