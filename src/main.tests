@@ -536,3 +536,84 @@ test "sweeps and searches change no other reply" (steps: Steps, restart: u8) wit
     }
   })
 }
+
+// The reply to a beam with the usual fields and no notes.
+fn usual_answer(azimuth: Int, speeds: Str, marks: Str) -> Text {
+  answer(azimuth, speeds, marks).replace("el=0", "el=0.5")
+}
+
+test "the codes for an empty cell come back as dots" with scenarios {
+  codes = each("-999 -9999 -32768 -64.5 -64", "-999.0 -64.500000 nan NaN .")
+  with_server(() => {
+    start("a")
+    expect send_beam("a", 90, "5 6 7 {codes} 7 6 5")
+      == usual_answer(90, "5 6 7 . . . . . 7 6 5", "LLL.....LLL")
+  })
+}
+
+test "a code is empty to its own beam and to the next" with scenarios {
+  with_server(() => {
+    start("a", west_wind: 24)
+    expect send_beam("a", 90, "22 23 24 -64 -24 -23 -22")
+      == usual_answer(90, "22 23 24 . 26 27 28", "LLL.LLL")
+    expect send_beam("a", 91, "22 23 24 25 -24 -9999 -22")
+      == usual_answer(91, "22 23 24 25 26 . 28", "HHHHH.H")
+  })
+}
+
+test "other wrong cells are refused by their place, and change nothing" with scenarios {
+  with_server(() => {
+    start("a")
+    for cell in ["999", "64.5", "-64.4", "-998"] {
+      expect send_beam("a", 90, "5 6 {cell}") == "error cell 2 is beyond the limit\n"
+    }
+
+    for cell in ["-nan", "inf"] {
+      expect send_beam("a", 90, "5 6 {cell}")
+        == "error cell 2 must be . or a number with at most 6 decimals\n"
+    }
+
+    expect send_beam("a", 90, "5 6 -999 27") == "error cell 3 is beyond the limit\n"
+    expect send_beam("a", 91, "5 6 7") == usual_answer(91, "5 6 7", "LLL")
+  })
+}
+
+test "an elevation is never a code" with scenarios {
+  with_server(() => {
+    start("a")
+    expect send_beam("a", 90, "5 6 7", usual_fields.replace("el=0.5", "el=nan"))
+      == "error el must be a number with at most 6 decimals\n"
+    expect send_beam("a", 90, "5 6 7", usual_fields.replace("el=0.5", "el=-64"))
+      == "beam az=90 el=-64\nspeeds 5 6 7\nmarks LLL\nend\n"
+  })
+}
+
+test "a code is empty in a sweep" with scenarios {
+  with_server(() => {
+    begin_sweep("a")
+    send_beams("a", 88, storm.map(cells => cells.replace("-20", "-64")))
+    expect ask("a", 30, 2000) == listing(6, [])
+    expect ask("a", 18, 2000) == listing(6, [
+      "counterclockwise az=90.5 range=20500 width=358 left=-16 right=20 delta=36 unsure",
+    ])
+  })
+}
+
+test "the longest beam may have nothing but the longest code" with scenarios {
+  with_server(() => {
+    begin_sweep("a")
+    expect send_beam("a", 90, "-32768.000000 ".repeat(4096))
+      == usual_answer(90, ". ".repeat(4096).trim(), ".".repeat(4096))
+    expect ask("a", 30, 2000) == listing(1, [])
+  })
+}
+
+test "a real wind of -64 or -64.5 isn't dropped, whether it's measured or restored" with scenarios {
+  (limit, cells) =
+    each(("limit=70", "-63 -64 -64.5 -65 -999"), ("limit=25", "-13 -14 -14.5 -15 -64"))
+  with_server(() => {
+    expect send("a", "wind 0:90:64\n") == "ok\n"
+    expect send_beam("a", 90, cells, usual_fields.replace("limit=25", limit))
+      == usual_answer(90, "-63 -64 -64.5 -65 .", "LLLL.")
+  })
+}

@@ -12,6 +12,9 @@ pub data Invalid { reason: Text }
 // Radars round their speeds, which can put one slightly past the limit.
 const rounding_allowance: Number = 1
 
+// Radar files have these in place of a speed where there's no echo.
+const empty_codes: List<Number> = [-64, -64.5, -999, -9999, -32_768]
+
 // These are the words that follow `beam` in a line that sends this beam.
 pub spec fn spells_beam(words: [Str], beam: Beam) -> Bool {
   words.size == 5 + beam.speeds.size
@@ -32,13 +35,21 @@ spec fn spells_field(word: Str, name: Str, value: Number) -> Bool {
 
 spec fn spells_cell(word: Str, cell: Speed?, limit: Limit) -> Bool {
   if cell is some(speed) {
-    word != "."
+    not spells_no_number(word)
       and Number.read(word) is some(sent)
       and sent == speed
       and speed.units.abs() <= limit.units + 1_000_000
   } else {
-    word == "."
+    spells_no_number(word) or spells_code(word, limit)
   }
+}
+
+spec fn spells_no_number(word: Str) -> Bool { word == "." or word.equals_no_case_ascii("nan") }
+
+spec fn spells_code(word: Str, limit: Limit) -> Bool {
+  Number.read(word) is some(code)
+    and (code == -64 or code == -64.5 or code == -999 or code == -9999 or code == -32_768)
+    and code.units.abs() > limit.units + 1_000_000
 }
 
 pub spec fn sends_beam(line: [u8], beam: Beam) -> Bool {
@@ -113,11 +124,14 @@ fn parse_cell(word: Str, at: Int, limit: Limit) -> Speed? {
     if spells_cell(word, cell, limit) { succeeds }
   }
 
-  if word == "." { return none }
+  if word == "." or word.equals_no_case_ascii("nan") { return none }
   speed = Number.read(word) else refuse("cell {at} must be . or a number with at most 6 decimals")
   fastest = limit + rounding_allowance
-  if speed < -fastest or speed > fastest { refuse("cell {at} is beyond the limit") }
-  speed
+  if -fastest <= speed <= fastest { return speed }
+
+  // The codes come second, since -64 and -64.5 are real winds to a radar with a high limit.
+  if not empty_codes.has(speed) { refuse("cell {at} is beyond the limit") }
+  none
 }
 
 fn parse_query(words: [Str]) -> Query {

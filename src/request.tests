@@ -31,10 +31,42 @@ test "a wrong field is named" {
 }
 
 test "a wrong cell is refused, and never rounded or emptied" {
-  expect refusal("{header} 1 {each("26.01", "-999", "9223372036854")}")
+  expect refusal("{header} 1 {each("26.01", "-998", "9223372036854")}")
     == "cell 1 is beyond the limit"
-  expect refusal("{header} {each("nan", "1.0000001", "-")}")
+  expect refusal("{header} {each("-nan", "1.0000001", "-")}")
     == "cell 0 must be . or a number with at most 6 decimals"
+}
+
+test "a code is an empty cell, however its value is written" {
+  word = each("-64", "-64.500000", "-999.0", "-999.0000000", "-9.999e3", "-032768")
+  expect parse_cell(word, 0, each(1, 25, 62.999999)) is none
+}
+
+test "nan in any case, and the large codes, are empty at every limit" {
+  nan = each("n", "N") + each("a", "A") + each("n", "N")
+  limit = each<Limit>(1, 150)
+  for word in [nan[..], "-999", "-9999", "-32768"] { expect parse_cell(word, 0, limit) is none }
+}
+
+test "a cell that's nearly a code is refused" {
+  expect refusal("{header} nan {each("64", "32768", "-63.999999", "-64.500001", "-99999")}")
+    == "cell 1 is beyond the limit"
+  expect refusal("{header} -999 {each("+nan", "na", "nann", "nan.0", "-999.0000001")}")
+    == "cell 1 must be . or a number with at most 6 decimals"
+}
+
+test "a code that the radar could have measured is a speed" {
+  (word, speed, lowest) = each<(Str, Speed, Limit)>(("-64", -64, 63), ("-64.5", -64.5, 63.5))
+  expect parse_cell(word, 0, lowest - 0.000001) is none
+  expect parse_cell(word, 0, each(lowest, 70, 150)) == some(speed)
+}
+
+test "the codes are only for cells" {
+  expect refusal("{header.replace("el=0.5", "el=-999")} 1") == "el must be from -90 to 90"
+  expect refusal("wind 0:0:nan").starts_with("a level must be HEIGHT")
+  expect refusal("rotations delta=nan width=1") == "delta must be a number with at most 6 decimals"
+  expect parse("wind -999:0:0")
+    == some(:wind(Profile { levels: [Level { height: -999, from: 0, strength: 0 }] }))
 }
 
 test "a beam has from 1 to 4096 cells" {
