@@ -617,3 +617,44 @@ test "a real wind of -64 or -64.5 isn't dropped, whether it's measured or restor
       == usual_answer(90, "-63 -64 -64.5 -65 .", "LLLL.")
   })
 }
+
+table Code | word: Str {
+  dot      | "."
+  whole    | "-64"
+  half     | "-64.50"
+  short    | "-999.0"
+  long     | "-9999"
+  smallest | "-32768"
+  nan      | "NaN"
+}
+
+type Written = speed(Measured) | empty(Code)
+type Scan = List<[Written; 8]> where it.size <= 6
+
+fn cells_text(cells: [Written], with_codes: Bool) -> Text {
+  words = cells.map(cell => match cell {
+    :speed(speed) => "{speed}"
+    :empty(code) => if with_codes { code.word } else { "." }
+  })
+
+  words.join(" ")
+}
+
+test "an empty cell gives the same results, however it's written" (scan: Scan) with scenarios {
+  with_server(() => {
+    begin_sweep("codes")
+    begin_sweep("dots")
+    for turn, cells in scan {
+      // The storm gives the replies some notes and rotations to compare.
+      expect send_beam(
+        "codes",
+        F64(88 + turn),
+        "{storm[turn]} {cells_text(cells, with_codes: true)}",
+      ) == send_beam("dots", F64(88 + turn), "{storm[turn]} {cells_text(cells, with_codes: false)}")
+    }
+
+    rotations = ask("codes", 1, 500)
+    expect rotations.starts_with("rotations beams={scan.size} skipped=0 ")
+    expect rotations == ask("dots", 1, 500)
+  })
+}
