@@ -124,6 +124,11 @@ fn parse_cell(word: Str, at: Int, limit: Limit) -> Speed? {
     if spells_cell(word, cell, limit) { succeeds }
   }
 
+  // No speed that the radar could have measured is lost to a code.
+  claim if Number.read(word) is some(sent) and sent.units.abs() <= limit.units + 1_000_000 {
+    succeeds and result is some(kept) and kept == sent
+  }
+
   if word == "." or word.equals_no_case_ascii("nan") { return none }
   speed = Number.read(word) else refuse("cell {at} must be . or a number with at most 6 decimals")
   fastest = limit + rounding_allowance
