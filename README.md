@@ -43,13 +43,21 @@ Send one command on each line, and read the replies as you go. Speeds are in m/s
 | Command | What it does | Reply |
 |-|-|-|
 | `wind HEIGHT:FROM:SPEED …` | Sets the wind profile for the beams that follow, as levels that rise above the radar. FROM is where the wind comes from. Calm is `wind 0:0:0`. | `ok` |
-| `beam az=A el=E start=S step=D limit=L CELL …` | Unfolds a beam of 1 to 4096 cells. The first is centered at S, and they're D apart. L is the radar's limit, from 1 to 150. A cell is a speed, or `.` if it's empty. | lines up to `end` |
+| `beam az=A el=E start=S step=D limit=L CELL …` | Unfolds a beam of 1 to 4096 cells. The first is centered at S, and they're D apart. L is the radar's limit, from 1 to 150. A cell is a speed, or `.` or one of the codes below if it's empty. | lines up to `end` |
 | `sweep` | Begins an empty sweep, in place of any other. | `ok` |
 | `rotations delta=D width=W` | Lists the sweep's [rotations](#rotations) so far, and changes nothing. D is from 1 to 400, and W from 1 to 20,000. | lines up to `end` |
 | `reset` | Forgets the earlier beams and ends the sweep, but keeps the profile. | `ok` |
 | `quit` | Closes the connection. | `bye` |
 
 A wrong `wind`, `beam`, `sweep` or `rotations` gets `error REASON` and changes nothing. So does `rotations` with no sweep. An unknown command, or a line over 64 KiB, gets an error and closes the connection.
+
+A cell is also empty if it has one of the codes that radar files use:
+- the numbers -64, -64.5, -999, -9999 and -32768. They go by value, so `-999.0` counts too.
+- the word `nan`, in any mix of capitals and small letters.
+
+A beam may mix the codes with each other and with `.`. Each gives the same results as `.`, and comes back as `.`. They're only for cells, and not for fields such as `el`.
+
+There's one exception. A number that's at most 1 m/s past the limit is always a speed, since the radar could have measured it. So **-64 is a speed if the limit is 63 or more, and -64.5 if it's 63.5 or more.** At those limits, write an empty cell another way.
 
 | Mark | The cell is |
 |-|-|
@@ -132,6 +140,7 @@ The proofs are about lines that get a reply. That the server doesn't panic or ru
 
 Proved, from the line that you send to the text of its reply:
 - A `beam` line is read as it was written, cell by cell. If it's written properly, it's only refused for want of a profile or of time.
+- A cell is read as empty exactly when it's `.`, `nan`, or one of the five numeric codes and more than 1 m/s past the limit. A number that the radar could have measured is always read as that speed.
 - The `speeds` and `marks` lines have each cell in its place, and a speed loses nothing but trailing zeros.
 - Each value changes only by a whole multiple of twice the limit, and a flagged one doesn't change.
 - Empty cells stay empty, and no measured cell is emptied or moved.
@@ -167,7 +176,7 @@ Also only tested:
 - That speckle seldom leads an echo astray. Of 300 scans with 5% to 70% of the clear air filled at random, none trusts a wrong speed in the echo.
 - That in a calm profile, a small, even echo that never wrapped is never changed, however its wind swings from beam to beam.
 - Which of a beam's other echoes are kept when one is adrift.
-- That a whole stream comes out the same if its flagged cells are sent empty.
+- That a whole stream comes out the same if its flagged cells are sent empty, or its empty cells are sent as codes.
 - The notes, and the angles at the top of a reply.
 - That each line reaches its own connection's stream, and its reply is sent. Drawn streams get the same answers with refused lines among them and another radar beside them.
 
