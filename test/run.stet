@@ -43,6 +43,12 @@ fn stream_largest_beams(port: net.Port, radar: Int) {
   }
 }
 
+fn check_that_the_longest_codes_fit(port: net.Port) {
+  var client = connect(port, "0:0:0")
+  client.send_beam(25, "-32768.000000 ".repeat(4096))
+  if client.read_speeds() != ". ".repeat(4096).trim() { panic("the codes didn't come back empty") }
+}
+
 // These speeds are on the edge of being noise, so the flags spread slowly from the beam's end.
 // This many take about 3 s. A full beam of them takes 6 to 8, too near the server's limit of 10.
 fn slow_beam(size: Size = 2894) -> Text {
@@ -168,6 +174,7 @@ fn main() {
   if Exec.stream(server, :output)?.next() is none { panic("the server didn't start") }
 
   _ = tasks.map_index(50, radar => stream_largest_beams(port, radar))
+  check_that_the_longest_codes_fit(port)
   check_that_a_slow_beam_holds_nobody_up(port)
   check_that_a_full_sweep_fits(port)
 
