@@ -42,5 +42,5 @@
 - `rotations` takes `delta` and then `width`, and both may have decimals.
 - A beam at 360° is kept as one at 0°, so it has the smallest left azimuth in a tie.
 - After a beam is skipped for having too many cells, a shorter one that fits is still kept.
-- A long search can delay another radar's search by a second, if that one needs over 100 ms. Only slow beams and searches of over a second wait for all of it.
+- A long search can delay another radar's search by 2 seconds, if that one needs over 100 ms. Only slow beams and searches of over 2 seconds wait for all of it.
 - Beams don't slow down as a sweep fills.

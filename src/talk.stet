@@ -33,9 +33,9 @@ const quick_cpu = 100ms
 
 pub shared port SlowLane = semaphore.Semaphore
 
-// Searching an ordinary sweep takes up to 350 ms, so those searches take turns too. They have a
-// lane of their own, or they'd wait behind work that takes seconds.
-const ordinary_search_cpu = 1s
+// Searching an ordinary sweep takes up to 1.1 s on a slow machine, so those searches take turns
+// too. They have a lane of their own, or they'd wait behind all the slow beams.
+const ordinary_search_cpu = 2s
 
 pub shared port SearchLane = semaphore.Semaphore
 
@@ -190,7 +190,8 @@ fn answer_rotations(sweep: Sweep?, query: Query, max_cpu: Duration = 10s) -> Tex
   open = sweep else return "error send sweep before rotations\n"
   var report = search_within(quick_cpu, open, query)
   if report is none {
-    report = in_turn(SearchLane, () => search_within(ordinary_search_cpu, open, query))
+    turn_cpu = min(ordinary_search_cpu, max_cpu)
+    report = in_turn(SearchLane, () => search_within(turn_cpu, open, query))
   }
 
   if report is none {
