@@ -139,8 +139,8 @@ The rule for short runs has limits too. A steep stretch of more than 16 cells, o
 The proofs are about lines that get a reply. That the server doesn't panic or run out of time on one is only tested.
 
 Proved, from the line that you send to the text of its reply:
-- A `beam` line is read as it was written, cell by cell. If it's written properly, it's only refused for want of a profile or of time.
-- A cell is read as empty exactly when it's `.`, `nan`, or one of the five numeric codes and more than 1 m/s past the limit. A number that the radar could have measured is always read as that speed.
+- A `beam` line is read as it was written, cell by cell. If it's written properly and fits in 64 KiB, it's only refused for want of a profile or of time.
+- A cell is read as empty exactly when it's `.`, `nan`, or a numeric code that's more than 1 m/s past the limit. A number that's at most 1 m/s past the limit is always read as that speed.
 - The `speeds` and `marks` lines have each cell in its place, and a speed loses nothing but trailing zeros.
 - Each value changes only by a whole multiple of twice the limit, and a flagged one doesn't change.
 - Empty cells stay empty, and no measured cell is emptied or moved.
@@ -148,13 +148,16 @@ Proved, from the line that you send to the text of its reply:
 
 Proved of what's trusted and what's flagged:
 - No reply has an echo that's adrift. If the weighing and the short runs leave one, its cells come back flagged. If they leave none, the reply has just the speeds and marks that they gave.
-- A smooth beam whose evidence all agrees comes back trusted with that reading, unless that reading has an echo adrift. Smooth means that touching cells differ by at most 0.3 of the limit, and none is beyond 200 m/s. If it has an echo of one or two cells that the profile doesn't back, the steps across its gaps have to be that small too. The evidence agrees if each cell's reading is backed by the profile, an earlier beam or the measured cell before it, and none of those backs another.
+- A smooth beam whose evidence all agrees comes back trusted with that reading, unless that reading has an echo adrift.
+  - Smooth means that touching cells differ by at most 0.3 of the limit, and none is beyond 200 m/s.
+  - The evidence agrees if each cell's reading is backed by a witness, and no witness backs another. The three witnesses are the profile, the earlier beams and the measured cell before it, allowing for the profile's change between the two cells.
+  - Wherever one or two cells stand alone, with no other measured cell touching them, the profile has to back them. Or else the step across every gap in the beam has to be smooth too.
 - A trusted cell is marked `H` exactly when an earlier beam backs its speed, and none backs another reading.
 - An earlier beam never backs a reading if its own trusted speed at that distance backs another.
 - Each of those three witnesses has a say in the weighing for just the reading that it backs. The cell before has none from more than 800 cells away, and values that were taken for noise take no part.
 - The weighing settles a reading exactly when it wins among all choices of folds for the whole beam, and wins again with all that lost counted twice. So it's never settled against a rival with half its support, unless the cells beside it make up the difference.
 - A value that's taken for noise, or isn't settled when the whole beam is first weighed, comes back flagged.
-- A run of 1 to 16 cells that joins the trusted wind at both its ends, in steps smaller than the limit, is never trusted with any other reading. That holds even if the run has flagged cells in it.
+- A run of 1 to 16 cells that joins the trusted wind at both its ends, in steps smaller than the limit, is never trusted with any other reading. The run may have flagged cells in it, but no empty ones.
 - Each trusted value and its mark are what weighing the beam gives with the flagged cells empty. A beam is remembered for later corrections as if they had been empty too.
 - The rounds of weighing come to an end.
 
@@ -167,16 +170,19 @@ Proved of sweeps and rotations:
 - Each beam that's answered during a sweep is kept or skipped by the rules above. One that's kept has exactly its reply's trusted speeds, and nothing for a flagged value.
 - Unless time runs out, every pair with no better rival is found once, and nothing else is. All are counted, and the best 100 are listed in order.
 - Each listed rotation has its two cells' trusted speeds, and their middle azimuth, distance and width. Widths take pi to 24 digits.
-- `sweep` and `rotations` leave alone all that a beam's reply is worked out from, and `rotations` leaves the sweep alone too.
+- Neither `sweep` nor `rotations` changes the profile or the remembered beams, so neither changes a beam's reply. `rotations` doesn't change the sweep either.
 
 Also only tested:
-- Reading a `sweep` or `rotations` line, that `reset` ends a sweep and `wind` doesn't, and whether a rotation is `sure`. So is writing the list as text, with each rotation's delta and the way that it turns.
+- That `wind` sets the profile and keeps the earlier beams and the sweep, and that `reset` forgets those two.
+- Reading a `sweep` or `rotations` line, and whether a rotation is `sure`.
+- Writing the list of rotations as text, with each one's delta and the way that it turns.
+- That a trusted cell has the reading that the weighing settled, unless a short run overrules it. That's only proved of a smooth beam whose evidence all agrees.
 - That the right fold is chosen and small rotations survive, on made-up storms whose true winds are known. It hasn't been tried on a real radar's data. Of 200 drawn tornadoes, at limits from 12 to 35 with up to 2 m/s of noise, 165 have no true step as large as the limit. None of those is trusted with a wrong speed, and 130 keep both their peaks unflagged. In the other 35, any wrong speed is within 1 km of the center's range.
 - That a short run is restored where it can be, and not just flagged. Of 3,000 wild cores of up to 16 cells, 1,132 are restored in full. In 123, flags stretch the run beyond 16 cells, and 2 of those are trusted with a wrong speed.
 - That speckle seldom leads an echo astray. Of 300 scans with 5% to 70% of the clear air filled at random, none trusts a wrong speed in the echo.
 - That in a calm profile, a small, even echo that never wrapped is never changed, however its wind swings from beam to beam.
 - Which of a beam's other echoes are kept when one is adrift.
-- That a whole stream comes out the same if its flagged cells are sent empty, or its empty cells are sent as codes.
+- That a whole stream has the same trusted speeds and marks if its flagged cells are sent empty, and the same replies if its empty cells are sent as codes.
 - The notes, and the angles at the top of a reply.
 - That each line reaches its own connection's stream, and its reply is sent. Drawn streams get the same answers with refused lines among them and another radar beside them.
 
