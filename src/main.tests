@@ -1,4 +1,5 @@
 // These tests run the real main on a simulated network and clock.
+import sim
 import tasks
 import server/scenarios { checkpoint, send_sigterm, wait, write_bytes }
 
@@ -335,7 +336,9 @@ test "a shutdown doesn't wait for an idle client" with scenarios {
   })
 }
 
-fn begin_sweep(connection: Str) { expect send(connection, "wind 0:0:0\nsweep\n") == "ok\nok\n" }
+fn begin_sweep(connection: Str, wind: Str = "0:0:0") {
+  expect send(connection, "wind {wind}\nsweep\n") == "ok\nok\n"
+}
 
 const usual_fields = "el=0.5 start=20000 step=250 limit=25"
 
@@ -656,5 +659,68 @@ test "an empty cell gives the same results, however it's written" (scan: Scan) w
     rotations = ask("codes", 1, 500)
     expect rotations.starts_with("rotations beams={scan.size} skipped=0 ")
     expect rotations == ask("dots", 1, 500)
+  })
+}
+
+// The reply to a beam that points east, with no notes.
+fn tilted_answer(elevation: F64, speeds: Str, marks: Str) -> Text {
+  answer(90, speeds, marks).replace("el=0", "el={elevation}")
+}
+
+const wind_aloft = "2000:270:0 4000:270:45"
+
+test "a beam that tilts up into a gale isn't folded to match the calm below" with scenarios {
+  with_server(() => {
+    begin_sweep("a", wind_aloft)
+    fields = "start=70000 step=500 limit=25"
+    for azimuth in 87..90 {
+      _ = send_beam("a", F64(azimuth), equal_cells(68, 0), "el=0.5 {fields}")
+    }
+
+    near = "{equal_cells(20, 0)} 5 10 15 20 25"
+    expect send_beam("a", 90, "{near} -20 -15 -10 {equal_cells(40, -5)}", "el=2.5 {fields}")
+      == tilted_answer(2.5, "{near} 30 35 40 {equal_cells(40, 45)}", "L".repeat(68))
+  })
+}
+
+// The true speeds of `wind_aloft` along a beam of 500 cells, rounded to 0.5 m/s.
+fn speeds_aloft(azimuth: F64, elevation: F64) -> List<F64> {
+  (radius, tilt) = (6_371_000.0 * 4.0 / 3.0, elevation.to_radians())
+  List.filled_by(500, at => {
+    range = 1000.0 + 250.0 * F64(at)
+    height = (range * range + radius * radius + 2.0 * range * radius * tilt.sin()).sqrt() - radius
+    strength = 45.0 * ((height - 2000.0) / 2000.0).clamp(0.0, 1.0)
+    (2.0 * strength * azimuth.to_radians().sin() * tilt.cos() + 0.5).floor() / 2.0
+  })
+}
+
+test "the sweep after a tilt is all trusted and right, with no reset" with scenarios {
+  set_time_limit(120s)
+  sim.allow_panics(4)  // Each search is moved to another lane, which stops two tasks.
+  with_server(() => {
+    for elevation in [0.5, 2.5] {
+      begin_sweep("a", wind_aloft)
+      for turn in 0..360 {
+        azimuth = F64((90 + turn) % 360)
+        truth = speeds_aloft(azimuth, elevation)
+        sent = truth.map(speed => "{speed - 50.0 * (speed / 50.0).round()}").join(" ")
+        reply = send_beam("a", azimuth, sent, "el={elevation} start=1000 step=250 limit=25")
+        expect reply.lines()[1] == "speeds {truth.map(speed => "{speed}").join(" ")}"
+        expect not reply.has('?')
+      }
+
+      expect ask("a", 20, 4000) == listing(360, [])
+    }
+  })
+}
+
+test "a beam at another elevation counts if the profile is within a third of the limit"
+    with scenarios {
+  (aloft, marks) = each((8, "HHH"), (9, "LLL"))
+  with_server(() => {
+    begin_sweep("a", "500:270:0 1000:270:{aloft}")
+    fields = "start=40000 step=250 limit=25"
+    _ = send_beam("a", 90, "4 4 4", "el=0 {fields}")
+    expect send_beam("a", 90, "4 4 4", "el=2 {fields}") == tilted_answer(2, "4 4 4", marks)
   })
 }
