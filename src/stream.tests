@@ -506,3 +506,40 @@ test "a real wind near the profile is all trusted, however patchy and gusty it i
   cells = "2 . -12 . 3 . -10 . 4 . -9 . 1 . -12 . 0 . -11 . 1 . 15"
   expect last_of([cells]) == cells
 }
+
+// Levels of any direction and strength, far enough apart that the wind changes smoothly.
+fn draw_profile(edit rng: random.Rng) -> Profile {
+  var levels = List<Level>(), height = 0
+  for _ in 0..rng.between(2, 6) {
+    height += rng.between(1000, 2500)
+    (from, strength) = (Number(rng.below(360)), Number(rng.between(0, 50)))
+    levels.push(Level { height: Number(height), from, strength })
+  }
+
+  Profile { levels }
+}
+
+// Streams the true speeds as the radar would wrap them.
+fn Stream.observe(edit self, aim: Aim, limit: Limit, truth: [Speed?]) -> List<Cell> {
+  speeds = truth.map(cell => cell.map(speed => wrap(speed, limit)))
+  @answer(Beam { aim, limit, speeds }).cells
+}
+
+test "a wind that the profile has exactly is all trusted, however the radar tilts" (seed: u32) {
+  var rng = random.new(seed), tenths = rng.between(0, 80)
+  (profile, azimuth) = (draw_profile(edit rng), rng.below(350))
+  var stream = stream_in(profile)
+  for turn in 0..8 {
+    if rng.chance(0.5) { tenths = (tenths + rng.between(-20, 20)).clamp(0, 80) }
+    aim = Aim {
+      azimuth: Number(azimuth + turn),
+      elevation: Number.units(100_000 * tenths),
+      start: Number(rng.between(50_000, 55_000)),
+      step: Number(rng.between(50, 100)),
+    }
+
+    truth = List<Speed?>.filled_by(100, at => profile.speed_at(aim, at))
+    cells = stream.observe(aim, Number(rng.between(8, 35)), truth)
+    expect cells.map(cell => cell.trusted_speed()) == truth
+  }
+}
