@@ -19,6 +19,7 @@
 13. Neither `sweep` nor `rotations` changes any beam's reply.
 14. An empty cell gives the same results, however it's written.
 15. A full sweep fits on every connection at once. The owner accepts about 40 radars for each GB.
+16. A beam at another elevation has no say where the profile's winds differ by over a third of the limit.
 
 ## Other rules
 - A reading stands only if it would still win with all the evidence against it counted twice. Otherwise the value is flagged, and it stays flagged even inside a short run (rule 8).

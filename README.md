@@ -68,6 +68,9 @@ There's one exception. A number that's at most 1 m/s past the limit is always a 
 
 A wind backs a reading if it's within 0.666 of the limit of it. An earlier beam's wind at a distance is the median of its trusted speeds within 8 cells. If the nearest of those speeds is more than 0.666 of the limit from the median, it takes the median's place, but it can only back a value as it was sent.
 
+These rules limit what backs a reading, for the marks as well as the speeds:
+- An earlier beam at another elevation counts as empty for a cell if the profile's winds for the two beams, at that distance, differ by more than a third of the new beam's limit. So there's no need for a `reset` between tilts, if the profile has the shear between them.
+
 A note marks touching cells whose winds differ by 20 m/s or more, and lie on both sides of calm or of the profile's wind. It's `clockwise` or `counterclockwise` (seen from above) between this beam and the last, and `converging` or `diverging` along the beam. It covers the cells `first` to `last`, counted from 0. `from` and `to` are its sharpest pair, with the earlier beam or the nearer cell first. It's `unsure` if it involves flagged values.
 
 ## Rotations

@@ -18,14 +18,21 @@ pub spec fn backs(wind: Int, reading: Int, limit: Limit) -> Bool {
   1000 * (wind - reading).abs() <= 666 * limit.units
 }
 
-pub spec fn an_earlier_beam_backs(reading: Int, beam: Beam, at: Size, neighbors: [Trace]) -> Bool {
+pub spec fn an_earlier_beam_backs(
+  reading: Int,
+  beam: Beam,
+  at: Size,
+  profile: Profile,
+  neighbors: [Trace],
+) -> Bool {
   opaque
 
   claim if result { reading.abs() <= 300_000_000 }
 
   some(some(sent)) = beam.speeds.get(at) else return false
   any trace in neighbors {
-    trace.wind_at(beam.aim.range_of(at), sent, beam.limit) is some(wind)
+    not is_in_other_wind(trace.aim, beam, at, profile)
+      and trace.wind_at(beam.aim.range_of(at), sent, beam.limit) is some(wind)
       and backs(wind.units, reading, beam.limit)
   }
 }
@@ -37,6 +44,7 @@ pub proof fn no_beam_speaks_against_itself(
   beside: Size,
   beam: Beam,
   at: Size,
+  profile: Profile,
   speed: Speed,
   fold: Int,
 ) {
@@ -44,13 +52,22 @@ pub proof fn no_beam_speaks_against_itself(
   require cells[beside] is :trusted(own, _) and backs(own.units, speed.units, beam.limit)
   require fold != 0
 
-  claim not an_earlier_beam_backs(folded(speed, fold, beam.limit), beam, at, [Trace.of(aim, cells)])
+  claim not an_earlier_beam_backs(folded(speed, fold, beam.limit), beam, at, profile, [
+    Trace.of(aim, cells),
+  ])
 }
 
 // What `H` promises: an earlier beam backs this speed, and none backs another reading of the cell.
-pub spec fn is_confirmed(speed: Speed, beam: Beam, at: Size, neighbors: [Trace]) -> Bool {
-  an_earlier_beam_backs(speed.units, beam, at, neighbors) and every fold: Int {
-    fold == 0 or not an_earlier_beam_backs(folded(speed, fold, beam.limit), beam, at, neighbors)
+pub spec fn is_confirmed(
+  speed: Speed,
+  beam: Beam,
+  at: Size,
+  profile: Profile,
+  neighbors: [Trace],
+) -> Bool {
+  an_earlier_beam_backs(speed.units, beam, at, profile, neighbors) and every fold: Int {
+    fold == 0
+      or not an_earlier_beam_backs(folded(speed, fold, beam.limit), beam, at, profile, neighbors)
   }
 }
 
@@ -72,7 +89,7 @@ pub spec fn is_witnessed(
   sent = beam.speeds[at] else return false
   reading = folded(sent, fold, beam.limit)
   backs(profile.speed_at(beam.aim, at).units, reading, beam.limit)
-    or an_earlier_beam_backs(reading, beam, at, neighbors)
+    or an_earlier_beam_backs(reading, beam, at, profile, neighbors)
 }
 
 // The cell `before`, allowing for the profile's change, backs the fold of `at` being `shift` more
@@ -163,7 +180,7 @@ pub fn gather(beam: Beam, profile: Profile, neighbors: [Trace]) -> List<Evidence
 
     speed = cell else continue
     predicted = profile.speed_at(beam.aim, at)
-    var votes = beam_votes(beam, at, speed, neighbors)
+    var votes = beam_votes(beam, at, speed, profile, neighbors)
     votes.push(vote(speed, predicted, beam.limit, profile_weight))
 
     // The wind is expected to depart from the profile as much as it did at the last measured cell.
@@ -190,41 +207,63 @@ pub fn gather(beam: Beam, profile: Profile, neighbors: [Trace]) -> List<Evidence
 }
 
 // Confidence is high if an earlier beam backs the fold, and none backs another.
-pub fn confidence(beam: Beam, at: Size, speed: Speed, fold: Int, neighbors: [Trace]) -> Confidence {
+pub fn confidence(
+  beam: Beam,
+  at: Size,
+  speed: Speed,
+  fold: Int,
+  profile: Profile,
+  neighbors: [Trace],
+) -> Confidence {
   proved require at < beam.speeds.size and beam.speeds[at] == some(speed)
 
   claim every real: Speed {
     if real.units == folded(speed, fold, beam.limit) {
-      (result is :high) == is_confirmed(real, beam, at, neighbors)
+      (result is :high) == is_confirmed(real, beam, at, profile, neighbors)
     }
   }
 
-  votes = beam_votes(beam, at, speed, neighbors).filter(cast => cast.weight > 0)
+  votes = beam_votes(beam, at, speed, profile, neighbors).filter(cast => cast.weight > 0)
 
   prove every real: Speed {
     if real.units == folded(speed, fold, beam.limit) {
-      is_confirmed(real, beam, at, neighbors)
+      is_confirmed(real, beam, at, profile, neighbors)
         == (votes.size > 0 and votes.all(cast => cast.fold == fold))
     }
   } by {
-    confirmed_by_votes(real, speed, fold, votes, beam, at, neighbors)
+    confirmed_by_votes(real, speed, fold, votes, beam, at, profile, neighbors)
   }
 
   if votes.size > 0 and votes.all(cast => cast.fold == fold) { :high } else { :low }
 }
 
-fn beam_votes(beam: Beam, at: Size, speed: Speed, neighbors: [Trace]) -> List<Vote> {
+fn beam_votes(
+  beam: Beam,
+  at: Size,
+  speed: Speed,
+  profile: Profile,
+  neighbors: [Trace],
+) -> List<Vote> {
   proved require at < beam.speeds.size and beam.speeds[at] == some(speed)
 
   claim every fold: Int {
     has_vote_for(result, fold)
-      == an_earlier_beam_backs(folded(speed, fold, beam.limit), beam, at, neighbors)
+      == an_earlier_beam_backs(folded(speed, fold, beam.limit), beam, at, profile, neighbors)
   }
 
   range = beam.aim.range_of(at)
-  neighbors.filter_map(
-    trace => vote(speed, try trace.wind_at(range, speed, beam.limit), beam.limit, beam_weight)
-  )
+  neighbors.filter_map(trace => {
+    if is_in_other_wind(trace.aim, beam, at, profile) { return none }
+    vote(speed, try trace.wind_at(range, speed, beam.limit), beam.limit, beam_weight)
+  })
+}
+
+// A beam at another elevation passes above or below the cell. If the profile has another wind
+// there, the beam counts as empty.
+fn is_in_other_wind(earlier: Aim, beam: Beam, at: Size, profile: Profile) -> Bool {
+  if earlier.elevation == beam.aim.elevation { return false }
+  there = profile.speed_along(earlier, beam.aim.range_of(at))
+  3 * (there.units - profile.speed_at(beam.aim, at).units).abs() > beam.limit.units
 }
 
 // A witness backs the fold that brings `speed` nearest to it, more strongly the nearer that is. It
@@ -287,26 +326,33 @@ proof fn confirmed_by_votes(
   votes: [Vote],
   beam: Beam,
   at: Size,
+  profile: Profile,
   neighbors: [Trace],
 ) {
   require real.units == folded(sent, fold, beam.limit)
   require every other: Int {
     votes.any(cast => cast.fold == other)
-      == an_earlier_beam_backs(folded(sent, other, beam.limit), beam, at, neighbors)
+      == an_earlier_beam_backs(folded(sent, other, beam.limit), beam, at, profile, neighbors)
   }
 
-  claim is_confirmed(real, beam, at, neighbors)
+  claim is_confirmed(real, beam, at, profile, neighbors)
     == (votes.size > 0 and votes.all(cast => cast.fold == fold))
 
   prove every cast in votes {
     cast.fold.abs() <= 1000
-      and an_earlier_beam_backs(folded(real, cast.fold - fold, beam.limit), beam, at, neighbors)
+      and an_earlier_beam_backs(
+        folded(real, cast.fold - fold, beam.limit),
+        beam,
+        at,
+        profile,
+        neighbors,
+      )
   } by {
-    prove an_earlier_beam_backs(folded(sent, cast.fold, beam.limit), beam, at, neighbors)
+    prove an_earlier_beam_backs(folded(sent, cast.fold, beam.limit), beam, at, profile, neighbors)
   }
 
   prove every shift: Int {
-    if an_earlier_beam_backs(folded(real, shift, beam.limit), beam, at, neighbors) {
+    if an_earlier_beam_backs(folded(real, shift, beam.limit), beam, at, profile, neighbors) {
       votes.any(cast => cast.fold == fold + shift)
     }
   } by {

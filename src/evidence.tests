@@ -1,5 +1,6 @@
 import ./beam { Cell }
 import ./helpers { beam_of, west_wind }
+import ./profile { Level, Strength }
 
 // The claims say which fold each witness backs, and these numbers say how strongly. A witness that
 // is 5, 10, 15 or 20 m/s away keeps 700, 400, 100 or 0 thousandths of its say.
@@ -24,5 +25,22 @@ test "H needs an earlier beam within 0.666 of the limit, and none that near anot
   )
   beam = beam_of(90, "0")
   neighbors = winds.map(wind => Trace.of(beam.aim, [:trusted(wind, :low)]))
-  expect confidence(beam, 0, 0, 0, neighbors) == expected
+  expect confidence(beam, 0, 0, 0, west_wind(0), neighbors) == expected
+}
+
+// The earlier beam is below the shear at the cell's distance, and its own first cell isn't.
+test "the profile can only silence a beam at another elevation, from over a third of the limit" {
+  (aloft, expected) = each<(Strength, Confidence)>((8, :high), (8.000001, :low))
+  levels = [
+    Level { height: -2, from: 270, strength: 0 },
+    Level { height: -1, from: 270, strength: aloft },
+  ]
+  beam = beam_of(90, "4", limit: 24)
+  cells = List.filled(11, Cell.trusted(4, :low))
+  below = Trace.of(Aim { azimuth: 90, elevation: -1, start: 0, step: 100 }, cells)
+  expect confidence(beam, 0, 4, 0, Profile { levels }, [below]) == expected
+
+  // Across the wind, these two beams' winds differ by 13 m/s.
+  beside = Trace.of(Aim { ..beam_of(0, "").aim, azimuth: 5 }, cells)
+  expect confidence(beam_of(0, "4"), 0, 4, 0, west_wind(150), [beside]) is :high
 }

@@ -22,7 +22,12 @@ const effective_radius = 6_371_000.0 * 4.0 / 3.0
 
 // Returns the part of the wind that blows along the beam at a cell.
 pub fn Profile.speed_at(self, aim: Aim, cell: Size) -> Speed {
-  range = F64(aim.range_of(cell))
+  @speed_along(aim, aim.range_of(cell))
+}
+
+// The same at any distance from the radar, whether or not the beam has a cell there.
+pub fn Profile.speed_along(self, aim: Aim, distance: Number) -> Speed {
+  range = F64(distance)
   elevation = F64(aim.elevation).to_radians()
   out = range * elevation.cos()
   up = effective_radius + range * elevation.sin()

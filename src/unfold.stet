@@ -25,9 +25,15 @@ pub spec fn is_faithful(cells: [Cell], beam: Beam) -> Bool {
 }
 
 // A trusted cell's confidence is high just when the earlier beams confirm its speed.
-spec fn is_marked_truly(cell: Cell, beam: Beam, at: Size, neighbors: [Trace]) -> Bool {
+spec fn is_marked_truly(
+  cell: Cell,
+  beam: Beam,
+  at: Size,
+  profile: Profile,
+  neighbors: [Trace],
+) -> Bool {
   if cell is :trusted(speed, confidence) {
-    (confidence is :high) == evidence.is_confirmed(speed, beam, at, neighbors)
+    (confidence is :high) == evidence.is_confirmed(speed, beam, at, profile, neighbors)
   } else {
     true
   }
@@ -58,7 +64,9 @@ pub fn unfold(beam: Beam, profile: Profile, history: History) -> List<Cell> {
   claim is_faithful(result, beam)
   claim keeps_short_runs(result, beam)
   claim not has_echo_adrift(result, beam, profile)
-  claim every at, cell in result { is_marked_truly(cell, beam, at, history.near(beam.aim)) }
+  claim every at, cell in result {
+    is_marked_truly(cell, beam, at, profile, history.near(beam.aim))
+  }
 
   // An echo that's adrift is flagged, and a reading that has none loses nothing.
   claim echoes.drops_echoes_adrift(result, reading, beam, profile)
@@ -96,7 +104,7 @@ pub fn unfold(beam: Beam, profile: Profile, history: History) -> List<Cell> {
   spec first = cells
   loop {
     decreases count_trusted(cells)
-    invariant is_weighed(cells, beam, neighbors)
+    invariant is_weighed(cells, beam, profile, neighbors)
     invariant every at in 0..cells.size {
       cells[at] is not :trusted(_, _) or first[at] is :trusted(_, _)
     }
@@ -120,10 +128,10 @@ pub fn unfold(beam: Beam, profile: Profile, history: History) -> List<Cell> {
 spec fn count_trusted(cells: [Cell]) -> Int { cells.count(cell => cell is :trusted(_, _)) }
 
 // This holds of any finished reading, whichever values were set aside before it.
-spec fn is_weighed(cells: [Cell], beam: Beam, neighbors: [Trace]) -> Bool {
+spec fn is_weighed(cells: [Cell], beam: Beam, profile: Profile, neighbors: [Trace]) -> Bool {
   is_faithful(cells, beam)
     and keeps_short_runs(cells, beam)
-    and every at, cell in cells { is_marked_truly(cell, beam, at, neighbors) }
+    and every at, cell in cells { is_marked_truly(cell, beam, at, profile, neighbors) }
 }
 
 // Reads the values that are left in `kept`, and flags the beam's others.
@@ -133,7 +141,7 @@ fn weigh(beam: Beam, kept: Beam, profile: Profile, neighbors: [Trace]) -> List<C
   proved require every at, speed in kept.speeds { speed is none or speed == beam.speeds[at] }
 
   claim terminates
-  claim is_weighed(result, beam, neighbors)
+  claim is_weighed(result, beam, profile, neighbors)
   claim every at, speed in kept.speeds { speed is not none or result[at] is not :trusted(_, _) }
   claim every choice: Choice {
     if identical(kept, beam) and is_plain(choice.folds, beam, profile, neighbors) {
@@ -207,7 +215,7 @@ proof fn last_round_stands(
   require rest.aim == beam.aim, rest.limit == beam.limit
   require marked.size == cells.size == rest.speeds.size == beam.speeds.size
   require every at, cell in cells {
-    is_marked_truly(cell, rest, at, neighbors)
+    is_marked_truly(cell, rest, at, profile, neighbors)
       and if rest.speeds[at] == beam.speeds[at] {
         marked[at] == cell
       } else {
@@ -219,7 +227,7 @@ proof fn last_round_stands(
     if is_plain(choice.folds, rest, profile, neighbors) { is_restored(cells, rest, choice.folds) }
   }
 
-  claim every at, cell in marked { is_marked_truly(cell, beam, at, neighbors) }
+  claim every at, cell in marked { is_marked_truly(cell, beam, at, profile, neighbors) }
   claim every choice: Choice {
     if identical(rest, beam) and is_plain(choice.folds, beam, profile, neighbors) {
       is_restored(marked, beam, choice.folds) and runs.is_all_smooth(marked, beam)
@@ -255,7 +263,7 @@ fn with_flags(beam: Beam, cells: [Cell]) -> List<Cell> {
 // One round, which flags each value that has no settled fold.
 fn judge(beam: Beam, profile: Profile, neighbors: [Trace]) -> List<Cell> {
   claim is_faithful(result, beam)
-  claim every at, cell in result { is_marked_truly(cell, beam, at, neighbors) }
+  claim every at, cell in result { is_marked_truly(cell, beam, at, profile, neighbors) }
   claim every at, fold in settled_folds(beam, profile, neighbors) {
     if fold is none { result[at] is not :trusted(_, _) }
   }
@@ -265,7 +273,7 @@ fn judge(beam: Beam, profile: Profile, neighbors: [Trace]) -> List<Cell> {
   }
 
   folds = settled_folds(beam, profile, neighbors)
-  cells = List.filled_by(beam.speeds.size, at => verdict(beam, at, folds[at], neighbors))
+  cells = List.filled_by(beam.speeds.size, at => verdict(beam, at, folds[at], profile, neighbors))
   prove every choice: Choice {
     if is_plain(choice.folds, beam, profile, neighbors) {
       is_restored(cells, beam, choice.folds) and runs.is_all_smooth(cells, beam)
@@ -277,7 +285,11 @@ fn judge(beam: Beam, profile: Profile, neighbors: [Trace]) -> List<Cell> {
   // A short run outranks the ballot.
   restored = runs.restored_folds(beam, cells)
   List.filled_by(cells.size, at => {
-    if restored[at] is none { cells[at] } else { verdict(beam, at, restored[at], neighbors) }
+    if restored[at] is none {
+      cells[at]
+    } else {
+      verdict(beam, at, restored[at], profile, neighbors)
+    }
   })
 }
 
@@ -352,9 +364,9 @@ fn in_place(take results: List<Int?>, beam: Beam) -> List<Int?> {
   folds
 }
 
-fn verdict(beam: Beam, at: Size, settled: Int?, neighbors: [Trace]) -> Cell {
+fn verdict(beam: Beam, at: Size, settled: Int?, profile: Profile, neighbors: [Trace]) -> Cell {
   claim is_faithful_cell(result, beam.speeds[at], beam.limit)
-  claim is_marked_truly(result, beam, at, neighbors)
+  claim is_marked_truly(result, beam, at, profile, neighbors)
   claim if beam.speeds[at] is some(sent)
       and settled is some(fold)
       and is_possible(sent, fold, beam.limit) {
@@ -364,7 +376,7 @@ fn verdict(beam: Beam, at: Size, settled: Int?, neighbors: [Trace]) -> Cell {
   speed = beam.speeds[at] else return :empty
   fold = settled else return :flagged(speed)
   real = restore(speed, beam.limit, fold) else return :flagged(speed)
-  :trusted(real, evidence.confidence(beam, at, speed, fold, neighbors))
+  :trusted(real, evidence.confidence(beam, at, speed, fold, profile, neighbors))
 }
 
 // Returns none if no real wind is that fast.
