@@ -724,3 +724,44 @@ test "a beam at another elevation counts if the profile is within a third of the
     expect send_beam("a", 90, "4 4 4", "el=2 {fields}") == tilted_answer(2, "4 4 4", marks)
   })
 }
+
+// Sends beams of equal cells a degree apart from az=88, and returns the reply to the last.
+fn send_even_beams(connection: Str, size: Size, speeds: [Int]) -> Text {
+  var reply = ""
+  for turn, speed in speeds {
+    reply = send_beam(connection, F64(88 + turn), equal_cells(size, speed))
+  }
+
+  reply
+}
+
+test "a gentle rotation that never wrapped isn't turned around" with scenarios {
+  with_server(() => {
+    begin_sweep("a")
+    expect send_even_beams("a", 17, [-10, -21, -7, 7, 21])
+      == usual_answer(92, equal_cells(17, 21), "H".repeat(17))
+    expect ask("a", 30, 2000) == listing(5, [
+      "counterclockwise az=90.5 range=20000 width=1047 left=-21 right=21 delta=42 unsure",
+    ])
+  })
+}
+
+test "an older beam doesn't fold a value far from the latest beam's speed" with scenarios {
+  with_server(() => {
+    begin_sweep("a")
+    expect send_even_beams("a", 17, [-16, 1, 18])
+      == usual_answer(90, equal_cells(17, 18), "?".repeat(17))
+
+    begin_sweep("b", "0:90:5")
+    expect send_even_beams("b", 5, [-21, -7, 7, 21])
+      == usual_answer(91, equal_cells(5, 21), "?????")
+  })
+}
+
+test "an older beam still backs a reading that the profile backs" with scenarios {
+  with_server(() => {
+    begin_sweep("a")
+    expect send_even_beams("a", 17, [-14, 0, 14, -14])
+      .starts_with("beam az=91 el=0.5\nspeeds {equal_cells(17, -14)}\nmarks {"H".repeat(17)}\n")
+  })
+}
