@@ -543,3 +543,21 @@ test "a wind that the profile has exactly is all trusted, however the radar tilt
     expect cells.map(cell => cell.trusted_speed()) == truth
   }
 }
+
+// The echo is wide, and stays near enough to the profile that it's never adrift.
+test "a wind that changes gently from beam to beam is all confirmed, however far it swings" (
+  seed: u32,
+) {
+  var rng = random.new(seed), departure = 0
+  (wind, limit, size) = (rng.between(0, 40), rng.between(8, 35), rng.between(17, 30))
+  (max_step, leeway) = (666_000 * limit, 1_333_000 * limit)
+  var stream = stream_in(west_wind(Number(wind)))
+  aim = beam_of(90, "").aim
+  _ = stream.observe(aim, Number(limit), List<Speed?>.filled(size, Number(wind)))
+  for _ in 0..40 {
+    departure = (departure + rng.between(-max_step, max_step)).clamp(-leeway, leeway)
+    speed: Speed = Number(wind) + Number.units(departure)
+    expect stream.observe(aim, Number(limit), List<Speed?>.filled(size, speed))
+      == List.filled(size, Cell.trusted(speed, :high))
+  }
+}
