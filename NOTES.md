@@ -6,7 +6,7 @@
 ## Rules that must always hold
 1. A speed only ever changes by a whole multiple of twice the radar's limit.
 2. An empty cell stays empty, and a measured one is never dropped or moved.
-3. A value with conflicting evidence comes back exactly as I sent it, and flagged.
+3. A value with conflicting evidence comes back exactly as I sent it, and flagged. A witness that rules 16 and 17 leave out isn't conflicting evidence.
 4. A flagged value is never used to correct a neighbor, in its own beam or a later one.
 5. A small, real rotation isn't smoothed away.
 6. The server never makes up an impossible wind.
@@ -20,6 +20,7 @@
 14. An empty cell gives the same results, however it's written.
 15. A full sweep fits on every connection at once. The owner accepts about 40 radars for each GB.
 16. A beam at another elevation has no say where the profile's winds differ by over a third of the limit.
+17. An older beam never backs a reading over the limit from the latest one's speed, unless the profile does.
 
 ## Other rules
 - A reading stands only if it would still win with all the evidence against it counted twice. Otherwise the value is flagged, and it stays flagged even inside a short run (rule 8).
@@ -32,6 +33,7 @@
 - A measured speed may be up to 1 m/s past the limit, since radars round. One that's further out gets the beam refused, unless it's -64, -64.5, -999, -9999 or -32768. Those are empty cells, and so is `nan` in any case.
 - Zeros after the sixth decimal don't count against a number, so `5.0000000` is 5 and `-999.0000000` is a code.
 - Only those of the last three beams that point within 5° in azimuth and 2° in elevation are neighbors. They're matched by distance, so the spacing and the limit may change from beam to beam.
+- In rule 17, the latest beam is the last of those neighbors, and its speed is that of its one cell at that distance. If that cell is empty or flagged, or counts as empty by rule 16, no other beam takes its place.
 - A rotation is only noted if the radar turned more than it tilted. Each cell is compared with just the one at its center in the last beam, so a coarse beam after a fine one can miss a small rotation.
 - Scattered cells that the profile doesn't back are flagged. One that it backs can be trusted, even if it's really noise.
 - The profile is blended between its levels, and is that of the nearest level beyond them.

@@ -30,11 +30,28 @@ pub spec fn an_earlier_beam_backs(
   claim if result { reading.abs() <= 300_000_000 }
 
   some(some(sent)) = beam.speeds.get(at) else return false
-  any trace in neighbors {
+  any k, trace in neighbors {
     not is_in_other_wind(trace.aim, beam, at, profile)
       and trace.wind_at(beam.aim.range_of(at), sent, beam.limit) is some(wind)
       and backs(wind.units, reading, beam.limit)
+      and (k == neighbors.size - 1 or not is_overruled(reading, beam, at, profile, neighbors))
   }
+}
+
+// No older beam backs a reading that's more than the limit from the latest neighbor's trusted
+// speed, unless the profile backs it too.
+spec fn is_overruled(
+  reading: Int,
+  beam: Beam,
+  at: Size,
+  profile: Profile,
+  neighbors: [Trace],
+) -> Bool {
+  neighbors.last() is some(latest)
+    and not is_in_other_wind(latest.aim, beam, at, profile)
+    and latest.speed_at(beam.aim.range_of(at)) is some(own)
+    and (reading - own.units).abs() > beam.limit.units
+    and not backs(profile.speed_at(beam.aim, at).units, reading, beam.limit)
 }
 
 // An earlier beam never backs a reading if its own trusted speed at that distance backs another.
@@ -252,10 +269,35 @@ fn beam_votes(
   }
 
   range = beam.aim.range_of(at)
-  neighbors.filter_map(trace => {
-    if is_in_other_wind(trace.aim, beam, at, profile) { return none }
-    vote(speed, try trace.wind_at(range, speed, beam.limit), beam.limit, beam_weight)
-  })
+  var votes = List<Vote>()
+  for k, trace in neighbors {
+    wind = trace.wind_at(range, speed, beam.limit) else continue
+    if is_in_other_wind(trace.aim, beam, at, profile) { continue }
+    cast = vote(speed, wind, beam.limit, beam_weight)
+    latest = neighbors.size - 1
+    if k < latest and overrules(neighbors[latest], cast.fold, beam, at, speed, profile) { continue }
+    votes.push(cast)
+  }
+
+  votes
+}
+
+// In a rotation, the wind can swing so far in three beams that the older ones take it for a wrap.
+fn overrules(
+  latest: Trace,
+  fold: Int,
+  beam: Beam,
+  at: Size,
+  speed: Speed,
+  profile: Profile,
+) -> Bool {
+  own = latest.speed_at(beam.aim.range_of(at)) else return false
+  reading = speed.units + fold * 2 * beam.limit.units
+  if (reading - own.units).abs() <= beam.limit.units { return false }
+  if is_in_other_wind(latest.aim, beam, at, profile) { return false }
+
+  by_profile = vote(speed, profile.speed_at(beam.aim, at), beam.limit, profile_weight)
+  by_profile.fold != fold or by_profile.weight == 0
 }
 
 // A beam at another elevation passes above or below the cell. If the profile has another wind

@@ -44,3 +44,35 @@ test "the profile can only silence a beam at another elevation, from over a thir
   beside = Trace.of(Aim { ..beam_of(0, "").aim, azimuth: 5 }, cells)
   expect confidence(beam_of(0, "4"), 0, 4, 0, west_wind(150), [beside]) is :high
 }
+
+// Only the older beam backs the 20. The latest one's speeds are too far from any reading to back
+// it.
+test "an older beam is overruled from over the limit, by a trusted speed at just that distance" {
+  (latest, wind, expected) = each<(List<Cell>, Strength, Confidence)>(
+    ([:trusted(-5, :low)], 0, :high),
+    ([:trusted(-5.000001, :low)], 0, :low),
+    ([:trusted(-5.000001, :low)], 3.35, :high),
+    ([:trusted(-5.000001, :low)], 3.349999, :low),
+    ([:trusted(-5.000001, :low)], 70, :low),
+    ([:flagged(-6)], 0, :high),
+    ([:empty, :trusted(-6, :low)], 0, :high),
+    ([:trusted(-6, :low), :trusted(0, :low), :trusted(0, :low)], 0, :low),
+  )
+  beam = beam_of(90, "20")
+  neighbors = [Trace.of(beam.aim, [:trusted(20, :low)]), Trace.of(beam.aim, latest)]
+  expect confidence(beam, 0, 20, 0, west_wind(wind), neighbors) == expected
+}
+
+test "where the latest beam counts as empty, no beam overrules an older one" {
+  levels = [
+    Level { height: 1, from: 270, strength: 0 },
+    Level { height: 2, from: 270, strength: 9 },
+  ]
+  beam = beam_of(90, "20")
+  neighbors = [
+    Trace.of(beam.aim, [:trusted(20, :low)]),
+    Trace.of(beam.aim, [:trusted(-6, :low)]),
+    Trace.of(Aim { ..beam.aim, elevation: 1 }, [:trusted(-6, :low)]),
+  ]
+  expect confidence(beam, 0, 20, 0, Profile { levels }, neighbors) is :high
+}

@@ -53,6 +53,11 @@ pub fn History.near(self, aim: Aim) -> List<Trace> {
   @traces.filter(trace => aim.is_near(trace.aim))
 }
 
+// Returns the trusted speed of the one cell at a distance from the radar.
+pub fn Trace.speed_at(self, range: Number) -> Speed? {
+  @speeds[try @aim.cell_at(range, @speeds.size)]
+}
+
 // Returns the trusted wind around a distance from the radar, where a later beam measured `sent`.
 pub fn Trace.wind_at(self, range: Number, sent: Speed, limit: Limit) -> Speed? {
   at = try @aim.cell_at(range, @winds.size)

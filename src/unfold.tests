@@ -60,12 +60,12 @@ test "earlier beams outweigh the rough profile" {
 }
 
 test "earlier beams that disagree leave a value alone and flagged" {
-  expect shown(after([38, -8], "22 . -10 . -9")) == "22 . -10? . -9?"
-  expect shown(after([38, 38, -8], "22 . -10 . -9")) == "22 . -10? . -9?"
+  expect shown(after([-8, 38], "22 . -10 . -9")) == "22 . -10? . -9?"
+  expect shown(after([-8, 38, 38], "22 . -10 . -9")) == "22 . -10? . -9?"
 }
 
 test "a faint dissent only lowers the confidence" {
-  expect after([38, 38, 2], "22 . -10")[2..] == [:trusted(40, :low)]
+  expect after([2, 38, 38], "22 . -10")[2..] == [:trusted(40, :low)]
 }
 
 test "a small dip that joins the wind around it isn't taken for a wrap" {
