@@ -765,3 +765,34 @@ test "an older beam still backs a reading that the profile backs" with scenarios
       .starts_with("beam az=91 el=0.5\nspeeds {equal_cells(17, -14)}\nmarks {"H".repeat(17)}\n")
   })
 }
+
+const false_shear = "1000:90:15 2000:270:20"
+
+// Two echoes of 20 equal cells, with 30 empty cells between them.
+fn two_echoes(near: Int, far: Int) -> Text {
+  "{equal_cells(20, near)} {". ".repeat(30)}{equal_cells(20, far)}"
+}
+
+test "calm air isn't folded across a gap by a shear that's only in the profile" with scenarios {
+  with_server(() => {
+    begin_sweep("a", false_shear)
+    expect send_beam("a", 90, two_echoes(0, 0), "el=10 start=250 step=250 limit=25")
+      == tilted_answer(10, two_echoes(0, 0), "L".repeat(20) + ".".repeat(30) + "?".repeat(20))
+  })
+}
+
+test "a wind that has the profile's shear is trusted on both sides of a gap" with scenarios {
+  with_server(() => {
+    begin_sweep("a", false_shear)
+    expect send_beam("a", 90, two_echoes(-15, 20), "el=10 start=250 step=250 limit=25")
+      == tilted_answer(10, two_echoes(-15, 20), "L".repeat(20) + ".".repeat(30) + "L".repeat(20))
+  })
+}
+
+test "calm air isn't folded between touching cells by a sharp shear in the profile" with scenarios {
+  with_server(() => {
+    begin_sweep("a", "1000:90:15 1050:270:20")
+    expect send_beam("a", 90, equal_cells(40, 0), "el=15 start=100 step=250 limit=25")
+      == tilted_answer(15, equal_cells(40, 0), "L".repeat(16) + "?".repeat(24))
+  })
+}
