@@ -561,3 +561,35 @@ test "a wind that changes gently from beam to beam is all confirmed, however far
       == List.filled(size, Cell.trusted(speed, :high))
   }
 }
+
+// Between any two cells, the profile may go from 1.3 of the limit too low to as much too high.
+test "a steady wind is never trusted a fold wrong, whatever shears a rough profile has" (
+  seed: u32,
+) {
+  var rng = random.new(seed), levels = List<Level>(), height = 0
+  (wind, limit) = (rng.between(-40, 40), rng.between(8, 35))
+  for _ in 0..rng.between(2, 8) {
+    height += rng.between(1, 1000)
+    outward = Number(wind) + Number.units(rng.between(-1_300_000 * limit, 1_300_000 * limit))
+    levels.push(Level {
+      height: Number(height),
+      from: if outward < 0 { 90 } else { 270 },
+      strength: outward.abs(),
+    })
+  }
+
+  aim = Aim { azimuth: 90, elevation: 5, start: 250, step: 500 }
+  speed: Speed = Number(wind)
+  var stream = stream_in(Profile { levels })
+  for _ in 0..3 {
+    var truth = List<Speed?>()
+    while truth.size < 100 {
+      truth.grow_by(rng.between(1, 20), speed)
+      truth.grow_by(rng.below(20), none)
+    }
+
+    for cell in stream.observe(aim, Number(limit), truth) {
+      if cell is :trusted(restored, _) { expect restored == speed }
+    }
+  }
+}
