@@ -6,7 +6,7 @@
 ## Rules that must always hold
 1. A speed only ever changes by a whole multiple of twice the radar's limit.
 2. An empty cell stays empty, and a measured one is never dropped or moved.
-3. A value with conflicting evidence comes back exactly as I sent it, and flagged. A witness that rules 16 and 17 leave out isn't conflicting evidence.
+3. A value with conflicting evidence comes back exactly as I sent it, and flagged. A witness that rules 16 to 18 leave out isn't conflicting evidence.
 4. A flagged value is never used to correct a neighbor, in its own beam or a later one.
 5. A small, real rotation isn't smoothed away.
 6. The server never makes up an impossible wind.
@@ -21,6 +21,7 @@
 15. A full sweep fits on every connection at once. The owner accepts about 40 radars for each GB.
 16. A beam at another elevation has no say where the profile's winds differ by over a third of the limit.
 17. An older beam never backs a reading over the limit from the latest one's speed, unless the profile does.
+18. The cell before never backs a reading if its own speed backs another.
 
 ## Other rules
 - A reading stands only if it would still win with all the evidence against it counted twice. Otherwise the value is flagged, and it stays flagged even inside a short run (rule 8).

@@ -71,6 +71,7 @@ A wind backs a reading if it's within 0.666 of the limit of it. An earlier beam'
 These rules limit what backs a reading, for the marks as well as the speeds:
 - An earlier beam at another elevation counts as empty for a cell if the profile's winds for the two beams, at that distance, differ by more than a third of the new beam's limit. So there's no need for a `reset` between tilts, if the profile has the shear between them.
 - Where the latest neighbor has a trusted speed at a cell's distance, an older beam backs no reading that's more than the limit from that speed, unless the profile backs that reading too. An older beam that's overruled like this isn't conflicting evidence.
+- The measured cell before is a witness too, allowing for the profile's change between the two cells. But it backs nothing if it would back one reading with that change, and another without.
 
 A note marks touching cells whose winds differ by 20 m/s or more, and lie on both sides of calm or of the profile's wind. It's `clockwise` or `counterclockwise` (seen from above) between this beam and the last, and `converging` or `diverging` along the beam. It covers the cells `first` to `last`, counted from 0. `from` and `to` are its sharpest pair, with the earlier beam or the nearer cell first. It's `unsure` if it involves flagged values.
 

@@ -110,7 +110,7 @@ pub spec fn is_witnessed(
 }
 
 // The cell `before`, allowing for the profile's change, backs the fold of `at` being `shift` more
-// than its own.
+// than its own. It backs nothing if it would back another fold without that change.
 pub spec fn is_linked(shift: Int, beam: Beam, before: Int, at: Int, profile: Profile) -> Bool {
   opaque
 
@@ -118,7 +118,9 @@ pub spec fn is_linked(shift: Int, beam: Beam, before: Int, at: Int, profile: Pro
   from = beam.speeds[before] else return false
   to = beam.speeds[at] else return false
   change = profile.speed_at(beam.aim, at).units - profile.speed_at(beam.aim, before).units
-  backs(from.units + change, folded(to, shift, beam.limit), beam.limit)
+  backs(from.units + change, folded(to, shift, beam.limit), beam.limit) and every other: Int {
+    other == shift or not backs(from.units, folded(to, other, beam.limit), beam.limit)
+  }
 }
 
 // The votes and the link that have any weight are just those of the cell's witnesses.
@@ -183,14 +185,14 @@ spec fn agrees_at(
 pub fn gather(beam: Beam, profile: Profile, neighbors: [Trace]) -> List<Evidence> {
   claim is_row(result, beam.measured(), beam, profile, neighbors)
 
-  var row = List<Evidence>(), previous: (Int, Number)? = none
+  var row = List<Evidence>(), previous: (Int, Speed, Speed)? = none
   for at, cell in beam.speeds {
     invariant is_row(row, beam.measured_before(at), beam, profile, neighbors)
-    invariant if previous is some((before, departure)) {
+    invariant if previous is some((before, sent, was_predicted)) {
       0 <= before < at
         and beam.measured_before(at).last() == some(before)
-        and beam.speeds[before] is some(sent)
-        and departure.units == sent.units - profile.speed_at(beam.aim, before).units
+        and beam.speeds[before] == some(sent)
+        and was_predicted == profile.speed_at(beam.aim, before)
     } else {
       row.is_empty()
     }
@@ -203,9 +205,9 @@ pub fn gather(beam: Beam, profile: Profile, neighbors: [Trace]) -> List<Evidence
     // The wind is expected to depart from the profile as much as it did at the last measured cell.
     // That fades across a gap, but it helps to place a new echo where the profile is far off.
     var link = no_link
-    if previous is some((before, departure)) {
-      backed = vote(speed, predicted + departure, beam.limit, link_weight / (at - before))
-      link = Link { shift: backed.fold, weight: backed.weight }
+    if previous is some((before, sent, was_predicted)) {
+      link =
+        link_to(speed, sent, predicted - was_predicted, beam.limit, link_weight / (at - before))
     }
 
     prove is_evidence(
@@ -217,10 +219,19 @@ pub fn gather(beam: Beam, profile: Profile, neighbors: [Trace]) -> List<Evidence
       neighbors,
     )
     row.push(Evidence { votes, link })
-    previous = (at, speed - predicted)
+    previous = (at, speed, predicted)
   }
 
   row
+}
+
+// The profile may have a shear that the wind doesn't. So the cell before has no say if it's only
+// the profile's `change` that makes it back one reading and not another.
+fn link_to(speed: Speed, before: Speed, change: Number, limit: Limit, weight: Size) -> Link {
+  sheared = vote(speed, before + change, limit, weight)
+  steady = vote(speed, before, limit, weight)
+  if steady.weight > 0 and steady.fold != sheared.fold { return no_link }
+  Link { shift: sheared.fold, weight: sheared.weight }
 }
 
 // Confidence is high if an earlier beam backs the fold, and none backs another.

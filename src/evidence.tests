@@ -76,3 +76,9 @@ test "where the latest beam counts as empty, no beam overrules an older one" {
   ]
   expect confidence(beam, 0, 20, 0, Profile { levels }, neighbors) is :high
 }
+
+test "the cell before has no say if its own speed backs another reading" {
+  expect link_to(0, 16.65, 35, 25, 1) == no_link
+  expect link_to(0, 16.650001, 35, 25, 1) == Link { shift: 1, weight: 900 }
+  expect link_to(0, 10, -5, 25, 1) == Link { shift: 0, weight: 700 }
+}

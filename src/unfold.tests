@@ -30,6 +30,11 @@ test "a link across a gap allows for the profile's change with height" {
   ]
   beam = beam_of(90, "1 2 1 {". ".repeat(200)}-4")
   expect shown(unfold(beam, Profile { levels }, History())).ends_with(" 46")
+
+  // Neither the profile nor the 12 backs any reading of the last cell, but the two together do.
+  stronger = beam_of(90, "12 12 12 {". ".repeat(200)}-18")
+  weaker = [levels[0], Level { ..levels[1], strength: 15 }]
+  expect shown(unfold(stronger, Profile { levels: weaker }, History())).ends_with(" 32")
 }
 
 test "a value that is far from everything, whichever way it's read, is flagged" {
