@@ -1,4 +1,5 @@
 // These tests run the real main on a simulated network and clock.
+import net
 import sim
 import tasks
 import server/scenarios { checkpoint, send_sigterm, wait, write_bytes }
@@ -795,4 +796,33 @@ test "calm air isn't folded between touching cells by a sharp shear in the profi
     expect send_beam("a", 90, equal_cells(40, 0), "el=15 start=100 step=250 limit=25")
       == tilted_answer(15, equal_cells(40, 0), "L".repeat(16) + "?".repeat(24))
   })
+}
+
+// Sends text on a new connection and closes its sending side. Returns all that arrives until the
+// server closes the other side.
+fn send_and_finish(text: [u8]) -> Text {
+  socket = net.connect("127.0.0.1", scenarios.port)
+  expect Net.write(socket, text) is :sent
+  Net.shutdown(socket)
+
+  var replies = List<u8>()
+  loop {
+    outcome = tasks.limit_waits(1s, () => Net.read(socket, edit replies, 4096))
+    if outcome is :closed { return replies.utf8_lossy() }
+    expect outcome is :ok(_)
+  }
+}
+
+const no_newline = "error the last line has no newline\n"
+
+test "a last line with no newline gets an error, and isn't carried out" with scenarios {
+  line = each("beam az=88 {usual_fields} 5 6 7", "rotations delta=30 width=2000", "quit\r")
+  with_server(() => {
+    expect send_and_finish("wind 0:0:0\n{line}") == "ok\n{no_newline}"
+  })
+}
+
+test "a blank after the last newline gets no error" with scenarios {
+  blank = each("", "   ", " \t\r")
+  with_server(() => { expect send_and_finish("wind 0:0:0\n{blank}") == "ok\n" })
 }
