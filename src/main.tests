@@ -826,3 +826,27 @@ test "a blank after the last newline gets no error" with scenarios {
   blank = each("", "   ", " \t\r")
   with_server(() => { expect send_and_finish("wind 0:0:0\n{blank}") == "ok\n" })
 }
+
+test "a stream that's cut anywhere has every line answered, and only whole ones carried out" (
+  steps: Steps,
+  cut: u16,
+) with scenarios {
+  whole = "wind 0:0:0\n" + steps.map(step => " {line_for(step, 90)}").join("")
+  sent = whole[..cut % (whole.size + 1)]
+  end = sent.find_last('\n').map(at => at + 1) else 0
+  with_server(() => {
+    expect send_and_finish(sent)
+      == send("whole lines", sent[..end]) + if sent[end..].is_blank() { "" } else { no_newline }
+  })
+}
+
+test "a browser's request or handshake is closed without a word" with scenarios {
+  first = each<List<u8>>(
+    concat(["POST / HTTP/1.1\r\nHost: a\r\n\r\nwind 0:0:0\nsweep"]),
+    concat([[0x16, 3, 1, 2, 0, 1, 0, 1, 0xfc, 3, 3], "x".repeat(506)]),
+  )
+  with_server(() => {
+    reply = write_bytes("a", first, 1s)
+    expect reply.bytes().is_empty() and reply.is_closed()
+  })
+}
