@@ -51,6 +51,8 @@ Send one command on each line, and read the replies as you go. Speeds are in m/s
 
 A wrong `wind`, `beam`, `sweep` or `rotations` gets `error REASON` and changes nothing. So does `rotations` with no sweep. An unknown command, or a line over 64 KiB, gets an error and closes the connection.
 
+Every line needs its newline. If you close your sending side partway through a line that isn't blank, it isn't carried out. You get `error the last line has no newline` after the earlier replies, and the connection closes.
+
 A cell is also empty if it has one of the codes that radar files use:
 - the numbers -64, -64.5, -999, -9999 and -32768. They go by value, so `-999.0` counts too.
 - the word `nan`, in any mix of capitals and small letters.

@@ -44,13 +44,23 @@ pub fn handle_connection(edit connection: listener.Connection) {
   var stream = Stream(), sweep: Sweep? = none
   loop {
     connection.mark_idle()
-    line = connection.read_line(max_line_size)
-    if line.trim().is_empty() { continue }
+    line = connection.read_line(max_line_size) catch :closed {
+      // What's left may have been cut short, so it isn't carried out.
+      if not is_blank(connection.buffered()) {
+        connection.send("error the last line has no newline\n")
+      }
+
+      return
+    }
+
+    if is_blank(line) { continue }
     response = respond(edit stream, edit sweep, line)
     connection.send(response.text)
     if response.is_last { return }
   }
 }
+
+fn is_blank(line: [u8]) -> Bool { line.trim().is_empty() }
 
 data Response { text: Text, is_last: Bool = false }
 
