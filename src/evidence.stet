@@ -2,6 +2,7 @@
 import ./ballot { Choice, Evidence, Link, Reach, Vote, no_link }
 import ./beam { Aim, Beam, Cell, Confidence, Limit, Number, Speed, folded }
 import ./history { Trace }
+import ./neighbor { Neighbor, line_up }
 import ./profile { Profile }
 
 // The profile is rough, and is wrong in the same way for many cells in a row. So it places a
@@ -23,16 +24,14 @@ pub spec fn an_earlier_beam_backs(
   beam: Beam,
   at: Size,
   profile: Profile,
-  neighbors: [Trace],
+  neighbors: [Neighbor],
 ) -> Bool {
   opaque
 
   claim if result { reading.abs() <= 300_000_000 }
 
-  some(some(sent)) = beam.speeds.get(at) else return false
-  any k, trace in neighbors {
-    not is_in_other_wind(trace.aim, beam, at, profile)
-      and trace.wind_at(beam.aim.range_of(at), sent, beam.limit) is some(wind)
+  any k, earlier in neighbors {
+    earlier.winds.get(at) is some(some(wind))
       and backs(wind.units, reading, beam.limit)
       and (k == neighbors.size - 1 or not is_overruled(reading, beam, at, profile, neighbors))
   }
@@ -45,11 +44,10 @@ spec fn is_overruled(
   beam: Beam,
   at: Size,
   profile: Profile,
-  neighbors: [Trace],
+  neighbors: [Neighbor],
 ) -> Bool {
   neighbors.last() is some(latest)
-    and not is_in_other_wind(latest.aim, beam, at, profile)
-    and latest.speed_at(beam.aim.range_of(at)) is some(own)
+    and latest.speeds.get(at) is some(some(own))
     and (reading - own.units).abs() > beam.limit.units
     and not backs(profile.speed_at(beam.aim, at).units, reading, beam.limit)
 }
@@ -69,9 +67,8 @@ pub proof fn no_beam_speaks_against_itself(
   require cells[beside] is :trusted(own, _) and backs(own.units, speed.units, beam.limit)
   require fold != 0
 
-  claim not an_earlier_beam_backs(folded(speed, fold, beam.limit), beam, at, profile, [
-    Trace.of(aim, cells),
-  ])
+  spec neighbors = line_up([Trace.of(aim, cells)], beam, profile)
+  claim not an_earlier_beam_backs(folded(speed, fold, beam.limit), beam, at, profile, neighbors)
 }
 
 // What `H` promises: an earlier beam backs this speed, and none backs another reading of the cell.
@@ -80,7 +77,7 @@ pub spec fn is_confirmed(
   beam: Beam,
   at: Size,
   profile: Profile,
-  neighbors: [Trace],
+  neighbors: [Neighbor],
 ) -> Bool {
   an_earlier_beam_backs(speed.units, beam, at, profile, neighbors) and every fold: Int {
     fold == 0
@@ -98,7 +95,7 @@ pub spec fn is_witnessed(
   beam: Beam,
   at: Int,
   profile: Profile,
-  neighbors: [Trace],
+  neighbors: [Neighbor],
 ) -> Bool {
   opaque
 
@@ -130,7 +127,7 @@ pub spec fn is_evidence(
   before: Int,
   at: Int,
   profile: Profile,
-  neighbors: [Trace],
+  neighbors: [Neighbor],
 ) -> Bool {
   (every fold: Int {
     has_vote_for(cell.votes, fold) == is_witnessed(fold, beam, at, profile, neighbors)
@@ -146,7 +143,7 @@ pub spec fn is_row(
   places: [Int],
   beam: Beam,
   profile: Profile,
-  neighbors: [Trace],
+  neighbors: [Neighbor],
 ) -> Bool {
   row.size == places.size and every k, at in places {
     is_evidence(row[k], beam, places.get(k - 1) else -1, at, profile, neighbors)
@@ -155,7 +152,7 @@ pub spec fn is_row(
 
 // Each measured cell's fold is backed by the profile, an earlier beam or the measured cell before
 // it, and none of those backs another fold.
-pub spec fn all_agrees(folds: [Int], beam: Beam, profile: Profile, neighbors: [Trace]) -> Bool {
+pub spec fn all_agrees(folds: [Int], beam: Beam, profile: Profile, neighbors: [Neighbor]) -> Bool {
   places = beam.measured()
   folds.size == beam.speeds.size and every k, at in places {
     agrees_at(folds, beam, places.get(k - 1) else -1, at, profile, neighbors)
@@ -168,7 +165,7 @@ spec fn agrees_at(
   before: Int,
   at: Int,
   profile: Profile,
-  neighbors: [Trace],
+  neighbors: [Neighbor],
 ) -> Bool {
   own = folds.get(at) else return false
   shift = own - (folds.get(before) else 0)
@@ -182,7 +179,7 @@ spec fn agrees_at(
 }
 
 // Returns the evidence about each cell that isn't empty, in order.
-pub fn gather(beam: Beam, profile: Profile, neighbors: [Trace]) -> List<Evidence> {
+pub fn gather(beam: Beam, profile: Profile, neighbors: [Neighbor]) -> List<Evidence> {
   claim is_row(result, beam.measured(), beam, profile, neighbors)
 
   var row = List<Evidence>(), previous: (Int, Speed, Speed)? = none
@@ -241,7 +238,7 @@ pub fn confidence(
   speed: Speed,
   fold: Int,
   profile: Profile,
-  neighbors: [Trace],
+  neighbors: [Neighbor],
 ) -> Confidence {
   proved require at < beam.speeds.size and beam.speeds[at] == some(speed)
 
@@ -270,7 +267,7 @@ fn beam_votes(
   at: Size,
   speed: Speed,
   profile: Profile,
-  neighbors: [Trace],
+  neighbors: [Neighbor],
 ) -> List<Vote> {
   proved require at < beam.speeds.size and beam.speeds[at] == some(speed)
 
@@ -279,11 +276,9 @@ fn beam_votes(
       == an_earlier_beam_backs(folded(speed, fold, beam.limit), beam, at, profile, neighbors)
   }
 
-  range = beam.aim.range_of(at)
   var votes = List<Vote>()
-  for k, trace in neighbors {
-    wind = trace.wind_at(range, speed, beam.limit) else continue
-    if is_in_other_wind(trace.aim, beam, at, profile) { continue }
+  for k, earlier in neighbors {
+    wind = earlier.winds[at] else continue
     cast = vote(speed, wind, beam.limit, beam_weight)
     latest = neighbors.size - 1
     if k < latest and overrules(neighbors[latest], cast.fold, beam, at, speed, profile) { continue }
@@ -295,28 +290,19 @@ fn beam_votes(
 
 // In a rotation, the wind can swing so far in three beams that the older ones take it for a wrap.
 fn overrules(
-  latest: Trace,
+  latest: Neighbor,
   fold: Int,
   beam: Beam,
   at: Size,
   speed: Speed,
   profile: Profile,
 ) -> Bool {
-  own = latest.speed_at(beam.aim.range_of(at)) else return false
+  own = latest.speeds[at] else return false
   reading = speed.units + fold * 2 * beam.limit.units
   if (reading - own.units).abs() <= beam.limit.units { return false }
-  if is_in_other_wind(latest.aim, beam, at, profile) { return false }
 
   by_profile = vote(speed, profile.speed_at(beam.aim, at), beam.limit, profile_weight)
   by_profile.fold != fold or by_profile.weight == 0
-}
-
-// A beam at another elevation passes above or below the cell. If the profile has another wind
-// there, the beam counts as empty.
-fn is_in_other_wind(earlier: Aim, beam: Beam, at: Size, profile: Profile) -> Bool {
-  if earlier.elevation == beam.aim.elevation { return false }
-  there = profile.speed_along(earlier, beam.aim.range_of(at))
-  3 * (there.units - profile.speed_at(beam.aim, at).units).abs() > beam.limit.units
 }
 
 // A witness backs the fold that brings `speed` nearest to it, more strongly the nearer that is. It
@@ -350,7 +336,7 @@ pub proof fn agreement_is_unanimous(
   reach: Reach,
   beam: Beam,
   profile: Profile,
-  neighbors: [Trace],
+  neighbors: [Neighbor],
 ) {
   require all_agrees(folds, beam, profile, neighbors)
   require is_row(row, beam.measured(), beam, profile, neighbors)
@@ -380,7 +366,7 @@ proof fn confirmed_by_votes(
   beam: Beam,
   at: Size,
   profile: Profile,
-  neighbors: [Trace],
+  neighbors: [Neighbor],
 ) {
   require real.units == folded(sent, fold, beam.limit)
   require every other: Int {

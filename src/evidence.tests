@@ -7,11 +7,17 @@ import ./profile { Level, Strength }
 test "a link weighs 800, an earlier beam 16 and the profile 1, and less the further off they are" {
   beam = beam_of(90, "15 20 . -20")
   earlier = Trace.of(beam.aim, List.filled(4, Cell.trusted(25, :low)))
-  row = gather(beam, west_wind(0), [earlier])
+  row = gather(beam, west_wind(0), line_up([earlier], beam, west_wind(0)))
   expect row.map(cell => cell.votes.map(cast => (cast.fold, cast.weight)))
     == [[(0, 16 * 400), (0, 100)], [(0, 16 * 700), (0, 0)], [(1, 16 * 700), (0, 0)]]
   expect row.map(cell => (cell.link.shift, cell.link.weight))
     == [(0, 0), (0, 800 * 700), (1, 800 / 2 * 400)]
+}
+
+// The confidence in the first cell's speed as it was sent.
+fn mark(beam: Beam, profile: Profile, traces: [Trace]) -> Confidence {
+  sent = beam.speeds[0] else panic("it's measured")
+  confidence(beam, 0, sent, 0, profile, line_up(traces, beam, profile))
 }
 
 test "H needs an earlier beam within 0.666 of the limit, and none that near another reading" {
@@ -25,7 +31,7 @@ test "H needs an earlier beam within 0.666 of the limit, and none that near anot
   )
   beam = beam_of(90, "0")
   neighbors = winds.map(wind => Trace.of(beam.aim, [:trusted(wind, :low)]))
-  expect confidence(beam, 0, 0, 0, west_wind(0), neighbors) == expected
+  expect mark(beam, west_wind(0), neighbors) == expected
 }
 
 // The earlier beam is below the shear at the cell's distance, and its own first cell isn't.
@@ -38,11 +44,11 @@ test "the profile can only silence a beam at another elevation, from over a thir
   beam = beam_of(90, "4", limit: 24)
   cells = List.filled(11, Cell.trusted(4, :low))
   below = Trace.of(Aim { azimuth: 90, elevation: -1, start: 0, step: 100 }, cells)
-  expect confidence(beam, 0, 4, 0, Profile { levels }, [below]) == expected
+  expect mark(beam, Profile { levels }, [below]) == expected
 
   // Across the wind, these two beams' winds differ by 13 m/s.
   beside = Trace.of(Aim { ..beam_of(0, "").aim, azimuth: 5 }, cells)
-  expect confidence(beam_of(0, "4"), 0, 4, 0, west_wind(150), [beside]) is :high
+  expect mark(beam_of(0, "4"), west_wind(150), [beside]) is :high
 }
 
 // Only the older beam backs the 20. The latest one's speeds are too far from any reading to back
@@ -60,7 +66,7 @@ test "an older beam is overruled from over the limit, by a trusted speed at just
   )
   beam = beam_of(90, "20")
   neighbors = [Trace.of(beam.aim, [:trusted(20, :low)]), Trace.of(beam.aim, latest)]
-  expect confidence(beam, 0, 20, 0, west_wind(wind), neighbors) == expected
+  expect mark(beam, west_wind(wind), neighbors) == expected
 }
 
 test "where the latest beam counts as empty, no beam overrules an older one" {
@@ -74,7 +80,7 @@ test "where the latest beam counts as empty, no beam overrules an older one" {
     Trace.of(beam.aim, [:trusted(-6, :low)]),
     Trace.of(Aim { ..beam.aim, elevation: 1 }, [:trusted(-6, :low)]),
   ]
-  expect confidence(beam, 0, 20, 0, Profile { levels }, neighbors) is :high
+  expect mark(beam, Profile { levels }, neighbors) is :high
 }
 
 test "the cell before has no say if its own speed backs another reading" {

@@ -3,7 +3,8 @@ import ./ballot { Choice }
 import ./beam { Beam, Cell, Limit, Number, Speed, folded, is_restored, max_speed }
 import ./echoes { has_echo_adrift }
 import ./evidence
-import ./history { History, Trace }
+import ./history { History }
+import ./neighbor { Neighbor, line_up }
 import ./noise
 import ./profile { Profile }
 import ./runs { keeps_short_runs }
@@ -30,7 +31,7 @@ spec fn is_marked_truly(
   beam: Beam,
   at: Size,
   profile: Profile,
-  neighbors: [Trace],
+  neighbors: [Neighbor],
 ) -> Bool {
   if cell is :trusted(speed, confidence) {
     (confidence is :high) == evidence.is_confirmed(speed, beam, at, profile, neighbors)
@@ -40,7 +41,7 @@ spec fn is_marked_truly(
 }
 
 // Read with these folds, the beam is a smooth, possible wind that all the evidence agrees with.
-spec fn is_plain(folds: [Int], beam: Beam, profile: Profile, neighbors: [Trace]) -> Bool {
+spec fn is_plain(folds: [Int], beam: Beam, profile: Profile, neighbors: [Neighbor]) -> Bool {
   opaque
 
   beam.is_smooth(folds)
@@ -57,16 +58,16 @@ spec fn is_possible(sent: Speed, fold: Int, limit: Limit) -> Bool {
 }
 
 pub fn unfold(beam: Beam, profile: Profile, history: History) -> List<Cell> {
+  spec earlier = line_up(history.near(beam.aim), beam, profile)
+
   // This is the beam as it's read before its echoes are held to the profile.
-  spec reading = weigh(beam, beam, profile, history.near(beam.aim))
+  spec reading = weigh(beam, beam, profile, earlier)
 
   claim terminates
   claim is_faithful(result, beam)
   claim keeps_short_runs(result, beam)
   claim not has_echo_adrift(result, beam, profile)
-  claim every at, cell in result {
-    is_marked_truly(cell, beam, at, profile, history.near(beam.aim))
-  }
+  claim every at, cell in result { is_marked_truly(cell, beam, at, profile, earlier) }
 
   // An echo that's adrift is flagged, and a reading that has none loses nothing.
   claim echoes.drops_echoes_adrift(result, reading, beam, profile)
@@ -75,28 +76,28 @@ pub fn unfold(beam: Beam, profile: Profile, history: History) -> List<Cell> {
   // A beam whose evidence all agrees comes back trusted with that reading, unless that very reading
   // has an echo adrift.
   claim every choice: Choice {
-    if is_plain(choice.folds, beam, profile, history.near(beam.aim)) {
+    if is_plain(choice.folds, beam, profile, earlier) {
       is_restored(result, beam, choice.folds)
         or (is_restored(reading, beam, choice.folds) and has_echo_adrift(reading, beam, profile))
     }
   }
 
   // A value that's noise, or whose fold the ballot doesn't settle, is never trusted.
-  claim every at, fold in settled_folds(beam, profile, history.near(beam.aim)) {
+  claim every at, fold in settled_folds(beam, profile, earlier) {
     if fold is none { result[at] is not :trusted(_, _) }
   }
 
   // A conflict in the beam as it was sent is never cleared by a later round.
-  claim every at, cell in judge(beam, profile, history.near(beam.aim)) {
+  claim every at, cell in judge(beam, profile, earlier) {
     if cell is :flagged(_) { result[at] is :flagged(_) }
   }
 
   // Each trusted value is just what it would be if the flagged cells had been sent empty.
-  claim every at, cell in judge(without_flagged(beam, result), profile, history.near(beam.aim)) {
+  claim every at, cell in judge(without_flagged(beam, result), profile, earlier) {
     cell == if result[at] is :flagged(_) { :empty } else { result[at] }
   }
 
-  neighbors = history.near(beam.aim)
+  neighbors = line_up(history.near(beam.aim), beam, profile)
 
   // Only a finished reading is held to the profile, since an echo may look adrift in an early round
   // and not in the last. One that's adrift has had a say, so the rest are weighed again without it.
@@ -128,14 +129,14 @@ pub fn unfold(beam: Beam, profile: Profile, history: History) -> List<Cell> {
 spec fn count_trusted(cells: [Cell]) -> Int { cells.count(cell => cell is :trusted(_, _)) }
 
 // This holds of any finished reading, whichever values were set aside before it.
-spec fn is_weighed(cells: [Cell], beam: Beam, profile: Profile, neighbors: [Trace]) -> Bool {
+spec fn is_weighed(cells: [Cell], beam: Beam, profile: Profile, neighbors: [Neighbor]) -> Bool {
   is_faithful(cells, beam)
     and keeps_short_runs(cells, beam)
     and every at, cell in cells { is_marked_truly(cell, beam, at, profile, neighbors) }
 }
 
 // Reads the values that are left in `kept`, and flags the beam's others.
-fn weigh(beam: Beam, kept: Beam, profile: Profile, neighbors: [Trace]) -> List<Cell> {
+fn weigh(beam: Beam, kept: Beam, profile: Profile, neighbors: [Neighbor]) -> List<Cell> {
   proved require kept.aim == beam.aim and kept.limit == beam.limit
   proved require kept.speeds.size == beam.speeds.size
   proved require every at, speed in kept.speeds { speed is none or speed == beam.speeds[at] }
@@ -210,7 +211,7 @@ proof fn last_round_stands(
   beam: Beam,
   rest: Beam,
   profile: Profile,
-  neighbors: [Trace],
+  neighbors: [Neighbor],
 ) {
   require rest.aim == beam.aim, rest.limit == beam.limit
   require marked.size == cells.size == rest.speeds.size == beam.speeds.size
@@ -261,7 +262,7 @@ fn with_flags(beam: Beam, cells: [Cell]) -> List<Cell> {
 }
 
 // One round, which flags each value that has no settled fold.
-fn judge(beam: Beam, profile: Profile, neighbors: [Trace]) -> List<Cell> {
+fn judge(beam: Beam, profile: Profile, neighbors: [Neighbor]) -> List<Cell> {
   claim is_faithful(result, beam)
   claim every at, cell in result { is_marked_truly(cell, beam, at, profile, neighbors) }
   claim every at, fold in settled_folds(beam, profile, neighbors) {
@@ -294,7 +295,7 @@ fn judge(beam: Beam, profile: Profile, neighbors: [Trace]) -> List<Cell> {
 }
 
 // Noise takes no part in the ballot, so the cells on its two sides are linked across it.
-fn settled_folds(beam: Beam, profile: Profile, neighbors: [Trace]) -> List<Int?> {
+fn settled_folds(beam: Beam, profile: Profile, neighbors: [Neighbor]) -> List<Int?> {
   spec voters = without_noise(beam, profile)
   claim result.size == beam.speeds.size
   claim every at, speed in voters.speeds { speed is not none or result[at] is none }
@@ -364,7 +365,7 @@ fn in_place(take results: List<Int?>, beam: Beam) -> List<Int?> {
   folds
 }
 
-fn verdict(beam: Beam, at: Size, settled: Int?, profile: Profile, neighbors: [Trace]) -> Cell {
+fn verdict(beam: Beam, at: Size, settled: Int?, profile: Profile, neighbors: [Neighbor]) -> Cell {
   claim is_faithful_cell(result, beam.speeds[at], beam.limit)
   claim is_marked_truly(result, beam, at, profile, neighbors)
   claim if beam.speeds[at] is some(sent)
