@@ -148,10 +148,34 @@ fn Client.check_that_search_is_quick(edit self, beside: Str) {
   if time > 10s { panic("the search had to wait for {beside}") }
 }
 
+// Returns the reply to a search, and how long it took.
+fn Client.time_search(edit self) -> (List<Text>, Duration) {
+  start = Clock.monotonic()
+  @ask()
+  var lines: List<Text> = [@read_line()]
+  if not lines[0].starts_with("rotations ") { panic("the search got: {lines[0]}") }
+  while lines[lines.size - 1] != "end" { lines.push(@read_line()) }
+  (lines, Clock.monotonic() - start)
+}
+
+fn check_that_a_long_search_holds_up_a_short_one_briefly(port: net.Port, edit slow: Client) {
+  var short = send_sweep(port, List.filled(360, 1840), 1.0)
+  (expected, alone) = short.time_search()
+  slow.ask()
+  _ = tasks.sleep(100ms)
+  (lines, beside) = short.time_search()
+  Console.print("a short search alone: {alone}, beside a long one: {beside}")
+  if lines != expected { panic("the short search got another list") }
+
+  // It may wait a second, and the rest allows for a busy machine.
+  if beside - alone > 1.5s { panic("the short search waited too long") }
+}
+
 // The slow sweep has a billion pairs to try. That takes about 4 s, or too long on a slow machine,
 // so the server is stopped without waiting for it.
 fn check_that_slow_searches_hold_nobody_up(port: net.Port, edit ordinary: Client) {
   var slow = send_sweep(port, List.filled(1500, 1000), 0.01), quick = connect(port, "0:0:0")
+  check_that_a_long_search_holds_up_a_short_one_briefly(port, edit slow)
   for _ in 0..10 { slow.ask() }
 
   for _ in 0..20 {
