@@ -198,17 +198,18 @@ fn answer_rotations(sweep: Sweep?, query: Query, max_cpu: Duration = 10s) -> Tex
   claim if succeeds { lists_rotations(result, sweep, query) }
 
   open = sweep else return "error send sweep before rotations\n"
-  var report = search_within(quick_cpu, open, query)
-  if report is none {
-    turn_cpu = min(ordinary_search_cpu, max_cpu)
-    report = in_turn(SearchLane, () => search_within(turn_cpu, open, query))
-  }
-
-  if report is none {
-    report = in_turn(SlowLane, () => search_within(max_cpu, open, query))
-  }
-
+  report = in_search_lanes(max_cpu, cpu => search_within(cpu, open, query))
   reply.rotations_text(report else return "error the search took too long\n")
+}
+
+// Starts a search again with more processor time, until it gives a result.
+fn in_search_lanes<R: Any>(
+  max_cpu: Duration,
+  search: fn(Duration) -> R? fails listener.EndReason,
+) -> R? {
+  search(quick_cpu)
+    else in_turn(SearchLane, () => search(min(ordinary_search_cpu, max_cpu)))
+    else in_turn(SlowLane, () => search(max_cpu))
 }
 
 fn search_within(cpu: Duration, sweep: Sweep, query: Query) -> rotations.Report? {
