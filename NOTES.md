@@ -46,5 +46,5 @@
 - `rotations` takes `delta` and then `width`, and both may have decimals.
 - A beam at 360° is kept as one at 0°, so it has the smallest left azimuth in a tie.
 - After a beam is skipped for having too many cells, a shorter one that fits is still kept.
-- A long search can delay another radar's search by 2 seconds, if that one needs over 100 ms. Only slow beams and searches of over 2 seconds wait for all of it.
+- A search that needs from 1 to 2 seconds can wait 3 seconds for each long search, and lose a second of its own. Only slow beams and searches of over 2 seconds wait for all of a long search.
 - Beams don't slow down as a sweep fills.

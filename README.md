@@ -132,7 +132,7 @@ Last, each echo is held to the profile. An echo is a group of trusted cells, and
 
 A beam of 4096 cells takes 3 to 30 ms. A contrived one can take seconds. So a beam that needs more than 100 ms of processor time starts again in a slow lane, where such beams take turns and only hold each other up. Ordinary beams share the cores, with no quota for a client.
 
-On a sweep of 720 beams of 1,840 cells, `rotations` takes 20 to 500 ms, or up to 1.1 s on a slow machine. With 1,500 beams crowded into 15°, it can take 8 s or more. A search that needs more than 100 ms starts again in a lane where searches take turns of up to 2 s, and one that needs more than that goes to the slow lane. It gets an error after 10 seconds of processor time there. A full sweep takes 12 MB, and searching it 10 to 50 MB more. The server admits as many radars as could each fill a sweep in half its memory, which is about 40 for each GB.
+On a sweep of 720 beams of 1,840 cells, `rotations` takes 20 to 500 ms, or up to 1.1 s on a slow machine. With 1,500 beams crowded into 15°, it can take 8 s or more. A search that needs more than 100 ms starts again in a lane where searches take turns of up to 2 s, and one that needs more than that goes to the slow lane. It gets an error after 10 seconds of processor time there. While the lane for searches is busy, a search first gets a turn of 1 s in an express lane. So one that needs under a second waits at most a second for each long search, and one that needs under 2 s never waits behind slow beams. A full sweep takes 12 MB, and searching it 10 to 50 MB more. The server admits as many radars as could each fill a sweep in half its memory, which is about 40 for each GB.
 
 Some winds can't be told from their wraps. An echo with no trusted neighbors is placed by the profile, so if that is off by more than 4/3 of the limit, the echo can be a whole fold wrong, and later beams will agree with it.
 

@@ -16,7 +16,9 @@ data Options is cli.Cli {
 // The exit code is 2 for a bad option, and 1 for any other failure.
 fn main() {
   Options { listen: address } = cli.read<Options>("unfold")
-  with talk.SlowLane = semaphore.Semaphore.new(1), talk.SearchLane = semaphore.Semaphore.new(1) {
+  with talk.SlowLane = semaphore.Semaphore.new(1),
+      talk.SearchLane = semaphore.Semaphore.new(1),
+      talk.ExpressLane = semaphore.Semaphore.new(1) {
     has_listened = listener.serve(
       address.host,
       address.port,

@@ -39,6 +39,12 @@ const ordinary_search_cpu = 2s
 
 pub shared port SearchLane = semaphore.Semaphore
 
+// While that lane is busy, a search first gets a shorter turn in this one. So one that needs no
+// more than this waits no longer for each search ahead of it.
+const short_search_cpu = 1s
+
+pub shared port ExpressLane = semaphore.Semaphore
+
 pub fn handle_connection(edit connection: listener.Connection) {
   // The sweep is kept out of the stream, since that's copied for each beam.
   var stream = Stream(), sweep: Sweep? = none
@@ -66,7 +72,7 @@ data Response { text: Text, is_last: Bool = false }
 
 // The list of ports keeps out any data that connections could share.
 fn respond(edit stream: Stream, edit sweep: Sweep?, line: [u8]) -> Response
-    uses tasks, SlowLane, SearchLane {
+    uses tasks, SlowLane, SearchLane, ExpressLane {
   // A line that's refused, for any reason, changes nothing.
   claim if fails or result.text.starts_with("error") {
     identical(stream, old stream) and identical(sweep, old sweep)
@@ -207,7 +213,12 @@ fn in_search_lanes<R: Any>(
   max_cpu: Duration,
   search: fn(Duration) -> R? fails listener.EndReason,
 ) -> R? {
-  search(quick_cpu)
+  var found = search(quick_cpu)
+  if found is none and not SearchLane.is_idle() {
+    found = in_turn(ExpressLane, () => search(min(short_search_cpu, max_cpu)))
+  }
+
+  found
     else in_turn(SearchLane, () => search(min(ordinary_search_cpu, max_cpu)))
     else in_turn(SlowLane, () => search(max_cpu))
 }

@@ -2,8 +2,11 @@ import sim
 import ./beam { Number }
 import ./helpers { beam_of, judged, west_wind }
 
-test "a beam that takes too long is refused, and changes nothing"
-    with SlowLane = semaphore.Semaphore.new(1) {
+with SlowLane = semaphore.Semaphore.new(1),
+  SearchLane = semaphore.Semaphore.new(1),
+  ExpressLane = semaphore.Semaphore.new(1)
+
+test "a beam that takes too long is refused, and changes nothing" {
   sim.allow_panics(4)  // Each limit stops the helper thread, and then the task that waits for it.
   var stream = Stream(), sweep: Sweep? = Sweep()
   stream.set_profile(west_wind(0))
@@ -18,8 +21,7 @@ test "a beam that takes too long is refused, and changes nothing"
   expect answer_beam(edit stream, edit sweep, beam_of(90, "1")).starts_with("beam ")
 }
 
-test "a search that takes too long is refused"
-    with SlowLane = semaphore.Semaphore.new(1), SearchLane = semaphore.Semaphore.new(1) {
+test "a search that takes too long is refused" {
   set_time_limit(120s)
   sim.allow_panics(6)
 
@@ -65,7 +67,7 @@ fn search_times(crowd: [Asked]) -> List<Duration> {
 
 test "a short search waits a second at most for each other, and an ordinary one not for slow beams" (
   crowd: Crowd,
-) with SlowLane = semaphore.Semaphore.new(1), SearchLane = semaphore.Semaphore.new(1) {
+) {
   sim.set_max_delay(0s)
   for k, time in search_times(crowd) {
     need = Duration.from_ms(crowd[k].need)
@@ -76,7 +78,7 @@ test "a short search waits a second at most for each other, and an ordinary one 
 
 test "a search that's alone loses only its first 100 ms, unless it needs over 2 seconds" (
   need: Millis,
-) with SlowLane = semaphore.Semaphore.new(1), SearchLane = semaphore.Semaphore.new(1) {
+) {
   sim.set_max_delay(0s)
   if need <= 2000 {
     expect search_times([Asked { at: 0, need }])[0] <= 100ms + Duration.from_ms(need)
