@@ -2,7 +2,7 @@
 import ./ballot { Choice, Evidence, Link, Reach, Vote, no_link }
 import ./beam { Aim, Beam, Cell, Confidence, Limit, Number, Speed, folded }
 import ./history { Trace }
-import ./neighbor { Neighbor, line_up }
+import ./neighbor { Neighbor, is_in_other_wind, line_up }
 import ./profile { Profile }
 
 // The profile is rough, and is wrong in the same way for many cells in a row. So it places a
@@ -19,37 +19,48 @@ pub spec fn backs(wind: Int, reading: Int, limit: Limit) -> Bool {
   1000 * (wind - reading).abs() <= 666 * limit.units
 }
 
+// `predicted` is the profile's wind at the cell.
 pub spec fn an_earlier_beam_backs(
   reading: Int,
   beam: Beam,
   at: Size,
-  profile: Profile,
+  predicted: Speed,
   neighbors: [Neighbor],
 ) -> Bool {
   opaque
 
   claim if result { reading.abs() <= 300_000_000 }
 
-  any k, earlier in neighbors {
-    earlier.winds.get(at) is some(some(wind))
-      and backs(wind.units, reading, beam.limit)
-      and (k == neighbors.size - 1 or not is_overruled(reading, beam, at, profile, neighbors))
-  }
+  any k in 0..neighbors.size { has_a_say(k, reading, beam, at, predicted, neighbors) }
+}
+
+spec fn has_a_say(
+  k: Int,
+  reading: Int,
+  beam: Beam,
+  at: Size,
+  predicted: Speed,
+  neighbors: [Neighbor],
+) -> Bool {
+  0 <= k < neighbors.size
+    and neighbors[k].winds.get(at) is some(some(wind))
+    and backs(wind.units, reading, beam.limit)
+    and (k == neighbors.size - 1
+      or not is_overruled(reading, neighbors[neighbors.size - 1], beam, at, predicted))
 }
 
 // No older beam backs a reading that's more than the limit from the latest neighbor's trusted
 // speed, unless the profile backs it too.
 spec fn is_overruled(
   reading: Int,
+  latest: Neighbor,
   beam: Beam,
   at: Size,
-  profile: Profile,
-  neighbors: [Neighbor],
+  predicted: Speed,
 ) -> Bool {
-  neighbors.last() is some(latest)
-    and latest.speeds.get(at) is some(some(own))
+  latest.speeds.get(at) is some(some(own))
     and (reading - own.units).abs() > beam.limit.units
-    and not backs(profile.speed_at(beam.aim, at).units, reading, beam.limit)
+    and not backs(predicted.units, reading, beam.limit)
 }
 
 // An earlier beam never backs a reading if its own trusted speed at that distance backs another.
@@ -68,7 +79,59 @@ pub proof fn no_beam_speaks_against_itself(
   require fold != 0
 
   spec neighbors = line_up([Trace.of(aim, cells)], beam, profile)
-  claim not an_earlier_beam_backs(folded(speed, fold, beam.limit), beam, at, profile, neighbors)
+  claim not an_earlier_beam_backs(
+    folded(speed, fold, beam.limit),
+    beam,
+    at,
+    profile.speed_at(beam.aim, at),
+    neighbors,
+  )
+}
+
+// A beam that's in another wind neither backs a reading nor overrules another beam.
+pub proof fn no_beam_speaks_from_another_wind(
+  traces: [Trace],
+  k: Size,
+  beam: Beam,
+  at: Size,
+  profile: Profile,
+  reading: Int,
+) {
+  require at < beam.speeds.size and k < traces.size
+  require is_in_other_wind(traces[k].aim, beam, at, profile)
+
+  spec predicted = profile.speed_at(beam.aim, at)
+  claim if line_up(traces, beam, profile) returns neighbors {
+    not has_a_say(k, reading, beam, at, predicted, neighbors)
+      and not is_overruled(reading, neighbors[k], beam, at, predicted)
+  }
+}
+
+// An older beam never backs a reading over the limit from the latest one's speed, unless the
+// profile does.
+pub proof fn no_older_beam_speaks_against_the_latest(
+  traces: [Trace],
+  beside: Size,
+  beam: Beam,
+  at: Size,
+  profile: Profile,
+  reading: Int,
+) {
+  require at < beam.speeds.size and traces.size > 0
+
+  spec latest = traces[traces.size - 1]
+  spec predicted = profile.speed_at(beam.aim, at)
+
+  require latest.aim.cell_at(beam.aim.range_of(at), latest.speeds.size) == some(beside)
+  require latest.speeds[beside] is some(own) and (reading - own.units).abs() > beam.limit.units
+  require not is_in_other_wind(latest.aim, beam, at, profile)
+  require not backs(predicted.units, reading, beam.limit)
+
+  claim if line_up(traces, beam, profile) returns neighbors {
+    every older in 0..traces.size - 1 {
+      not has_a_say(older, reading, beam, at, predicted, neighbors)
+    }
+  }
 }
 
 // What `H` promises: an earlier beam backs this speed, and none backs another reading of the cell.
@@ -79,10 +142,17 @@ pub spec fn is_confirmed(
   profile: Profile,
   neighbors: [Neighbor],
 ) -> Bool {
-  an_earlier_beam_backs(speed.units, beam, at, profile, neighbors) and every fold: Int {
-    fold == 0
-      or not an_earlier_beam_backs(folded(speed, fold, beam.limit), beam, at, profile, neighbors)
-  }
+  an_earlier_beam_backs(speed.units, beam, at, profile.speed_at(beam.aim, at), neighbors)
+    and every fold: Int {
+      fold == 0
+        or not an_earlier_beam_backs(
+          folded(speed, fold, beam.limit),
+          beam,
+          at,
+          profile.speed_at(beam.aim, at),
+          neighbors,
+        )
+    }
 }
 
 spec fn has_vote_for(votes: [Vote], fold: Int) -> Bool {
@@ -103,11 +173,11 @@ pub spec fn is_witnessed(
   sent = beam.speeds[at] else return false
   reading = folded(sent, fold, beam.limit)
   backs(profile.speed_at(beam.aim, at).units, reading, beam.limit)
-    or an_earlier_beam_backs(reading, beam, at, profile, neighbors)
+    or an_earlier_beam_backs(reading, beam, at, profile.speed_at(beam.aim, at), neighbors)
 }
 
 // The cell `before`, allowing for the profile's change, backs the fold of `at` being `shift` more
-// than its own. It backs nothing if it would back another fold without that change.
+// than its own.
 pub spec fn is_linked(shift: Int, beam: Beam, before: Int, at: Int, profile: Profile) -> Bool {
   opaque
 
@@ -115,8 +185,15 @@ pub spec fn is_linked(shift: Int, beam: Beam, before: Int, at: Int, profile: Pro
   from = beam.speeds[before] else return false
   to = beam.speeds[at] else return false
   change = profile.speed_at(beam.aim, at).units - profile.speed_at(beam.aim, before).units
-  backs(from.units + change, folded(to, shift, beam.limit), beam.limit) and every other: Int {
-    other == shift or not backs(from.units, folded(to, other, beam.limit), beam.limit)
+  leads_to(from, change, to, shift, beam.limit)
+}
+
+// With the change, `from` backs this fold of `to`. Without it, it backs no other.
+spec fn leads_to(from: Speed, change: Int, to: Speed, shift: Int, limit: Limit) -> Bool {
+  opaque
+
+  backs(from.units + change, folded(to, shift, limit), limit) and every other: Int {
+    other == shift or not backs(from.units, folded(to, other, limit), limit)
   }
 }
 
@@ -225,8 +302,14 @@ pub fn gather(beam: Beam, profile: Profile, neighbors: [Neighbor]) -> List<Evide
 // The profile may have a shear that the wind doesn't. So the cell before has no say if it's only
 // the profile's `change` that makes it back one reading and not another.
 fn link_to(speed: Speed, before: Speed, change: Number, limit: Limit, weight: Size) -> Link {
+  claim every shift: Int {
+    (result.shift == shift and result.weight > 0)
+      == (weight > 0 and leads_to(before, change.units, speed, shift, limit))
+  }
+
   sheared = vote(speed, before + change, limit, weight)
   steady = vote(speed, before, limit, weight)
+  prove steady.weight == 0 or backs(before.units, folded(speed, steady.fold, limit), limit)
   if steady.weight > 0 and steady.fold != sheared.fold { return no_link }
   Link { shift: sheared.fold, weight: sheared.weight }
 }
@@ -271,13 +354,20 @@ fn beam_votes(
 ) -> List<Vote> {
   proved require at < beam.speeds.size and beam.speeds[at] == some(speed)
 
+  spec predicted = profile.speed_at(beam.aim, at)
   claim every fold: Int {
     has_vote_for(result, fold)
-      == an_earlier_beam_backs(folded(speed, fold, beam.limit), beam, at, profile, neighbors)
+      == an_earlier_beam_backs(folded(speed, fold, beam.limit), beam, at, predicted, neighbors)
   }
 
   var votes = List<Vote>()
   for k, earlier in neighbors {
+    invariant every fold: Int {
+      has_vote_for(votes, fold) == any done in 0..k {
+        has_a_say(done, folded(speed, fold, beam.limit), beam, at, predicted, neighbors)
+      }
+    }
+
     wind = earlier.winds[at] else continue
     cast = vote(speed, wind, beam.limit, beam_weight)
     latest = neighbors.size - 1
@@ -297,6 +387,14 @@ fn overrules(
   speed: Speed,
   profile: Profile,
 ) -> Bool {
+  claim result == is_overruled(
+    folded(speed, fold, beam.limit),
+    latest,
+    beam,
+    at,
+    profile.speed_at(beam.aim, at),
+  )
+
   own = latest.speeds[at] else return false
   reading = speed.units + fold * 2 * beam.limit.units
   if (reading - own.units).abs() <= beam.limit.units { return false }
@@ -370,8 +468,13 @@ proof fn confirmed_by_votes(
 ) {
   require real.units == folded(sent, fold, beam.limit)
   require every other: Int {
-    votes.any(cast => cast.fold == other)
-      == an_earlier_beam_backs(folded(sent, other, beam.limit), beam, at, profile, neighbors)
+    votes.any(cast => cast.fold == other) == an_earlier_beam_backs(
+      folded(sent, other, beam.limit),
+      beam,
+      at,
+      profile.speed_at(beam.aim, at),
+      neighbors,
+    )
   }
 
   claim is_confirmed(real, beam, at, profile, neighbors)
@@ -383,15 +486,27 @@ proof fn confirmed_by_votes(
         folded(real, cast.fold - fold, beam.limit),
         beam,
         at,
-        profile,
+        profile.speed_at(beam.aim, at),
         neighbors,
       )
   } by {
-    prove an_earlier_beam_backs(folded(sent, cast.fold, beam.limit), beam, at, profile, neighbors)
+    prove an_earlier_beam_backs(
+      folded(sent, cast.fold, beam.limit),
+      beam,
+      at,
+      profile.speed_at(beam.aim, at),
+      neighbors,
+    )
   }
 
   prove every shift: Int {
-    if an_earlier_beam_backs(folded(real, shift, beam.limit), beam, at, profile, neighbors) {
+    if an_earlier_beam_backs(
+      folded(real, shift, beam.limit),
+      beam,
+      at,
+      profile.speed_at(beam.aim, at),
+      neighbors,
+    ) {
       votes.any(cast => cast.fold == fold + shift)
     }
   } by {
