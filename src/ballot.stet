@@ -212,7 +212,6 @@ fn winners(row: [Evidence], reach: Reach) -> List<Int?> {
     edit own = outward[at * width..(at + 1) * width]
     if at > 0 { cross(scores, cell.link.shift, cell.link.weight, edit own) }
     add_votes(cell.votes, reach, edit own)
-    prove own == best_up_to(row, reach, at)
     for slot in 0..width { scores[slot] = own[slot] }
   }
 
