@@ -1,7 +1,7 @@
 # Notes
 
 ## Open questions about the spec
-- Should -64 and -64.5 be empty even where the radar could have measured them, at limits from 63 and 63.5? The ticket on empty codes makes no exception, but emptying them would drop real winds, such as a tornado's peak, against rule 2. So there they're still speeds, and a file from such a radar that uses them as codes has to be rewritten, or its empty cells are read as winds.
+None.
 
 ## Rules that must always hold
 1. A speed only ever changes by a whole multiple of twice the radar's limit.
@@ -39,12 +39,12 @@
 - Scattered cells that the profile doesn't back are flagged. One that it backs can be trusted, even if it's really noise.
 - The profile is blended between its levels, and is that of the nearest level beyond them.
 - Blank lines are ignored.
-- A connection is closed after 15 minutes of silence, or a minute of it partway through a line.
+- A connection is closed after 15 minutes of silence, or a minute of it partway through a line. That line gets the error for silence, and not the one for a missing newline.
 - A beam or a search that's moved to another lane is logged as a stopped task, but is still answered. Its wait there has no limit.
 - A beam that takes 10 seconds of processor time gets an error, and changes nothing.
 - `sweep` needs no profile.
 - `rotations` takes `delta` and then `width`, and both may have decimals.
 - A beam at 360° is kept as one at 0°, so it has the smallest left azimuth in a tie.
 - After a beam is skipped for having too many cells, a shorter one that fits is still kept.
-- A search that needs from 1 to 2 seconds can wait 3 seconds for each long search, and lose a second of its own. Only slow beams and searches of over 2 seconds wait for all of a long search.
+- A search that needs from 1 to 2 seconds can wait about 2 seconds for each long search, and lose a second in the express lane. Only slow beams and searches of over 2 seconds wait for all of a long search.
 - Beams don't slow down as a sweep fills.

@@ -70,7 +70,7 @@ There's one exception. A number that's at most 1 m/s past the limit is always a 
 
 A wind backs a reading if it's within 0.666 of the limit of it. An earlier beam's wind at a distance is the median of its trusted speeds within 8 cells. If the nearest of those speeds is more than 0.666 of the limit from the median, it takes the median's place, but it can only back a value as it was sent.
 
-These rules limit what backs a reading, for the marks as well as the speeds:
+Three rules limit what backs a reading, for the marks as well as the speeds:
 - An earlier beam at another elevation counts as empty for a cell if the profile's winds for the two beams, at that distance, differ by more than a third of the new beam's limit. So there's no need for a `reset` between tilts, if the profile has the shear between them.
 - Where the latest neighbor has a trusted speed at a cell's distance, an older beam backs no reading that's more than the limit from that speed, unless the profile backs that reading too. An older beam that's overruled like this isn't conflicting evidence.
 - The measured cell before is a witness too, allowing for the profile's change between the two cells. But it backs nothing if it would back one reading with that change, and another without.
@@ -130,15 +130,21 @@ A short run outranks all of that evidence. Take 1 to 16 touching cells, none emp
 
 Last, each echo is held to the profile. An echo is a group of trusted cells, and more than 8 empty or flagged cells in a row part it from the next. It's *adrift* if every one of its speeds is more than 4/3 of the limit from the profile's wind at that cell. A small echo, which spans at most 16 cells from its first trusted cell to its last, is adrift if every one is more than the limit itself from it. One cell at the bound or nearer keeps the whole echo. The cells of an echo that's adrift come back flagged and as they were sent, and the rest of the beam is weighed again without them. So in a calm profile, a rotation that fills a small echo isn't taken for a wrap. One side of it is flagged, with an `unsure` note.
 
-A beam of 4096 cells takes 3 to 30 ms. A contrived one can take seconds. So a beam that needs more than 100 ms of processor time starts again in a slow lane, where such beams take turns and only hold each other up. Ordinary beams share the cores, with no quota for a client.
+A beam of 4096 cells takes 3 to 30 ms, and about 2 ms more if its neighbors are at other elevations. A contrived one can take seconds. So a beam that needs more than 100 ms of processor time starts again in a slow lane, where such beams take turns and only hold each other up. Ordinary beams share the cores, with no quota for a client.
 
-On a sweep of 720 beams of 1,840 cells, `rotations` takes 20 to 500 ms, or up to 1.1 s on a slow machine. With 1,500 beams crowded into 15°, it can take 8 s or more. A search that needs more than 100 ms starts again in a lane where searches take turns of up to 2 s, and one that needs more than that goes to the slow lane. It gets an error after 10 seconds of processor time there. While the lane for searches is busy, a search first gets a turn of 1 s in an express lane. So one that needs under a second waits at most a second for each long search, and one that needs under 2 s never waits behind slow beams. A full sweep takes 12 MB, and searching it 10 to 50 MB more. The server admits as many radars as could each fill a sweep in half its memory, which is about 40 for each GB.
+On a sweep of 720 beams of 1,840 cells, `rotations` takes 20 to 500 ms, or up to 1.1 s on a slow machine. With 1,500 beams crowded into 15°, it can take 8 s or more. A search that needs more than 100 ms starts again in a lane where searches take turns of up to 2 s, and one that needs more than that goes to the slow lane. It gets an error after 10 seconds of processor time there. While the lane for searches is busy, a search first gets a turn of 1 s in an express lane. So one that needs under a second waits at most a second for each long search, and one that needs under 2 s never waits behind slow beams. Those times assume a core for each of the three lanes. A full sweep takes 12 MB, and searching it 10 to 50 MB more. The server admits as many radars as could each fill a sweep in half its memory, which is about 40 for each GB.
 
 Some winds can't be told from their wraps. An echo with no trusted neighbors is placed by the profile, so if that is off by more than 4/3 of the limit, the echo can be a whole fold wrong, and later beams will agree with it.
 
 A real wind that's far enough from the profile to be adrift, all through its echo, is flagged even if the earlier beams had it right. Later beams may then place it a whole fold wrong. The remedy for both is to send a better profile.
 
 A wrong guess that isn't adrift can still stand, even with a good profile. If a whole echo's wind changes by more than 4/3 of the limit from one beam to the next, that's taken for a wrap. Such a change across a gap can be too, and so can a handful of lone random cells that happen to line up. The rest of that echo then comes back a whole fold wrong, marked `H`, until it goes adrift or ends, or you send `reset`. So `H` says that the beams agree, and not that they're right.
+
+The three rules on what backs a reading leave some wrong guesses too:
+- A tilt is judged by the profile alone. Where the profile lacks a real shear, the beams at the old elevation still count, and can put the new ones a fold wrong. Send a better profile, or `reset`. Where they don't count, a cell rests on its own beam and the profile.
+- The latest beam is believed even if it's wrong, or the wind has really jumped since. In a calm profile at limit 25, wide, even beams of 15, 0, -15 and 19 end as -31, marked `H`. An older beam still backs a wrong reading that the profile backs.
+- Where the latest beam's cell is empty or flagged, it overrules nothing. Of wide, even beams of -16, 1, 18 and 18, the third is flagged, and the fourth comes back as -32, marked `H`.
+- If the cell before backs no reading by its own speed, a shear that's only in the profile can still lead it to a wrong one. And a real shear of over 4/3 of the limit between two cells gets no help from it, so the far side rests on the profile and the earlier beams.
 
 The rule for short runs has limits too. A steep stretch of more than 16 cells, one that has a gap in it or reaches the end of the beam, or one with a real step of the limit or more, may be a guess. It can come back a whole fold wrong, even marked `H`, and with `sure` notes on winds that don't exist. A step is steep from about two thirds of the limit, and flagged cells in or beside the stretch count toward the 16. A short run is also only as right as the cells at its ends.
 
@@ -157,10 +163,13 @@ Proved of what's trusted and what's flagged:
 - No reply has an echo that's adrift. If the weighing and the short runs leave one, its cells come back flagged. If they leave none, the reply has just the speeds and marks that they gave.
 - A smooth beam whose evidence all agrees comes back trusted with that reading, unless that reading has an echo adrift.
   - Smooth means that touching cells differ by at most 0.3 of the limit, and none is beyond 200 m/s.
-  - The evidence agrees if each cell's reading is backed by a witness, and no witness backs another. The three witnesses are the profile, the earlier beams and the measured cell before it, allowing for the profile's change between the two cells.
+  - The evidence agrees if each cell's reading is backed by a witness, and no witness backs another. The three witnesses are the profile, the earlier beams and the measured cell before it, as the three rules under the table of marks limit them.
   - Wherever one or two cells stand alone, with no other measured cell touching them, the profile has to back them. Or else the step across every gap in the beam has to be smooth too.
 - A trusted cell is marked `H` exactly when an earlier beam backs its speed, and none backs another reading.
 - An earlier beam never backs a reading if its own trusted speed at that distance backs another.
+- A beam at another elevation counts as empty for a cell exactly where the profile's winds differ by over a third of the limit. There it neither backs a reading nor overrules another beam.
+- An older beam never backs a reading that's over the limit from the latest neighbor's trusted speed, unless the profile backs it.
+- The cell before never backs a reading if its own speed backs another.
 - Each of those three witnesses has a say in the weighing for just the reading that it backs. The cell before has none from more than 800 cells away, and values that were taken for noise take no part.
 - The weighing settles a reading exactly when it wins among all choices of folds for the whole beam, and wins again with all that lost counted twice. So it's never settled against a rival with half its support, unless the cells beside it make up the difference.
 - A value that's taken for noise, or isn't settled when the whole beam is first weighed, comes back flagged.
@@ -188,9 +197,13 @@ Also only tested:
 - That a short run is restored where it can be, and not just flagged. Of 3,000 wild cores of up to 16 cells, 1,132 are restored in full. In 123, flags stretch the run beyond 16 cells, and 2 of those are trusted with a wrong speed.
 - That speckle seldom leads an echo astray. Of 300 scans with 5% to 70% of the clear air filled at random, none trusts a wrong speed in the echo.
 - That in a calm profile, a small, even echo that never wrapped is never changed, however its wind swings from beam to beam.
+- That a smooth wind which the profile has exactly is all trusted, however the radar tilts.
+- That a wide, even echo is all right and marked `H` if it begins at the profile's wind, stays within 4/3 of the limit of it, and changes by at most 0.666 of the limit from beam to beam.
+- That a steady wind is never trusted a fold wrong while the profile is within 1.3 of the limit of it, whatever shears the profile has.
 - Which of a beam's other echoes are kept when one is adrift.
 - That a whole stream has the same trusted speeds and marks if its flagged cells are sent empty, and the same replies if its empty cells are sent as codes.
 - The notes, and the angles at the top of a reply.
 - That each line reaches its own connection's stream, and its reply is sent. Drawn streams get the same answers with refused lines among them and another radar beside them.
+- The error for a last line with no newline, and how long a search waits.
 
 That no speed comes back beyond 200 m/s is checked on every value. Such a reading is flagged instead.
