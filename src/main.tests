@@ -850,3 +850,91 @@ test "a browser's request or handshake is closed without a word" with scenarios 
     expect reply.bytes().is_empty() and reply.is_closed()
   })
 }
+
+test "a note needs the very last beam, and H needs one of the last three" with scenarios {
+  (between, marks, notes) = each(
+    (0, "HHH", "note counterclockwise first=1 last=1 from=-12 to=12 sure\n"),
+    (1, "HHH", ""),
+    (2, "HHH", ""),
+    (3, "LLL", ""),
+  )
+  with_server(() => {
+    start("a")
+    _ = send_beam("a", 90, "0 -12 0")
+    for _ in 0..between { _ = send_beam("a", 200, "0 0 0") }
+    expect send_beam("a", 91, "0 12 0")
+      == "beam az=91 el=0.5\nspeeds 0 12 0\nmarks {marks}\n{notes}end\n"
+  })
+}
+
+test "a beam that points elsewhere doesn't take the latest neighbor's place" with scenarios {
+  with_server(() => {
+    start("a")
+    _ = send_even_beams("a", 17, [-16, 1])
+    _ = send_beam("a", 200, equal_cells(17, 0))
+    expect send_beam("a", 90, equal_cells(17, 18))
+      == usual_answer(90, equal_cells(17, 18), "?".repeat(17))
+  })
+}
+
+test "the profile in force judges a tilt" with scenarios {
+  (sheared, calm) = ("500:270:0 1000:270:9", "0:0:0")
+  (before, after, marks) = each((sheared, calm, "HHH"), (calm, sheared, "LLL"))
+  with_server(() => {
+    fields = "start=40000 step=250 limit=25"
+    expect send("a", "wind {before}\n") == "ok\n"
+    _ = send_beam("a", 90, "4 4 4", "el=0 {fields}")
+    expect send("a", "wind {after}\n") == "ok\n"
+    expect send_beam("a", 90, "4 4 4", "el=2 {fields}") == tilted_answer(2, "4 4 4", marks)
+  })
+}
+
+test "a beam that's sent twice confirms itself, as far as it reached" with scenarios {
+  with_server(() => {
+    start("a")
+    _ = send_beam("a", 90, equal_cells(3, -10))
+    expect send_beam("a", 90, equal_cells(5, -10)) == usual_answer(90, equal_cells(5, -10), "HHHLL")
+  })
+}
+
+test "a note takes no account of how far apart its cells are" with scenarios {
+  (elevation, start_at, azimuth) = each(("90", 20_000, 91), ("0.5", 200_000, 95))
+  with_server(() => {
+    start("a")
+    fields = "el={elevation} start={start_at} step=250 limit=25"
+    note = "note counterclockwise first=1 last=1 from=-12 to=12 sure\n"
+    _ = send_beam("a", 90, "0 -12 0", fields)
+    expect send_beam("a", F64(azimuth), "0 12 0", fields)
+      == "beam az={azimuth} el={elevation}\nspeeds 0 12 0\nmarks HHH\n{note}end\n"
+  })
+}
+
+test "the two wrong guesses that README.md gives are made" with scenarios {
+  with_server(() => {
+    start("a")
+    expect send_even_beams("a", 17, [15, 0, -15, 19])
+      == usual_answer(91, equal_cells(17, -31), "H".repeat(17))
+
+    start("b")
+    note = "note clockwise first=0 last=16 from=18 to=-32 unsure\n"
+    expect send_even_beams("b", 17, [-16, 1, 18, 18])
+      == "beam az=91 el=0.5\nspeeds {equal_cells(17, -32)}\nmarks {"H".repeat(17)}\n{note}end\n"
+  })
+}
+
+test "carriage returns and odd spellings of numbers are read, and aren't sent back" with scenarios {
+  with_server(() => {
+    expect send("a", "wind 0:0:0\r\n") == "ok\n"
+    expect send("a", "beam az=360.0 el=-0 start=20000 step=250 limit=25 -0 1e1 5.50\r\n")
+      == "beam az=360 el=0\nspeeds 0 10 5.5\nmarks LLL\nend\n"
+  })
+}
+
+test "a line of 64 KiB is carried out, and nothing is after an unknown command" with scenarios {
+  with_server(() => {
+    start("a")
+    expect send("a", "{"sweep".pad_end(65_536)}\n") == "ok\n"
+    reply = write_bytes("a", "reset now\nsweep\n", 1s)
+    expect reply.bytes() == "error unknown command\n" and reply.is_closed()
+  })
+}
