@@ -1,4 +1,6 @@
 // Works out which folds the profile and the neighbors back, and how strongly.
+part proofs/votes, proofs/witnesses
+
 import ./ballot { Choice, Evidence, Link, Reach, Vote, no_link }
 import ./beam { Aim, Beam, Cell, Confidence, Limit, Number, Speed, folded }
 import ./history { Trace }
@@ -13,6 +15,176 @@ const link_weight = 800
 // A stretch that runs smoothly into the wind at both its ends keeps to that wind against three
 // earlier beams, unless it's dozens of cells long. That is what preserves a small rotation.
 const beam_weight = 16
+
+// A witness backs the fold that brings `speed` nearest to it, more strongly the nearer that is. It
+// has no say once the next fold is only twice as far, which is at two thirds of the limit.
+fn vote(speed: Speed, witness: Number, limit: Limit, weight: Size) -> Vote {
+  claim every fold: Int {
+    (result.fold == fold and result.weight > 0)
+      == (weight > 0 and backs(witness.units, folded(speed, fold, limit), limit))
+  }
+
+  span = 2 * limit.units
+  difference = witness.units - speed.units
+  fold = (difference + limit.units).floor_div(span)
+  distance = (difference - fold * span).abs()
+  nearness = 1000 * max(span - 3 * distance, 0) / span
+  Vote { fold, weight: weight * nearness }
+}
+
+expect vote(-20, 30, 25, 1) == Vote { fold: 1, weight: 1000 }
+expect vote(20, -85, 25, 2) == Vote { fold: -2, weight: 1400 }
+expect vote(0, 17, 25, 1).weight == 0
+
+// Returns the evidence about each cell that isn't empty, in order.
+pub fn gather(beam: Beam, profile: Profile, neighbors: [Neighbor]) -> List<Evidence> {
+  claim is_row(result, beam.measured(), beam, profile, neighbors)
+
+  var row = List<Evidence>(), previous: (Int, Speed, Speed)? = none
+  for at, cell in beam.speeds {
+    invariant is_row(row, beam.measured_before(at), beam, profile, neighbors)
+    invariant if previous is some((before, sent, was_predicted)) {
+      0 <= before < at
+        and beam.measured_before(at).last() == some(before)
+        and beam.speeds[before] == some(sent)
+        and was_predicted == profile.speed_at(beam.aim, before)
+    } else {
+      row.is_empty()
+    }
+
+    speed = cell else continue
+    predicted = profile.speed_at(beam.aim, at)
+    var votes = beam_votes(beam, at, speed, profile, neighbors)
+    votes.push(vote(speed, predicted, beam.limit, profile_weight))
+
+    // The wind is expected to depart from the profile as much as it did at the last measured cell.
+    // That fades across a gap, but it helps to place a new echo where the profile is far off.
+    var link = no_link
+    if previous is some((before, sent, was_predicted)) {
+      link =
+        link_to(speed, sent, predicted - was_predicted, beam.limit, link_weight / (at - before))
+    }
+
+    prove is_evidence(
+      Evidence { votes, link },
+      beam,
+      beam.measured_before(at).last() else -1,
+      at,
+      profile,
+      neighbors,
+    )
+    row.push(Evidence { votes, link })
+    previous = (at, speed, predicted)
+  }
+
+  row
+}
+
+// The profile may have a shear that the wind doesn't. So the cell before has no say if it's only
+// the profile's `change` that makes it back one reading and not another.
+fn link_to(speed: Speed, before: Speed, change: Number, limit: Limit, weight: Size) -> Link {
+  claim every shift: Int {
+    (result.shift == shift and result.weight > 0)
+      == (weight > 0 and leads_to(before, change.units, speed, shift, limit))
+  }
+
+  sheared = vote(speed, before + change, limit, weight)
+  steady = vote(speed, before, limit, weight)
+  prove steady.weight == 0 or backs(before.units, folded(speed, steady.fold, limit), limit)
+  if steady.weight > 0 and steady.fold != sheared.fold { return no_link }
+  Link { shift: sheared.fold, weight: sheared.weight }
+}
+
+fn beam_votes(
+  beam: Beam,
+  at: Size,
+  speed: Speed,
+  profile: Profile,
+  neighbors: [Neighbor],
+) -> List<Vote> {
+  proved require at < beam.speeds.size and beam.speeds[at] == some(speed)
+
+  spec predicted = profile.speed_at(beam.aim, at)
+  claim every fold: Int {
+    has_vote_for(result, fold)
+      == an_earlier_beam_backs(folded(speed, fold, beam.limit), beam, at, predicted, neighbors)
+  }
+
+  var votes = List<Vote>()
+  for k, earlier in neighbors {
+    invariant every fold: Int {
+      has_vote_for(votes, fold) == any done in 0..k {
+        has_a_say(done, folded(speed, fold, beam.limit), beam, at, predicted, neighbors)
+      }
+    }
+
+    wind = earlier.winds[at] else continue
+    cast = vote(speed, wind, beam.limit, beam_weight)
+    latest = neighbors.size - 1
+    if k < latest and overrules(neighbors[latest], cast.fold, beam, at, speed, profile) { continue }
+    votes.push(cast)
+  }
+
+  votes
+}
+
+// In a rotation, the wind can swing so far in three beams that the older ones take it for a wrap.
+fn overrules(
+  latest: Neighbor,
+  fold: Int,
+  beam: Beam,
+  at: Size,
+  speed: Speed,
+  profile: Profile,
+) -> Bool {
+  claim result == is_overruled(
+    folded(speed, fold, beam.limit),
+    latest,
+    beam,
+    at,
+    profile.speed_at(beam.aim, at),
+  )
+
+  own = latest.speeds[at] else return false
+  reading = speed.units + fold * 2 * beam.limit.units
+  if (reading - own.units).abs() <= beam.limit.units { return false }
+
+  by_profile = vote(speed, profile.speed_at(beam.aim, at), beam.limit, profile_weight)
+  by_profile.fold != fold or by_profile.weight == 0
+}
+
+// Confidence is high if an earlier beam backs the fold, and none backs another.
+pub fn confidence(
+  beam: Beam,
+  at: Size,
+  speed: Speed,
+  fold: Int,
+  profile: Profile,
+  neighbors: [Neighbor],
+) -> Confidence {
+  proved require at < beam.speeds.size and beam.speeds[at] == some(speed)
+
+  claim every real: Speed {
+    if real.units == folded(speed, fold, beam.limit) {
+      (result is :high) == is_confirmed(real, beam, at, profile, neighbors)
+    }
+  }
+
+  votes = beam_votes(beam, at, speed, profile, neighbors).filter(cast => cast.weight > 0)
+
+  prove every real: Speed {
+    if real.units == folded(speed, fold, beam.limit) {
+      is_confirmed(real, beam, at, profile, neighbors)
+        == (votes.size > 0 and votes.all(cast => cast.fold == fold))
+    }
+  } by {
+    confirmed_by_votes(real, speed, fold, votes, beam, at, profile, neighbors)
+  }
+
+  if votes.size > 0 and votes.all(cast => cast.fold == fold) { :high } else { :low }
+}
+
+// The rest of this file defines the terms that the claims use.
 
 // A wind backs a reading that's within 0.666 of the limit of it. Both are in a Number's units.
 pub spec fn backs(wind: Int, reading: Int, limit: Limit) -> Bool {
@@ -61,77 +233,6 @@ spec fn is_overruled(
   latest.speeds.get(at) is some(some(own))
     and (reading - own.units).abs() > beam.limit.units
     and not backs(predicted.units, reading, beam.limit)
-}
-
-// An earlier beam never backs a reading if its own trusted speed at that distance backs another.
-pub proof fn no_beam_speaks_against_itself(
-  aim: Aim,
-  cells: [Cell],
-  beside: Size,
-  beam: Beam,
-  at: Size,
-  profile: Profile,
-  speed: Speed,
-  fold: Int,
-) {
-  require aim.cell_at(beam.aim.range_of(at), cells.size) == some(beside)
-  require cells[beside] is :trusted(own, _) and backs(own.units, speed.units, beam.limit)
-  require fold != 0
-
-  spec neighbors = line_up([Trace.of(aim, cells)], beam, profile)
-  claim not an_earlier_beam_backs(
-    folded(speed, fold, beam.limit),
-    beam,
-    at,
-    profile.speed_at(beam.aim, at),
-    neighbors,
-  )
-}
-
-// A beam that's in another wind neither backs a reading nor overrules another beam.
-pub proof fn no_beam_speaks_from_another_wind(
-  traces: [Trace],
-  k: Size,
-  beam: Beam,
-  at: Size,
-  profile: Profile,
-  reading: Int,
-) {
-  require at < beam.speeds.size and k < traces.size
-  require is_in_other_wind(traces[k].aim, beam, at, profile)
-
-  spec predicted = profile.speed_at(beam.aim, at)
-  claim if line_up(traces, beam, profile) returns neighbors {
-    not has_a_say(k, reading, beam, at, predicted, neighbors)
-      and not is_overruled(reading, neighbors[k], beam, at, predicted)
-  }
-}
-
-// An older beam never backs a reading over the limit from the latest one's speed, unless the
-// profile does.
-pub proof fn no_older_beam_speaks_against_the_latest(
-  traces: [Trace],
-  beside: Size,
-  beam: Beam,
-  at: Size,
-  profile: Profile,
-  reading: Int,
-) {
-  require at < beam.speeds.size and traces.size > 0
-
-  spec latest = traces[traces.size - 1]
-  spec predicted = profile.speed_at(beam.aim, at)
-
-  require latest.aim.cell_at(beam.aim.range_of(at), latest.speeds.size) == some(beside)
-  require latest.speeds[beside] is some(own) and (reading - own.units).abs() > beam.limit.units
-  require not is_in_other_wind(latest.aim, beam, at, profile)
-  require not backs(predicted.units, reading, beam.limit)
-
-  claim if line_up(traces, beam, profile) returns neighbors {
-    every older in 0..traces.size - 1 {
-      not has_a_say(older, reading, beam, at, predicted, neighbors)
-    }
-  }
 }
 
 // What `H` promises: an earlier beam backs this speed, and none backs another reading of the cell.
@@ -253,263 +354,4 @@ spec fn agrees_at(
     and every other: Int {
       other == shift or not is_linked(other, beam, before, at, profile)
     }
-}
-
-// Returns the evidence about each cell that isn't empty, in order.
-pub fn gather(beam: Beam, profile: Profile, neighbors: [Neighbor]) -> List<Evidence> {
-  claim is_row(result, beam.measured(), beam, profile, neighbors)
-
-  var row = List<Evidence>(), previous: (Int, Speed, Speed)? = none
-  for at, cell in beam.speeds {
-    invariant is_row(row, beam.measured_before(at), beam, profile, neighbors)
-    invariant if previous is some((before, sent, was_predicted)) {
-      0 <= before < at
-        and beam.measured_before(at).last() == some(before)
-        and beam.speeds[before] == some(sent)
-        and was_predicted == profile.speed_at(beam.aim, before)
-    } else {
-      row.is_empty()
-    }
-
-    speed = cell else continue
-    predicted = profile.speed_at(beam.aim, at)
-    var votes = beam_votes(beam, at, speed, profile, neighbors)
-    votes.push(vote(speed, predicted, beam.limit, profile_weight))
-
-    // The wind is expected to depart from the profile as much as it did at the last measured cell.
-    // That fades across a gap, but it helps to place a new echo where the profile is far off.
-    var link = no_link
-    if previous is some((before, sent, was_predicted)) {
-      link =
-        link_to(speed, sent, predicted - was_predicted, beam.limit, link_weight / (at - before))
-    }
-
-    prove is_evidence(
-      Evidence { votes, link },
-      beam,
-      beam.measured_before(at).last() else -1,
-      at,
-      profile,
-      neighbors,
-    )
-    row.push(Evidence { votes, link })
-    previous = (at, speed, predicted)
-  }
-
-  row
-}
-
-// The profile may have a shear that the wind doesn't. So the cell before has no say if it's only
-// the profile's `change` that makes it back one reading and not another.
-fn link_to(speed: Speed, before: Speed, change: Number, limit: Limit, weight: Size) -> Link {
-  claim every shift: Int {
-    (result.shift == shift and result.weight > 0)
-      == (weight > 0 and leads_to(before, change.units, speed, shift, limit))
-  }
-
-  sheared = vote(speed, before + change, limit, weight)
-  steady = vote(speed, before, limit, weight)
-  prove steady.weight == 0 or backs(before.units, folded(speed, steady.fold, limit), limit)
-  if steady.weight > 0 and steady.fold != sheared.fold { return no_link }
-  Link { shift: sheared.fold, weight: sheared.weight }
-}
-
-// Confidence is high if an earlier beam backs the fold, and none backs another.
-pub fn confidence(
-  beam: Beam,
-  at: Size,
-  speed: Speed,
-  fold: Int,
-  profile: Profile,
-  neighbors: [Neighbor],
-) -> Confidence {
-  proved require at < beam.speeds.size and beam.speeds[at] == some(speed)
-
-  claim every real: Speed {
-    if real.units == folded(speed, fold, beam.limit) {
-      (result is :high) == is_confirmed(real, beam, at, profile, neighbors)
-    }
-  }
-
-  votes = beam_votes(beam, at, speed, profile, neighbors).filter(cast => cast.weight > 0)
-
-  prove every real: Speed {
-    if real.units == folded(speed, fold, beam.limit) {
-      is_confirmed(real, beam, at, profile, neighbors)
-        == (votes.size > 0 and votes.all(cast => cast.fold == fold))
-    }
-  } by {
-    confirmed_by_votes(real, speed, fold, votes, beam, at, profile, neighbors)
-  }
-
-  if votes.size > 0 and votes.all(cast => cast.fold == fold) { :high } else { :low }
-}
-
-fn beam_votes(
-  beam: Beam,
-  at: Size,
-  speed: Speed,
-  profile: Profile,
-  neighbors: [Neighbor],
-) -> List<Vote> {
-  proved require at < beam.speeds.size and beam.speeds[at] == some(speed)
-
-  spec predicted = profile.speed_at(beam.aim, at)
-  claim every fold: Int {
-    has_vote_for(result, fold)
-      == an_earlier_beam_backs(folded(speed, fold, beam.limit), beam, at, predicted, neighbors)
-  }
-
-  var votes = List<Vote>()
-  for k, earlier in neighbors {
-    invariant every fold: Int {
-      has_vote_for(votes, fold) == any done in 0..k {
-        has_a_say(done, folded(speed, fold, beam.limit), beam, at, predicted, neighbors)
-      }
-    }
-
-    wind = earlier.winds[at] else continue
-    cast = vote(speed, wind, beam.limit, beam_weight)
-    latest = neighbors.size - 1
-    if k < latest and overrules(neighbors[latest], cast.fold, beam, at, speed, profile) { continue }
-    votes.push(cast)
-  }
-
-  votes
-}
-
-// In a rotation, the wind can swing so far in three beams that the older ones take it for a wrap.
-fn overrules(
-  latest: Neighbor,
-  fold: Int,
-  beam: Beam,
-  at: Size,
-  speed: Speed,
-  profile: Profile,
-) -> Bool {
-  claim result == is_overruled(
-    folded(speed, fold, beam.limit),
-    latest,
-    beam,
-    at,
-    profile.speed_at(beam.aim, at),
-  )
-
-  own = latest.speeds[at] else return false
-  reading = speed.units + fold * 2 * beam.limit.units
-  if (reading - own.units).abs() <= beam.limit.units { return false }
-
-  by_profile = vote(speed, profile.speed_at(beam.aim, at), beam.limit, profile_weight)
-  by_profile.fold != fold or by_profile.weight == 0
-}
-
-// A witness backs the fold that brings `speed` nearest to it, more strongly the nearer that is. It
-// has no say once the next fold is only twice as far, which is at two thirds of the limit.
-fn vote(speed: Speed, witness: Number, limit: Limit, weight: Size) -> Vote {
-  claim every fold: Int {
-    (result.fold == fold and result.weight > 0)
-      == (weight > 0 and backs(witness.units, folded(speed, fold, limit), limit))
-  }
-
-  span = 2 * limit.units
-  difference = witness.units - speed.units
-  fold = (difference + limit.units).floor_div(span)
-  distance = (difference - fold * span).abs()
-  nearness = 1000 * max(span - 3 * distance, 0) / span
-  Vote { fold, weight: weight * nearness }
-}
-
-expect vote(-20, 30, 25, 1) == Vote { fold: 1, weight: 1000 }
-expect vote(20, -85, 25, 2) == Vote { fold: -2, weight: 1400 }
-expect vote(0, 17, 25, 1).weight == 0
-
-// The same choice, for the cells that take part in the ballot.
-pub spec fn in_row(folds: [Int], beam: Beam) -> Choice {
-  Choice { folds: beam.measured().map(at => folds.get(at) else 0) }
-}
-
-pub proof fn agreement_is_unanimous(
-  folds: [Int],
-  row: [Evidence],
-  reach: Reach,
-  beam: Beam,
-  profile: Profile,
-  neighbors: [Neighbor],
-) {
-  require all_agrees(folds, beam, profile, neighbors)
-  require is_row(row, beam.measured(), beam, profile, neighbors)
-  require every at in beam.measured() { -reach <= folds[at] <= reach }
-
-  spec chosen = in_row(folds, beam).folds
-  claim ballot.is_unanimous(chosen, row, reach)
-
-  spec places = beam.measured()
-  prove every k in 0..row.size { ballot.backs_only(row[k], chosen, k) } by {
-    spec before = places.get(k - 1) else -1
-    prove every cast in row[k].votes { cast.weight == 0 or has_vote_for(row[k].votes, cast.fold) }
-    spec shift = chosen[k] - (folds.get(before) else 0)
-    spec link = row[k].link
-    prove if link.weight > 0 {
-      is_linked(link.shift, beam, before, places[k], profile) and k > 0 and link.shift == shift
-    }
-  }
-}
-
-// Folds may be counted from the speed that was sent, or from the restored one.
-proof fn confirmed_by_votes(
-  real: Speed,
-  sent: Speed,
-  fold: Int,
-  votes: [Vote],
-  beam: Beam,
-  at: Size,
-  profile: Profile,
-  neighbors: [Neighbor],
-) {
-  require real.units == folded(sent, fold, beam.limit)
-  require every other: Int {
-    votes.any(cast => cast.fold == other) == an_earlier_beam_backs(
-      folded(sent, other, beam.limit),
-      beam,
-      at,
-      profile.speed_at(beam.aim, at),
-      neighbors,
-    )
-  }
-
-  claim is_confirmed(real, beam, at, profile, neighbors)
-    == (votes.size > 0 and votes.all(cast => cast.fold == fold))
-
-  prove every cast in votes {
-    cast.fold.abs() <= 1000
-      and an_earlier_beam_backs(
-        folded(real, cast.fold - fold, beam.limit),
-        beam,
-        at,
-        profile.speed_at(beam.aim, at),
-        neighbors,
-      )
-  } by {
-    prove an_earlier_beam_backs(
-      folded(sent, cast.fold, beam.limit),
-      beam,
-      at,
-      profile.speed_at(beam.aim, at),
-      neighbors,
-    )
-  }
-
-  prove every shift: Int {
-    if an_earlier_beam_backs(
-      folded(real, shift, beam.limit),
-      beam,
-      at,
-      profile.speed_at(beam.aim, at),
-      neighbors,
-    ) {
-      votes.any(cast => cast.fold == fold + shift)
-    }
-  } by {
-    prove folded(real, shift, beam.limit) == folded(sent, fold + shift, beam.limit)
-  }
 }
