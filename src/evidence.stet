@@ -6,6 +6,7 @@ import ./beam { Aim, Beam, Cell, Confidence, Limit, Number, Speed, folded }
 import ./history { Trace }
 import ./neighbor { Neighbor, is_in_other_wind, line_up }
 import ./profile { Profile }
+import ./scene { Scene }
 
 // The profile is rough, and is wrong in the same way for many cells in a row. So it places a
 // stretch that nothing else does, but it takes a great many cells of it to break one smooth link.
@@ -37,24 +38,25 @@ expect vote(20, -85, 25, 2) == Vote { fold: -2, weight: 1400 }
 expect vote(0, 17, 25, 1).weight == 0
 
 // Returns the evidence about each cell that isn't empty, in order.
-pub fn gather(beam: Beam, profile: Profile, neighbors: [Neighbor]) -> List<Evidence> {
-  claim is_row(result, beam.measured(), beam, profile, neighbors)
+pub fn gather(scene: Scene) -> List<Evidence> {
+  claim is_row(result, scene, scene.beam.measured())
 
+  beam = scene.beam
   var row = List<Evidence>(), previous: (Int, Speed, Speed)? = none
   for at, cell in beam.speeds {
-    invariant is_row(row, beam.measured_before(at), beam, profile, neighbors)
+    invariant is_row(row, scene, beam.measured_before(at))
     invariant if previous is some((before, sent, was_predicted)) {
       0 <= before < at
         and beam.measured_before(at).last() == some(before)
         and beam.speeds[before] == some(sent)
-        and was_predicted == profile.speed_at(beam.aim, before)
+        and was_predicted == scene.predicted(before)
     } else {
       row.is_empty()
     }
 
     speed = cell else continue
-    predicted = profile.speed_at(beam.aim, at)
-    var votes = beam_votes(beam, at, speed, profile, neighbors)
+    predicted = scene.predicted(at)
+    var votes = beam_votes(scene, at, speed)
     votes.push(vote(speed, predicted, beam.limit, profile_weight))
 
     // The wind is expected to depart from the profile as much as it did at the last measured cell.
@@ -65,14 +67,7 @@ pub fn gather(beam: Beam, profile: Profile, neighbors: [Neighbor]) -> List<Evide
         link_to(speed, sent, predicted - was_predicted, beam.limit, link_weight / (at - before))
     }
 
-    prove is_evidence(
-      Evidence { votes, link },
-      beam,
-      beam.measured_before(at).last() else -1,
-      at,
-      profile,
-      neighbors,
-    )
+    prove is_evidence(Evidence { votes, link }, scene, beam.measured_before(at).last() else -1, at)
     row.push(Evidence { votes, link })
     previous = (at, speed, predicted)
   }
@@ -95,33 +90,27 @@ fn link_to(speed: Speed, before: Speed, change: Number, limit: Limit, weight: Si
   Link { shift: sheared.fold, weight: sheared.weight }
 }
 
-fn beam_votes(
-  beam: Beam,
-  at: Size,
-  speed: Speed,
-  profile: Profile,
-  neighbors: [Neighbor],
-) -> List<Vote> {
-  proved require at < beam.speeds.size and beam.speeds[at] == some(speed)
+// Returns the earlier beams' votes on a cell whose measured speed is `speed`.
+fn beam_votes(scene: Scene, at: Size, speed: Speed) -> List<Vote> {
+  proved require at < scene.beam.speeds.size and scene.beam.speeds[at] == some(speed)
 
-  spec predicted = profile.speed_at(beam.aim, at)
   claim every fold: Int {
     has_vote_for(result, fold)
-      == an_earlier_beam_backs(folded(speed, fold, beam.limit), beam, at, predicted, neighbors)
+      == an_earlier_beam_backs(scene, at, folded(speed, fold, scene.beam.limit))
   }
 
+  limit = scene.beam.limit
   var votes = List<Vote>()
-  for k, earlier in neighbors {
+  for k, earlier in scene.neighbors {
     invariant every fold: Int {
-      has_vote_for(votes, fold) == any done in 0..k {
-        has_a_say(done, folded(speed, fold, beam.limit), beam, at, predicted, neighbors)
-      }
+      has_vote_for(votes, fold)
+        == any done in 0..k { has_a_say(scene, done, at, folded(speed, fold, limit)) }
     }
 
     wind = earlier.winds[at] else continue
-    cast = vote(speed, wind, beam.limit, beam_weight)
-    latest = neighbors.size - 1
-    if k < latest and overrules(neighbors[latest], cast.fold, beam, at, speed, profile) { continue }
+    cast = vote(speed, wind, limit, beam_weight)
+    latest = scene.neighbors.size - 1
+    if k < latest and overrules(scene, scene.neighbors[latest], at, speed, cast.fold) { continue }
     votes.push(cast)
   }
 
@@ -129,56 +118,36 @@ fn beam_votes(
 }
 
 // In a rotation, the wind can swing so far in three beams that the older ones take it for a wrap.
-fn overrules(
-  latest: Neighbor,
-  fold: Int,
-  beam: Beam,
-  at: Size,
-  speed: Speed,
-  profile: Profile,
-) -> Bool {
-  claim result == is_overruled(
-    folded(speed, fold, beam.limit),
-    latest,
-    beam,
-    at,
-    profile.speed_at(beam.aim, at),
-  )
+fn overrules(scene: Scene, latest: Neighbor, at: Size, speed: Speed, fold: Int) -> Bool {
+  claim result == is_overruled(scene, latest, at, folded(speed, fold, scene.beam.limit))
 
+  limit = scene.beam.limit
   own = latest.speeds[at] else return false
-  reading = speed.units + fold * 2 * beam.limit.units
-  if (reading - own.units).abs() <= beam.limit.units { return false }
+  reading = speed.units + fold * 2 * limit.units
+  if (reading - own.units).abs() <= limit.units { return false }
 
-  by_profile = vote(speed, profile.speed_at(beam.aim, at), beam.limit, profile_weight)
+  by_profile = vote(speed, scene.predicted(at), limit, profile_weight)
   by_profile.fold != fold or by_profile.weight == 0
 }
 
 // Confidence is high if an earlier beam backs the fold, and none backs another.
-pub fn confidence(
-  beam: Beam,
-  at: Size,
-  speed: Speed,
-  fold: Int,
-  profile: Profile,
-  neighbors: [Neighbor],
-) -> Confidence {
-  proved require at < beam.speeds.size and beam.speeds[at] == some(speed)
+pub fn confidence(scene: Scene, at: Size, speed: Speed, fold: Int) -> Confidence {
+  proved require at < scene.beam.speeds.size and scene.beam.speeds[at] == some(speed)
 
   claim every real: Speed {
-    if real.units == folded(speed, fold, beam.limit) {
-      (result is :high) == is_confirmed(real, beam, at, profile, neighbors)
+    if real.units == folded(speed, fold, scene.beam.limit) {
+      (result is :high) == is_confirmed(scene, at, real)
     }
   }
 
-  votes = beam_votes(beam, at, speed, profile, neighbors).filter(cast => cast.weight > 0)
+  votes = beam_votes(scene, at, speed).filter(cast => cast.weight > 0)
 
   prove every real: Speed {
-    if real.units == folded(speed, fold, beam.limit) {
-      is_confirmed(real, beam, at, profile, neighbors)
-        == (votes.size > 0 and votes.all(cast => cast.fold == fold))
+    if real.units == folded(speed, fold, scene.beam.limit) {
+      is_confirmed(scene, at, real) == (votes.size > 0 and votes.all(cast => cast.fold == fold))
     }
   } by {
-    confirmed_by_votes(real, speed, fold, votes, beam, at, profile, neighbors)
+    confirmed_by_votes(scene, at, real, speed, fold, votes)
   }
 
   if votes.size > 0 and votes.all(cast => cast.fold == fold) { :high } else { :low }
@@ -191,69 +160,33 @@ pub spec fn backs(wind: Int, reading: Int, limit: Limit) -> Bool {
   1000 * (wind - reading).abs() <= 666 * limit.units
 }
 
-// `predicted` is the profile's wind at the cell.
-pub spec fn an_earlier_beam_backs(
-  reading: Int,
-  beam: Beam,
-  at: Size,
-  predicted: Speed,
-  neighbors: [Neighbor],
-) -> Bool {
+pub spec fn an_earlier_beam_backs(scene: Scene, at: Size, reading: Int) -> Bool {
   opaque
 
-  claim if result { reading.abs() <= 300_000_000 }
-
-  any k in 0..neighbors.size { has_a_say(k, reading, beam, at, predicted, neighbors) }
+  any k in 0..scene.neighbors.size { has_a_say(scene, k, at, reading) }
 }
 
-spec fn has_a_say(
-  k: Int,
-  reading: Int,
-  beam: Beam,
-  at: Size,
-  predicted: Speed,
-  neighbors: [Neighbor],
-) -> Bool {
-  0 <= k < neighbors.size
-    and neighbors[k].winds.get(at) is some(some(wind))
-    and backs(wind.units, reading, beam.limit)
-    and (k == neighbors.size - 1
-      or not is_overruled(reading, neighbors[neighbors.size - 1], beam, at, predicted))
+spec fn has_a_say(scene: Scene, k: Int, at: Size, reading: Int) -> Bool {
+  latest = scene.neighbors.size - 1
+  0 <= k <= latest
+    and scene.neighbors[k].winds.get(at) is some(some(wind))
+    and backs(wind.units, reading, scene.beam.limit)
+    and (k == latest or not is_overruled(scene, scene.neighbors[latest], at, reading))
 }
 
 // No older beam backs a reading that's more than the limit from the latest neighbor's trusted
 // speed, unless the profile backs it too.
-spec fn is_overruled(
-  reading: Int,
-  latest: Neighbor,
-  beam: Beam,
-  at: Size,
-  predicted: Speed,
-) -> Bool {
+spec fn is_overruled(scene: Scene, latest: Neighbor, at: Size, reading: Int) -> Bool {
   latest.speeds.get(at) is some(some(own))
-    and (reading - own.units).abs() > beam.limit.units
-    and not backs(predicted.units, reading, beam.limit)
+    and (reading - own.units).abs() > scene.beam.limit.units
+    and not backs(scene.predicted(at).units, reading, scene.beam.limit)
 }
 
 // What `H` promises: an earlier beam backs this speed, and none backs another reading of the cell.
-pub spec fn is_confirmed(
-  speed: Speed,
-  beam: Beam,
-  at: Size,
-  profile: Profile,
-  neighbors: [Neighbor],
-) -> Bool {
-  an_earlier_beam_backs(speed.units, beam, at, profile.speed_at(beam.aim, at), neighbors)
-    and every fold: Int {
-      fold == 0
-        or not an_earlier_beam_backs(
-          folded(speed, fold, beam.limit),
-          beam,
-          at,
-          profile.speed_at(beam.aim, at),
-          neighbors,
-        )
-    }
+pub spec fn is_confirmed(scene: Scene, at: Size, speed: Speed) -> Bool {
+  an_earlier_beam_backs(scene, at, speed.units) and every fold: Int {
+    fold == 0 or not an_earlier_beam_backs(scene, at, folded(speed, fold, scene.beam.limit))
+  }
 }
 
 spec fn has_vote_for(votes: [Vote], fold: Int) -> Bool {
@@ -261,31 +194,26 @@ spec fn has_vote_for(votes: [Vote], fold: Int) -> Bool {
 }
 
 // The profile or an earlier beam backs this fold of a measured cell.
-pub spec fn is_witnessed(
-  fold: Int,
-  beam: Beam,
-  at: Int,
-  profile: Profile,
-  neighbors: [Neighbor],
-) -> Bool {
+pub spec fn is_witnessed(scene: Scene, at: Int, fold: Int) -> Bool {
   opaque
 
+  beam = scene.beam
   if not 0 <= at < beam.speeds.size { return false }
   sent = beam.speeds[at] else return false
   reading = folded(sent, fold, beam.limit)
-  backs(profile.speed_at(beam.aim, at).units, reading, beam.limit)
-    or an_earlier_beam_backs(reading, beam, at, profile.speed_at(beam.aim, at), neighbors)
+  backs(scene.predicted(at).units, reading, beam.limit) or an_earlier_beam_backs(scene, at, reading)
 }
 
 // The cell `before`, allowing for the profile's change, backs the fold of `at` being `shift` more
 // than its own.
-pub spec fn is_linked(shift: Int, beam: Beam, before: Int, at: Int, profile: Profile) -> Bool {
+pub spec fn is_linked(scene: Scene, before: Int, at: Int, shift: Int) -> Bool {
   opaque
 
+  beam = scene.beam
   if not (0 <= before < at < beam.speeds.size and at - before <= 800) { return false }
   from = beam.speeds[before] else return false
   to = beam.speeds[at] else return false
-  change = profile.speed_at(beam.aim, at).units - profile.speed_at(beam.aim, before).units
+  change = scene.predicted(at).units - scene.predicted(before).units
   leads_to(from, change, to, shift, beam.limit)
 }
 
@@ -299,59 +227,32 @@ spec fn leads_to(from: Speed, change: Int, to: Speed, shift: Int, limit: Limit) 
 }
 
 // The votes and the link that have any weight are just those of the cell's witnesses.
-pub spec fn is_evidence(
-  cell: Evidence,
-  beam: Beam,
-  before: Int,
-  at: Int,
-  profile: Profile,
-  neighbors: [Neighbor],
-) -> Bool {
+pub spec fn is_evidence(cell: Evidence, scene: Scene, before: Int, at: Int) -> Bool {
   (every fold: Int {
-    has_vote_for(cell.votes, fold) == is_witnessed(fold, beam, at, profile, neighbors)
+    has_vote_for(cell.votes, fold) == is_witnessed(scene, at, fold)
   })
     and every shift: Int {
-      (cell.link.shift == shift and cell.link.weight > 0)
-        == is_linked(shift, beam, before, at, profile)
+      (cell.link.shift == shift and cell.link.weight > 0) == is_linked(scene, before, at, shift)
     }
 }
 
-pub spec fn is_row(
-  row: [Evidence],
-  places: [Int],
-  beam: Beam,
-  profile: Profile,
-  neighbors: [Neighbor],
-) -> Bool {
-  row.size == places.size and every k, at in places {
-    is_evidence(row[k], beam, places.get(k - 1) else -1, at, profile, neighbors)
-  }
+pub spec fn is_row(row: [Evidence], scene: Scene, places: [Int]) -> Bool {
+  row.size == places.size
+    and every k, at in places { is_evidence(row[k], scene, places.get(k - 1) else -1, at) }
 }
 
 // Each measured cell's fold is backed by the profile, an earlier beam or the measured cell before
 // it, and none of those backs another fold.
-pub spec fn all_agrees(folds: [Int], beam: Beam, profile: Profile, neighbors: [Neighbor]) -> Bool {
-  places = beam.measured()
-  folds.size == beam.speeds.size and every k, at in places {
-    agrees_at(folds, beam, places.get(k - 1) else -1, at, profile, neighbors)
-  }
+pub spec fn all_agrees(scene: Scene, folds: [Int]) -> Bool {
+  places = scene.beam.measured()
+  folds.size == scene.beam.speeds.size
+    and every k, at in places { agrees_at(scene, folds, places.get(k - 1) else -1, at) }
 }
 
-spec fn agrees_at(
-  folds: [Int],
-  beam: Beam,
-  before: Int,
-  at: Int,
-  profile: Profile,
-  neighbors: [Neighbor],
-) -> Bool {
+spec fn agrees_at(scene: Scene, folds: [Int], before: Int, at: Int) -> Bool {
   own = folds.get(at) else return false
   shift = own - (folds.get(before) else 0)
-  (is_witnessed(own, beam, at, profile, neighbors) or is_linked(shift, beam, before, at, profile))
-    and (every other: Int {
-      other == own or not is_witnessed(other, beam, at, profile, neighbors)
-    })
-    and every other: Int {
-      other == shift or not is_linked(other, beam, before, at, profile)
-    }
+  (is_witnessed(scene, at, own) or is_linked(scene, before, at, shift))
+    and (every other: Int { other == own or not is_witnessed(scene, at, other) })
+    and every other: Int { other == shift or not is_linked(scene, before, at, other) }
 }

@@ -5,9 +5,9 @@ import ./profile { Level, Strength }
 // The claims say which fold each witness backs, and these numbers say how strongly. A witness that
 // is 5, 10, 15 or 20 m/s away keeps 700, 400, 100 or 0 thousandths of its say.
 test "a link weighs 800, an earlier beam 16 and the profile 1, and less the further off they are" {
-  beam = beam_of(90, "15 20 . -20")
+  (beam, profile) = (beam_of(90, "15 20 . -20"), west_wind(0))
   earlier = Trace.of(beam.aim, List.filled(4, Cell.trusted(25, :low)))
-  row = gather(beam, west_wind(0), line_up([earlier], beam, west_wind(0)))
+  row = gather(Scene { beam, profile, neighbors: line_up([earlier], beam, profile) })
   expect row.map(cell => cell.votes.map(cast => (cast.fold, cast.weight)))
     == [[(0, 16 * 400), (0, 100)], [(0, 16 * 700), (0, 0)], [(1, 16 * 700), (0, 0)]]
   expect row.map(cell => (cell.link.shift, cell.link.weight))
@@ -17,7 +17,7 @@ test "a link weighs 800, an earlier beam 16 and the profile 1, and less the furt
 // The confidence in the first cell's speed as it was sent.
 fn mark(beam: Beam, profile: Profile, traces: [Trace]) -> Confidence {
   sent = beam.speeds[0] else panic("it's measured")
-  confidence(beam, 0, sent, 0, profile, line_up(traces, beam, profile))
+  confidence(Scene { beam, profile, neighbors: line_up(traces, beam, profile) }, 0, sent, 0)
 }
 
 test "H needs an earlier beam within 0.666 of the limit, and none that near another reading" {

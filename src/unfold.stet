@@ -4,10 +4,11 @@ import ./beam { Beam, Cell, Limit, Number, Speed, folded, is_restored, max_speed
 import ./echoes { has_echo_adrift }
 import ./evidence
 import ./history { History }
-import ./neighbor { Neighbor, line_up }
+import ./neighbor { line_up }
 import ./noise
 import ./profile { Profile }
 import ./runs { keeps_short_runs }
+import ./scene { Scene }
 
 // An empty cell stays empty, a flagged value stays as it was, and a trusted one moves by a whole
 // multiple of twice the limit.
@@ -26,27 +27,22 @@ pub spec fn is_faithful(cells: [Cell], beam: Beam) -> Bool {
 }
 
 // A trusted cell's confidence is high just when the earlier beams confirm its speed.
-spec fn is_marked_truly(
-  cell: Cell,
-  beam: Beam,
-  at: Size,
-  profile: Profile,
-  neighbors: [Neighbor],
-) -> Bool {
+spec fn is_marked_truly(cell: Cell, scene: Scene, at: Size) -> Bool {
   if cell is :trusted(speed, confidence) {
-    (confidence is :high) == evidence.is_confirmed(speed, beam, at, profile, neighbors)
+    (confidence is :high) == evidence.is_confirmed(scene, at, speed)
   } else {
     true
   }
 }
 
 // Read with these folds, the beam is a smooth, possible wind that all the evidence agrees with.
-spec fn is_plain(folds: [Int], beam: Beam, profile: Profile, neighbors: [Neighbor]) -> Bool {
+spec fn is_plain(scene: Scene, folds: [Int]) -> Bool {
   opaque
 
+  beam = scene.beam
   beam.is_smooth(folds)
-    and noise.has_no_speckle(beam, profile)
-    and evidence.all_agrees(folds, beam, profile, neighbors)
+    and noise.has_no_speckle(beam, scene.profile)
+    and evidence.all_agrees(scene, folds)
     and every at, speed in beam.speeds {
       if speed is some(sent) { is_possible(sent, folds[at], beam.limit) }
     }
@@ -58,16 +54,16 @@ spec fn is_possible(sent: Speed, fold: Int, limit: Limit) -> Bool {
 }
 
 pub fn unfold(beam: Beam, profile: Profile, history: History) -> List<Cell> {
-  spec earlier = line_up(history.near(beam.aim), beam, profile)
+  spec earlier = Scene { beam, profile, neighbors: line_up(history.near(beam.aim), beam, profile) }
 
   // This is the beam as it's read before its echoes are held to the profile.
-  spec reading = weigh(beam, beam, profile, earlier)
+  spec reading = weigh(earlier, earlier)
 
   claim terminates
   claim is_faithful(result, beam)
   claim keeps_short_runs(result, beam)
   claim not has_echo_adrift(result, beam, profile)
-  claim every at, cell in result { is_marked_truly(cell, beam, at, profile, earlier) }
+  claim every at, cell in result { is_marked_truly(cell, earlier, at) }
 
   // An echo that's adrift is flagged, and a reading that has none loses nothing.
   claim echoes.drops_echoes_adrift(result, reading, beam, profile)
@@ -76,36 +72,37 @@ pub fn unfold(beam: Beam, profile: Profile, history: History) -> List<Cell> {
   // A beam whose evidence all agrees comes back trusted with that reading, unless that very reading
   // has an echo adrift.
   claim every choice: Choice {
-    if is_plain(choice.folds, beam, profile, earlier) {
+    if is_plain(earlier, choice.folds) {
       is_restored(result, beam, choice.folds)
         or (is_restored(reading, beam, choice.folds) and has_echo_adrift(reading, beam, profile))
     }
   }
 
   // A value that's noise, or whose fold the ballot doesn't settle, is never trusted.
-  claim every at, fold in settled_folds(beam, profile, earlier) {
+  claim every at, fold in settled_folds(earlier) {
     if fold is none { result[at] is not :trusted(_, _) }
   }
 
   // A conflict in the beam as it was sent is never cleared by a later round.
-  claim every at, cell in judge(beam, profile, earlier) {
+  claim every at, cell in judge(earlier) {
     if cell is :flagged(_) { result[at] is :flagged(_) }
   }
 
   // Each trusted value is just what it would be if the flagged cells had been sent empty.
-  claim every at, cell in judge(without_flagged(beam, result), profile, earlier) {
+  claim every at, cell in judge(without_flagged(earlier, result)) {
     cell == if result[at] is :flagged(_) { :empty } else { result[at] }
   }
 
   neighbors = line_up(history.near(beam.aim), beam, profile)
+  scene = Scene { beam, profile, neighbors }
 
   // Only a finished reading is held to the profile, since an echo may look adrift in an early round
   // and not in the last. One that's adrift has had a say, so the rest are weighed again without it.
-  var cells = weigh(beam, beam, profile, neighbors)
+  var cells = weigh(scene, scene)
   spec first = cells
   loop {
     decreases count_trusted(cells)
-    invariant is_weighed(cells, beam, profile, neighbors)
+    invariant is_weighed(cells, scene)
     invariant every at in 0..cells.size {
       cells[at] is not :trusted(_, _) or first[at] is :trusted(_, _)
     }
@@ -117,7 +114,7 @@ pub fn unfold(beam: Beam, profile: Profile, history: History) -> List<Cell> {
     checked = echoes.flag_adrift(beam, cells, profile)
     if checked == cells { return cells }
     prove count_trusted(checked) < count_trusted(cells)
-    cells = weigh(beam, without_flagged(beam, checked), profile, neighbors)
+    cells = weigh(scene, without_flagged(copy scene, checked))
     prove every at in 0..cells.size {
       cells[at] is not :trusted(_, _) or checked[at] is :trusted(_, _)
     }
@@ -129,36 +126,37 @@ pub fn unfold(beam: Beam, profile: Profile, history: History) -> List<Cell> {
 spec fn count_trusted(cells: [Cell]) -> Int { cells.count(cell => cell is :trusted(_, _)) }
 
 // This holds of any finished reading, whichever values were set aside before it.
-spec fn is_weighed(cells: [Cell], beam: Beam, profile: Profile, neighbors: [Neighbor]) -> Bool {
-  is_faithful(cells, beam)
-    and keeps_short_runs(cells, beam)
-    and every at, cell in cells { is_marked_truly(cell, beam, at, profile, neighbors) }
+spec fn is_weighed(cells: [Cell], scene: Scene) -> Bool {
+  is_faithful(cells, scene.beam)
+    and keeps_short_runs(cells, scene.beam)
+    and every at, cell in cells { is_marked_truly(cell, scene, at) }
 }
 
 // Reads the values that are left in `kept`, and flags the beam's others.
-fn weigh(beam: Beam, kept: Beam, profile: Profile, neighbors: [Neighbor]) -> List<Cell> {
-  proved require kept.aim == beam.aim and kept.limit == beam.limit
-  proved require kept.speeds.size == beam.speeds.size
-  proved require every at, speed in kept.speeds { speed is none or speed == beam.speeds[at] }
+fn weigh(scene: Scene, kept: Scene) -> List<Cell> {
+  proved require is_part_of(kept, scene)
 
   claim terminates
-  claim is_weighed(result, beam, profile, neighbors)
-  claim every at, speed in kept.speeds { speed is not none or result[at] is not :trusted(_, _) }
+  claim is_weighed(result, scene)
+  claim every at, speed in kept.beam.speeds {
+    speed is not none or result[at] is not :trusted(_, _)
+  }
+
   claim every choice: Choice {
-    if identical(kept, beam) and is_plain(choice.folds, beam, profile, neighbors) {
-      is_restored(result, beam, choice.folds)
+    if identical(kept, scene) and is_plain(scene, choice.folds) {
+      is_restored(result, scene.beam, choice.folds)
     }
   }
 
-  claim every at, fold in settled_folds(kept, profile, neighbors) {
+  claim every at, fold in settled_folds(kept) {
     if fold is none { result[at] is not :trusted(_, _) }
   }
 
-  claim every at, cell in judge(kept, profile, neighbors) {
+  claim every at, cell in judge(kept) {
     if cell is :flagged(_) { result[at] is :flagged(_) }
   }
 
-  claim every at, cell in judge(without_flagged(beam, result), profile, neighbors) {
+  claim every at, cell in judge(without_flagged(scene, result)) {
     cell == if result[at] is :flagged(_) { :empty } else { result[at] }
   }
 
@@ -166,37 +164,35 @@ fn weigh(beam: Beam, kept: Beam, profile: Profile, neighbors: [Neighbor]) -> Lis
   // it, until a round flags nothing. Only that round's corrections are used.
   var rest = kept
   loop {
-    decreases rest.speeds.count(speed => speed is not none)
-    invariant rest.aim == beam.aim and rest.limit == beam.limit
-    invariant rest.speeds.size == beam.speeds.size
-    invariant every at, speed in rest.speeds { speed is none or speed == kept.speeds[at] }
-    invariant identical(rest, kept) or every at, cell in judge(kept, profile, neighbors) {
-      if cell is :flagged(_) { rest.speeds[at] is none }
+    decreases rest.beam.speeds.count(speed => speed is not none)
+    invariant is_part_of(rest, kept)
+    invariant identical(rest, kept) or every at, cell in judge(kept) {
+      if cell is :flagged(_) { rest.beam.speeds[at] is none }
     }
 
-    invariant identical(rest, kept) or every at, fold in settled_folds(kept, profile, neighbors) {
-      if fold is none { rest.speeds[at] is none }
+    invariant identical(rest, kept) or every at, fold in settled_folds(kept) {
+      if fold is none { rest.beam.speeds[at] is none }
     }
 
     invariant identical(rest, kept)
-      or not identical(kept, beam)
-      or every choice: Choice { not is_plain(choice.folds, beam, profile, neighbors) }
+      or not identical(kept, scene)
+      or every choice: Choice { not is_plain(scene, choice.folds) }
 
-    cells = judge(rest, profile, neighbors)
+    cells = judge(rest)
     if cells.any(cell => cell is :flagged(_)) {
       // A plain beam would have been all trusted in the first round.
-      prove every choice: Choice { not is_plain(choice.folds, rest, profile, neighbors) }
+      prove every choice: Choice { not is_plain(rest, choice.folds) }
       rest = without_flagged(rest, cells)
       continue
     }
 
     // A round can't restore a run that has flagged values in it, or one whose ends are in doubt.
     // So the cells that still stray from their runs are set aside too.
-    marked = with_flags(beam, cells)
-    proof last_round_stands(marked, cells, beam, rest, profile, neighbors)
-    checked = runs.flag_strays(beam, marked)
+    marked = with_flags(scene.beam, cells)
+    proof last_round_stands(marked, cells, scene, rest)
+    checked = runs.flag_strays(scene.beam, marked)
     if checked == marked {
-      prove identical(without_flagged(beam, marked), rest)
+      prove identical(without_flagged(scene, marked), rest)
       return marked
     }
 
@@ -205,19 +201,12 @@ fn weigh(beam: Beam, kept: Beam, profile: Profile, neighbors: [Neighbor]) -> Lis
 }
 
 // What the last round found of the `rest` holds of the whole beam, once its flags are put back.
-proof fn last_round_stands(
-  marked: [Cell],
-  cells: [Cell],
-  beam: Beam,
-  rest: Beam,
-  profile: Profile,
-  neighbors: [Neighbor],
-) {
-  require rest.aim == beam.aim, rest.limit == beam.limit
-  require marked.size == cells.size == rest.speeds.size == beam.speeds.size
+proof fn last_round_stands(marked: [Cell], cells: [Cell], scene: Scene, rest: Scene) {
+  require is_part_of(rest, scene)
+  require marked.size == cells.size == scene.beam.speeds.size
   require every at, cell in cells {
-    is_marked_truly(cell, rest, at, profile, neighbors)
-      and if rest.speeds[at] == beam.speeds[at] {
+    is_marked_truly(cell, rest, at)
+      and if rest.beam.speeds[at] == scene.beam.speeds[at] {
         marked[at] == cell
       } else {
         marked[at] is :flagged(_)
@@ -225,33 +214,46 @@ proof fn last_round_stands(
   }
 
   require every choice: Choice {
-    if is_plain(choice.folds, rest, profile, neighbors) { is_restored(cells, rest, choice.folds) }
+    if is_plain(rest, choice.folds) { is_restored(cells, rest.beam, choice.folds) }
   }
 
-  claim every at, cell in marked { is_marked_truly(cell, beam, at, profile, neighbors) }
+  claim every at, cell in marked { is_marked_truly(cell, scene, at) }
   claim every choice: Choice {
-    if identical(rest, beam) and is_plain(choice.folds, beam, profile, neighbors) {
-      is_restored(marked, beam, choice.folds) and runs.is_all_smooth(marked, beam)
+    if identical(rest, scene) and is_plain(scene, choice.folds) {
+      is_restored(marked, scene.beam, choice.folds) and runs.is_all_smooth(marked, scene.beam)
     }
   }
 }
 
-fn without_flagged(beam: Beam, cells: [Cell]) -> Beam {
-  require cells.size == beam.speeds.size
+// The two differ only in that some values are empty in `rest`.
+spec fn is_part_of(rest: Scene, scene: Scene) -> Bool {
+  identical(rest, Scene { ..scene, beam: Beam { ..scene.beam, speeds: rest.beam.speeds } })
+    and rest.beam.speeds.size == scene.beam.speeds.size
+    and every at, speed in rest.beam.speeds { speed is none or speed == scene.beam.speeds[at] }
+}
 
+fn without_flagged(take scene: Scene, cells: [Cell]) -> Scene {
+  from scene
+  require cells.size == scene.beam.speeds.size
+
+  spec sent = (old scene).beam.speeds
   claim never panics
-  claim if any at in 0..cells.size { cells[at] is :flagged(_) and beam.speeds[at] is not none } {
-    result.speeds.count(speed => speed is not none) < beam.speeds.count(speed => speed is not none)
+  claim if any at in 0..cells.size { cells[at] is :flagged(_) and sent[at] is not none } {
+    result.beam.speeds.count(speed => speed is not none) < sent.count(speed => speed is not none)
   }
 
-  claim result.aim == beam.aim and result.limit == beam.limit and result.speeds.size == cells.size
-  claim every at, speed in result.speeds {
-    speed == if cells[at] is :flagged(_) { none } else { beam.speeds[at] }
+  claim is_part_of(result, old scene)
+  claim every at, speed in result.beam.speeds {
+    speed == if cells[at] is :flagged(_) { none } else { sent[at] }
   }
 
-  speeds =
-    List.filled_by(cells.size, at => if cells[at] is :flagged(_) { none } else { beam.speeds[at] })
-  Beam { ..beam, speeds }
+  scene.beam.speeds = List.filled_by(cells.size, at => if cells[at] is :flagged(_) {
+    none
+  } else {
+    scene.beam.speeds[at]
+  })
+
+  scene
 }
 
 // Puts back the values that were set aside, as they were measured.
@@ -262,65 +264,64 @@ fn with_flags(beam: Beam, cells: [Cell]) -> List<Cell> {
 }
 
 // One round, which flags each value that has no settled fold.
-fn judge(beam: Beam, profile: Profile, neighbors: [Neighbor]) -> List<Cell> {
-  claim is_faithful(result, beam)
-  claim every at, cell in result { is_marked_truly(cell, beam, at, profile, neighbors) }
-  claim every at, fold in settled_folds(beam, profile, neighbors) {
+fn judge(scene: Scene) -> List<Cell> {
+  claim is_faithful(result, scene.beam)
+  claim every at, cell in result { is_marked_truly(cell, scene, at) }
+  claim every at, fold in settled_folds(scene) {
     if fold is none { result[at] is not :trusted(_, _) }
   }
 
   claim every choice: Choice {
-    if is_plain(choice.folds, beam, profile, neighbors) { is_restored(result, beam, choice.folds) }
+    if is_plain(scene, choice.folds) { is_restored(result, scene.beam, choice.folds) }
   }
 
-  folds = settled_folds(beam, profile, neighbors)
-  cells = List.filled_by(beam.speeds.size, at => verdict(beam, at, folds[at], profile, neighbors))
+  folds = settled_folds(scene)
+  cells = List.filled_by(scene.beam.speeds.size, at => verdict(scene, at, folds[at]))
   prove every choice: Choice {
-    if is_plain(choice.folds, beam, profile, neighbors) {
-      is_restored(cells, beam, choice.folds) and runs.is_all_smooth(cells, beam)
+    if is_plain(scene, choice.folds) {
+      is_restored(cells, scene.beam, choice.folds) and runs.is_all_smooth(cells, scene.beam)
     }
   }
 
   if cells.any(cell => cell is :flagged(_)) { return cells }  // Its corrections won't be used.
 
   // A short run outranks the ballot.
-  restored = runs.restored_folds(beam, cells)
+  restored = runs.restored_folds(scene.beam, cells)
   List.filled_by(cells.size, at => {
-    if restored[at] is none {
-      cells[at]
-    } else {
-      verdict(beam, at, restored[at], profile, neighbors)
-    }
+    if restored[at] is none { cells[at] } else { verdict(scene, at, restored[at]) }
   })
 }
 
 // Noise takes no part in the ballot, so the cells on its two sides are linked across it.
-fn settled_folds(beam: Beam, profile: Profile, neighbors: [Neighbor]) -> List<Int?> {
-  spec voters = without_noise(beam, profile)
-  claim result.size == beam.speeds.size
+fn settled_folds(scene: Scene) -> List<Int?> {
+  spec voters = without_noise(scene.beam, scene.profile)
+  claim result.size == scene.beam.speeds.size
   claim every at, speed in voters.speeds { speed is not none or result[at] is none }
   claim every k, at in voters.measured() {
     result[at]
-      == ballot.settle(evidence.gather(voters, profile, neighbors), reach_at(beam.limit))[k]
+      == ballot.settle(
+        evidence.gather(Scene { ..scene, beam: voters }),
+        reach_at(scene.beam.limit),
+      )[k]
   }
 
   claim every choice: Choice {
-    if is_plain(choice.folds, beam, profile, neighbors) {
-      every at in beam.measured() { result[at] == some(choice.folds[at]) }
+    if is_plain(scene, choice.folds) {
+      every at in scene.beam.measured() { result[at] == some(choice.folds[at]) }
     }
   }
 
-  clean = without_noise(beam, profile)
-  row = evidence.gather(clean, profile, neighbors)
-  reach = reach_at(beam.limit)
+  clean = without_noise(scene.beam, scene.profile)
+  row = evidence.gather(Scene { ..scene, beam: clean })
+  reach = reach_at(scene.beam.limit)
   prove every choice: Choice {
-    if is_plain(choice.folds, beam, profile, neighbors) {
-      identical(clean, beam)
-        and ballot.is_unanimous(evidence.in_row(choice.folds, beam).folds, row, reach)
+    if is_plain(scene, choice.folds) {
+      identical(clean, scene.beam)
+        and ballot.is_unanimous(evidence.in_row(choice.folds, scene.beam).folds, row, reach)
     }
   } by {
-    prove identical(clean, beam)
-    evidence.agreement_is_unanimous(choice.folds, row, reach, beam, profile, neighbors)
+    prove identical(clean, scene.beam)
+    evidence.agreement_is_unanimous(scene, choice.folds, row, reach)
   }
 
   in_place(ballot.settle(row, reach), clean)
@@ -365,19 +366,19 @@ fn in_place(take results: List<Int?>, beam: Beam) -> List<Int?> {
   folds
 }
 
-fn verdict(beam: Beam, at: Size, settled: Int?, profile: Profile, neighbors: [Neighbor]) -> Cell {
-  claim is_faithful_cell(result, beam.speeds[at], beam.limit)
-  claim is_marked_truly(result, beam, at, profile, neighbors)
-  claim if beam.speeds[at] is some(sent)
+fn verdict(scene: Scene, at: Size, settled: Int?) -> Cell {
+  claim is_faithful_cell(result, scene.beam.speeds[at], scene.beam.limit)
+  claim is_marked_truly(result, scene, at)
+  claim if scene.beam.speeds[at] is some(sent)
       and settled is some(fold)
-      and is_possible(sent, fold, beam.limit) {
-    result is :trusted(real, _) and real.units == folded(sent, fold, beam.limit)
+      and is_possible(sent, fold, scene.beam.limit) {
+    result is :trusted(real, _) and real.units == folded(sent, fold, scene.beam.limit)
   }
 
-  speed = beam.speeds[at] else return :empty
+  speed = scene.beam.speeds[at] else return :empty
   fold = settled else return :flagged(speed)
-  real = restore(speed, beam.limit, fold) else return :flagged(speed)
-  :trusted(real, evidence.confidence(beam, at, speed, fold, profile, neighbors))
+  real = restore(speed, scene.beam.limit, fold) else return :flagged(speed)
+  :trusted(real, evidence.confidence(scene, at, speed, fold))
 }
 
 // Returns none if no real wind is that fast.

@@ -104,8 +104,10 @@ test "an echo that's adrift has no say in the next one" {
 test "an echo that goes adrift once another is flagged is flagged too" {
   beam = beam_of(90, "0 0 0 3 10 17 24 -19 -12 -5 {gap} -10 -17 -24 {gap} 10")
   near = "0 0 0 3 10 17 24 31 38 45 {gap}"
-  expect shown(weigh(beam, beam, west_wind(0), [])) == "{near} 40 33 26 {gap} 10"
-  expect shown(unfold(beam, west_wind(0), History())) == "{near} -10? -17? -24? {gap} 10?"
+  profile = west_wind(0)
+  scene = Scene { beam, profile, neighbors: [] }
+  expect shown(weigh(scene, scene)) == "{near} 40 33 26 {gap} 10"
+  expect shown(unfold(beam, profile, History())) == "{near} -10? -17? -24? {gap} 10?"
 }
 
 // A drifting wind, with gaps, noise and jumps, as the radar would wrap it.

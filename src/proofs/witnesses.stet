@@ -18,11 +18,9 @@ pub proof fn no_beam_speaks_against_itself(
 
   spec neighbors = line_up([Trace.of(aim, cells)], beam, profile)
   claim not an_earlier_beam_backs(
-    folded(speed, fold, beam.limit),
-    beam,
+    Scene { beam, profile, neighbors },
     at,
-    profile.speed_at(beam.aim, at),
-    neighbors,
+    folded(speed, fold, beam.limit),
   )
 }
 
@@ -38,10 +36,9 @@ pub proof fn no_beam_speaks_from_another_wind(
   require at < beam.speeds.size and k < traces.size
   require is_in_other_wind(traces[k].aim, beam, at, profile)
 
-  spec predicted = profile.speed_at(beam.aim, at)
   claim if line_up(traces, beam, profile) returns neighbors {
-    not has_a_say(k, reading, beam, at, predicted, neighbors)
-      and not is_overruled(reading, neighbors[k], beam, at, predicted)
+    scene = Scene { beam, profile, neighbors }
+    not has_a_say(scene, k, at, reading) and not is_overruled(scene, neighbors[k], at, reading)
   }
 }
 
@@ -67,7 +64,7 @@ pub proof fn no_older_beam_speaks_against_the_latest(
 
   claim if line_up(traces, beam, profile) returns neighbors {
     every older in 0..traces.size - 1 {
-      not has_a_say(older, reading, beam, at, predicted, neighbors)
+      not has_a_say(Scene { beam, profile, neighbors }, older, at, reading)
     }
   }
 }

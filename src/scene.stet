@@ -1,0 +1,10 @@
+// A beam that's being unfolded, together with all that can speak about its cells.
+import ./beam { Beam, Speed }
+import ./neighbor { Neighbor }
+import ./profile { Profile }
+
+// The neighbors are in the order that they came, so the latest is last.
+pub data Scene { beam: Beam, profile: read Profile, neighbors: [Neighbor] }
+
+// Returns the profile's wind at a cell.
+pub fn Scene.predicted(self, at: Size) -> Speed { @profile.speed_at(@beam.aim, at) }
