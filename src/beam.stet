@@ -74,6 +74,11 @@ pub spec fn folded(speed: Speed, fold: Int, limit: Limit) -> Int {
   speed.units + fold * 2 * limit.units
 }
 
+// A wind backs a reading that's within 0.666 of the limit of it. Both are in a Number's units.
+pub spec fn backs(wind: Int, reading: Int, limit: Limit) -> Bool {
+  1000 * (wind - reading).abs() <= 666 * limit.units
+}
+
 // Read with these folds, touching cells differ by at most 0.3 of the limit.
 pub spec fn Beam.is_smooth(self, folds: [Int]) -> Bool {
   folds.size == @speeds.size and every at in 1..folds.size {

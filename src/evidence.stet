@@ -2,11 +2,12 @@
 part proofs/votes, proofs/witnesses
 
 import ./ballot { Choice, Evidence, Link, Reach, Vote, no_link }
-import ./beam { Aim, Beam, Cell, Confidence, Limit, Number, Speed, folded }
+import ./beam { Aim, Beam, Cell, Confidence, Limit, Number, Speed, backs, folded }
 import ./history { Trace }
 import ./neighbor { Neighbor, is_in_other_wind, line_up }
 import ./profile { Profile }
 import ./scene { Scene }
+import ./wrapping
 
 // The profile is rough, and is wrong in the same way for many cells in a row. So it places a
 // stretch that nothing else does, but it takes a great many cells of it to break one smooth link.
@@ -18,7 +19,7 @@ const link_weight = 800
 const beam_weight = 16
 
 // A witness backs the fold that brings `speed` nearest to it, more strongly the nearer that is. It
-// has no say once the next fold is only twice as far, which is at two thirds of the limit.
+// has no say once they aren't close, as `wrapping.is_close` has it, since its nearness rounds to 0.
 fn vote(speed: Speed, witness: Number, limit: Limit, weight: Size) -> Vote {
   claim every fold: Int {
     (result.fold == fold and result.weight > 0)
@@ -123,11 +124,9 @@ fn overrules(scene: Scene, latest: Neighbor, at: Size, speed: Speed, fold: Int) 
 
   limit = scene.beam.limit
   own = latest.speeds[at] else return false
-  reading = speed.units + fold * 2 * limit.units
-  if (reading - own.units).abs() <= limit.units { return false }
-
-  by_profile = vote(speed, scene.predicted(at), limit, profile_weight)
-  by_profile.fold != fold or by_profile.weight == 0
+  reading = wrapping.reading(speed, fold, limit)
+  (reading - own.units).abs() > limit.units
+    and not wrapping.is_close(scene.predicted(at).units, reading, limit)
 }
 
 // Confidence is high if an earlier beam backs the fold, and none backs another.
@@ -154,11 +153,6 @@ pub fn confidence(scene: Scene, at: Size, speed: Speed, fold: Int) -> Confidence
 }
 
 // The rest of this file defines the terms that the claims use.
-
-// A wind backs a reading that's within 0.666 of the limit of it. Both are in a Number's units.
-pub spec fn backs(wind: Int, reading: Int, limit: Limit) -> Bool {
-  1000 * (wind - reading).abs() <= 666 * limit.units
-}
 
 pub spec fn an_earlier_beam_backs(scene: Scene, at: Size, reading: Int) -> Bool {
   opaque

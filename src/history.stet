@@ -1,5 +1,6 @@
 // The trusted winds of the last few beams. Flagged values never get in here.
 import ./beam { Aim, Cell, Limit, Number, Speed }
+import ./wrapping { is_close }
 
 const max_beams = 3
 
@@ -63,16 +64,11 @@ pub fn Trace.wind_at(self, range: Number, sent: Speed, limit: Limit) -> Speed? {
   at = try @aim.cell_at(range, @winds.size)
   median = try @winds[at]
   local = try nearest(@speeds, at)
-  if is_close(median, local, limit) { return median }
+  if is_close(median.units, local.units, limit) { return median }
 
   // Beside a front or another echo, the median is the wind of somewhere else. But the local speed
   // may be one side of a rotation, so it can only keep a value as it was sent, and never fold one.
-  if is_close(local, sent, limit) { local } else { none }
-}
-
-// Winds that are this close can't back different readings of a cell.
-fn is_close(a: Speed, b: Speed, limit: Limit) -> Bool {
-  1000 * (a.units - b.units).abs() <= 666 * limit.units
+  if is_close(local.units, sent.units, limit) { local } else { none }
 }
 
 // Of two speeds that are equally near, this returns the one toward the radar.

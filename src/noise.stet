@@ -2,9 +2,9 @@
 // Each fold of such a value is a guess, and a chain of guesses can lead a whole storm astray.
 import math { pi }
 import ./ballot { Choice }
-import ./beam { Beam, Limit, Speed, folded }
-import ./evidence { backs }
+import ./beam { Beam, Limit, Speed, backs, folded }
 import ./profile { Profile }
+import ./wrapping { is_close, shortest_step }
 
 // A stretch is judged by this many steps on each side, which is more than a tornado disturbs.
 const window = 8
@@ -67,7 +67,7 @@ fn is_backed(speed: Speed, wind: Speed, limit: Limit) -> Bool {
     small_step_is_the_distance(wind, speed, fold, limit)
   }
 
-  1000 * distance(speed, wind, limit) <= 666 * limit.units
+  is_close(wind.units, wind.units + shortest_step(wind, speed, limit), limit)
 }
 
 fn count_gaps(places: [Int]) -> Int {
@@ -158,7 +158,7 @@ fn is_speck(beam: Beam, at: Size) -> Bool {
 fn distance(a: Speed, b: Speed, limit: Limit) -> Int {
   claim never panics
 
-  ((a.units - b.units + limit.units).floor_mod(2 * limit.units) - limit.units).abs()
+  shortest_step(b, a, limit).abs()
 }
 
 // Steps this small are coherent whichever way they go. Testing for them changes no answer, but it

@@ -5,6 +5,7 @@
 // one trusted speed to another close by, the cells between are only trusted with that reading.
 import ./ballot { Choice }
 import ./beam { Beam, Cell, folded, is_restored }
+import ./wrapping { shortest_step }
 
 const max_run = 16
 
@@ -151,10 +152,8 @@ fn step_to(beam: Beam, at: Size) -> Int? {
   claim never panics
 
   if at == 0 { return none }
-  limit = beam.limit.units
-  change = (try beam.speeds[at]).units - (try beam.speeds[at - 1]).units
-  step = (change + limit).floor_mod(2 * limit) - limit
-  if step > -limit { step } else { none }
+  step = shortest_step(try beam.speeds[at - 1], try beam.speeds[at], beam.limit)
+  if step > -beam.limit.units { step } else { none }
 }
 
 // Two trusted cells are on the same track if steps smaller than the limit lead from one's speed to

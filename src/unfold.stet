@@ -9,6 +9,7 @@ import ./noise
 import ./profile { Profile }
 import ./runs { keeps_short_runs }
 import ./scene { Scene }
+import ./wrapping
 
 // An empty cell stays empty, a flagged value stays as it was, and a trusted one moves by a whole
 // multiple of twice the limit.
@@ -385,5 +386,5 @@ fn verdict(scene: Scene, at: Size, settled: Int?) -> Cell {
 fn restore(speed: Speed, limit: Limit, fold: Int) -> Speed? {
   claim if result is some(real) { (real.units - speed.units) % (2 * limit.units) == 0 }
 
-  Speed.of(Number.units(speed.units + fold * 2 * limit.units))
+  Speed.of(Number.units(wrapping.reading(speed, fold, limit)))
 }
