@@ -1,11 +1,9 @@
 // Works out which folds the profile and the neighbors back, and how strongly.
-part proofs/votes, proofs/witnesses
+part proofs/votes
 
 import ./ballot { Choice, Evidence, Link, Reach, Vote, no_link }
-import ./beam { Aim, Beam, Cell, Confidence, Limit, Number, Speed, backs, folded }
-import ./history { Trace }
-import ./neighbor { Neighbor, is_in_other_wind, line_up }
-import ./profile { Profile }
+import ./beam { Beam, Confidence, Limit, Number, Speed, backs, folded }
+import ./neighbor { an_earlier_beam_backs, has_a_say, latest_overrules }
 import ./scene { Scene }
 import ./wrapping
 
@@ -110,23 +108,11 @@ fn beam_votes(scene: Scene, at: Size, speed: Speed) -> List<Vote> {
 
     wind = earlier.winds[at] else continue
     cast = vote(speed, wind, limit, beam_weight)
-    latest = scene.neighbors.size - 1
-    if k < latest and overrules(scene, scene.neighbors[latest], at, speed, cast.fold) { continue }
+    if latest_overrules(scene, k, at, wrapping.reading(speed, cast.fold, limit)) { continue }
     votes.push(cast)
   }
 
   votes
-}
-
-// In a rotation, the wind can swing so far in three beams that the older ones take it for a wrap.
-fn overrules(scene: Scene, latest: Neighbor, at: Size, speed: Speed, fold: Int) -> Bool {
-  claim result == is_overruled(scene, latest, at, folded(speed, fold, scene.beam.limit))
-
-  limit = scene.beam.limit
-  own = latest.speeds[at] else return false
-  reading = wrapping.reading(speed, fold, limit)
-  (reading - own.units).abs() > limit.units
-    and not wrapping.is_close(scene.predicted(at).units, reading, limit)
 }
 
 // Confidence is high if an earlier beam backs the fold, and none backs another.
@@ -153,28 +139,6 @@ pub fn confidence(scene: Scene, at: Size, speed: Speed, fold: Int) -> Confidence
 }
 
 // The rest of this file defines the terms that the claims use.
-
-pub spec fn an_earlier_beam_backs(scene: Scene, at: Size, reading: Int) -> Bool {
-  opaque
-
-  any k in 0..scene.neighbors.size { has_a_say(scene, k, at, reading) }
-}
-
-spec fn has_a_say(scene: Scene, k: Int, at: Size, reading: Int) -> Bool {
-  latest = scene.neighbors.size - 1
-  0 <= k <= latest
-    and scene.neighbors[k].winds.get(at) is some(some(wind))
-    and backs(wind.units, reading, scene.beam.limit)
-    and (k == latest or not is_overruled(scene, scene.neighbors[latest], at, reading))
-}
-
-// No older beam backs a reading that's more than the limit from the latest neighbor's trusted
-// speed, unless the profile backs it too.
-spec fn is_overruled(scene: Scene, latest: Neighbor, at: Size, reading: Int) -> Bool {
-  latest.speeds.get(at) is some(some(own))
-    and (reading - own.units).abs() > scene.beam.limit.units
-    and not backs(scene.predicted(at).units, reading, scene.beam.limit)
-}
 
 // What `H` promises: an earlier beam backs this speed, and none backs another reading of the cell.
 pub spec fn is_confirmed(scene: Scene, at: Size, speed: Speed) -> Bool {

@@ -1,6 +1,8 @@
-import ./beam { Cell }
+import ./beam { Aim, Cell }
 import ./helpers { beam_of, west_wind }
-import ./profile { Level, Strength }
+import ./history { Trace }
+import ./neighbor { line_up }
+import ./profile { Level, Profile, Strength }
 
 // The claims say which fold each witness backs, and these numbers say how strongly. A witness that
 // is 5, 10, 15 or 20 m/s away keeps 700, 400, 100 or 0 thousandths of its say.

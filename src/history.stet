@@ -1,12 +1,11 @@
 // The trusted winds of the last few beams. Flagged values never get in here.
-import ./beam { Aim, Cell, Limit, Number, Speed }
-import ./wrapping { is_close }
+import ./beam { Aim, Cell, Number, Speed }
 
 const max_beams = 3
 
 // A beam is remembered by the median of this many cells on each side. So a small rotation or a
 // speck of noise doesn't speak for the next beam, where the wind may really be the opposite.
-const window = 8
+pub const window = 8
 
 // `speeds` are the trusted ones, and `winds` are their medians.
 pub data Trace { aim: Aim, speeds: List<Speed?>, winds: List<Speed?> }
@@ -57,31 +56,6 @@ pub fn History.near(self, aim: Aim) -> List<Trace> {
 // Returns the trusted speed of the one cell at a distance from the radar.
 pub fn Trace.speed_at(self, range: Number) -> Speed? {
   @speeds[try @aim.cell_at(range, @speeds.size)]
-}
-
-// Returns the trusted wind around a distance from the radar, where a later beam measured `sent`.
-pub fn Trace.wind_at(self, range: Number, sent: Speed, limit: Limit) -> Speed? {
-  at = try @aim.cell_at(range, @winds.size)
-  median = try @winds[at]
-  local = try nearest(@speeds, at)
-  if is_close(median.units, local.units, limit) { return median }
-
-  // Beside a front or another echo, the median is the wind of somewhere else. But the local speed
-  // may be one side of a rotation, so it can only keep a value as it was sent, and never fold one.
-  if is_close(local.units, sent.units, limit) { local } else { none }
-}
-
-// Of two speeds that are equally near, this returns the one toward the radar.
-fn nearest(speeds: [Speed?], at: Size) -> Speed? {
-  claim never panics
-  claim if speeds.get(at) is some(some(own)) { result == some(own) }
-
-  for distance in 0..window + 1 {
-    if speeds.get(at - distance) is some(some(speed)) { return speed }
-    if speeds.get(at + distance) is some(some(speed)) { return speed }
-  }
-
-  none
 }
 
 fn medians(speeds: [Speed?]) -> List<Speed?> {

@@ -1,5 +1,5 @@
 // Three things that an earlier beam never does.
-part of evidence
+part of neighbor
 
 // An earlier beam never backs a reading if its own trusted speed at that distance backs another.
 pub proof fn no_beam_speaks_against_itself(
