@@ -2,8 +2,9 @@
 import ./beam { Beam, Cell }
 import ./history { History, Trace }
 import ./profile { Profile }
+import ./round { is_faithful }
 import ./shear { Note, Unfolded }
-import ./unfold { is_faithful, unfold }
+import ./unfold { unfold }
 
 // `previous` has flagged values in it, so it's only for the notes.
 pub type Stream {

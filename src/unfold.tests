@@ -1,4 +1,5 @@
 import random
+import ./beam { Limit, Number, Speed }
 import ./helpers { beam_of, shown, west_wind }
 import ./profile { Level, Strength }
 
