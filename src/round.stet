@@ -4,7 +4,6 @@ import ./ballot { Choice }
 import ./beam { Beam, Cell, Limit, Number, Speed, folded, is_restored, max_speed }
 import ./evidence
 import ./noise
-import ./profile { Profile }
 import ./runs
 import ./scene { Scene }
 import ./wrapping
@@ -17,9 +16,7 @@ pub fn judge(scene: Scene) -> List<Cell> {
     if fold is none { result[at] is not :trusted(_, _) }
   }
 
-  claim every choice: Choice {
-    if is_plain(scene, choice.folds) { is_restored(result, scene.beam, choice.folds) }
-  }
+  claim restores_if_plain(result, scene)
 
   folds = settled_folds(scene)
   cells = List.filled_by(scene.beam.speeds.size, at => verdict(scene, at, folds[at]))
@@ -40,50 +37,45 @@ pub fn judge(scene: Scene) -> List<Cell> {
 
 // Noise takes no part in the ballot, so the cells on its two sides are linked across it.
 pub fn settled_folds(scene: Scene) -> List<Int?> {
-  spec voters = without_noise(scene.beam, scene.profile)
   claim result.size == scene.beam.speeds.size
-  claim every at, speed in voters.speeds { speed is not none or result[at] is none }
-  claim every k, at in voters.measured() {
-    result[at]
-      == ballot.settle(
-        evidence.gather(Scene { ..scene, beam: voters }),
-        reach_at(scene.beam.limit),
-      )[k]
+  claim result == hold_ballot(scene.without(noise.find(scene.beam, scene.profile)))
+  claim every at, speed in scene.beam.speeds {
+    if speed is none or noise.find(scene.beam, scene.profile)[at] { result[at] is none }
   }
 
-  claim every choice: Choice {
-    if is_plain(scene, choice.folds) {
-      every at in scene.beam.measured() { result[at] == some(choice.folds[at]) }
-    }
+  claim settles_if_plain(result, scene)
+
+  voters = scene.without(noise.find(scene.beam, scene.profile))
+  prove every choice: Choice {
+    if is_plain(scene, choice.folds) { identical(voters, scene) and is_plain(voters, choice.folds) }
+  } by {
+    prove identical(voters, scene)
+    stays_plain(scene, voters, choice.folds)
   }
 
-  clean = without_noise(scene.beam, scene.profile)
-  row = evidence.gather(Scene { ..scene, beam: clean })
+  hold_ballot(voters)
+}
+
+fn hold_ballot(scene: Scene) -> List<Int?> {
+  claim result.size == scene.beam.speeds.size
+  claim every at, speed in scene.beam.speeds { speed is not none or result[at] is none }
+  claim every k, at in scene.beam.measured() {
+    result[at] == ballot.settle(evidence.gather(scene), reach_at(scene.beam.limit))[k]
+  }
+
+  claim settles_if_plain(result, scene)
+
+  row = evidence.gather(scene)
   reach = reach_at(scene.beam.limit)
   prove every choice: Choice {
     if is_plain(scene, choice.folds) {
-      identical(clean, scene.beam)
-        and ballot.is_unanimous(evidence.in_row(choice.folds, scene.beam).folds, row, reach)
+      ballot.is_unanimous(evidence.in_row(choice.folds, scene.beam).folds, row, reach)
     }
   } by {
-    prove identical(clean, scene.beam)
     evidence.agreement_is_unanimous(scene, choice.folds, row, reach)
   }
 
-  in_place(ballot.settle(row, reach), clean)
-}
-
-fn without_noise(beam: Beam, profile: Profile) -> Beam {
-  claim result.aim == beam.aim
-    and result.limit == beam.limit
-    and result.speeds.size == beam.speeds.size
-  claim every at, speed in result.speeds {
-    speed == if noise.find(beam, profile)[at] { none } else { beam.speeds[at] }
-  }
-
-  is_noise = noise.find(beam, profile)
-  speeds = List.filled_by(beam.speeds.size, at => if is_noise[at] { none } else { beam.speeds[at] })
-  Beam { ..beam, speeds }
+  in_place(ballot.settle(row, reach), scene.beam)
 }
 
 // This many folds reach any real wind.
@@ -177,4 +169,25 @@ pub spec fn is_plain(scene: Scene, folds: [Int]) -> Bool {
 // A radar could have sent this speed, and with this fold it's at most 200 m/s.
 spec fn is_possible(sent: Speed, fold: Int, limit: Limit) -> Bool {
   sent.units.abs() <= limit.units + 1_000_000 and folded(sent, fold, limit).abs() <= 200_000_000
+}
+
+pub spec fn restores_if_plain(cells: [Cell], scene: Scene) -> Bool {
+  every choice: Choice {
+    if is_plain(scene, choice.folds) { is_restored(cells, scene.beam, choice.folds) }
+  }
+}
+
+spec fn settles_if_plain(folds: [Int?], scene: Scene) -> Bool {
+  every choice: Choice {
+    if is_plain(scene, choice.folds) {
+      every at in scene.beam.measured() { folds[at] == some(choice.folds[at]) }
+    }
+  }
+}
+
+// The prover is slow to see this by itself, since it looks inside `is_plain` twice.
+pub proof fn stays_plain(scene: Scene, same: Scene, folds: [Int]) {
+  require identical(scene, same), is_plain(scene, folds)
+
+  claim is_plain(same, folds)
 }

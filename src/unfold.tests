@@ -107,7 +107,7 @@ test "an echo that goes adrift once another is flagged is flagged too" {
   near = "0 0 0 3 10 17 24 31 38 45 {gap}"
   profile = west_wind(0)
   scene = Scene { beam, profile, neighbors: [] }
-  expect shown(weigh(scene, scene)) == "{near} 40 33 26 {gap} 10"
+  expect shown(weigh(scene)) == "{near} 40 33 26 {gap} 10"
   expect shown(unfold(beam, profile, History())) == "{near} -10? -17? -24? {gap} 10?"
 }
 
