@@ -3,32 +3,17 @@ import net
 import sim
 import tasks
 import server/scenarios { checkpoint, send_sigterm, wait, write_bytes }
+import ./protocol/client {
+  answer, beam_line, begin_sweep, equal_cells, even_beams, send, send_beams, set_wind,
+}
 
 fn with_server(scenario: fn()) {
   scenarios.run(main, settings: ["--listen", "127.0.0.1:8090"], scenario)
 }
 
-// Sends text on the named connection, which stays open, and returns what arrives within a second.
-fn send(connection: Str, text: Str) -> Text {
-  write_bytes(connection, text, 1s).bytes().utf8_lossy()
-}
-
-// Gives the named connection a profile whose wind blows out along a beam that points east.
-fn start(connection: Str, west_wind: Int = 0) {
-  expect send(connection, "wind 0:270:{west_wind}\n") == "ok\n"
-}
-
-fn beam_line(azimuth: Int, cells: Str) -> Text {
-  "beam az={azimuth} el=0 start=1000 step=250 limit=25 {cells}\n"
-}
-
-fn answer(azimuth: Int, speeds: Str, marks: Str, notes: Str = "") -> Text {
-  "beam az={azimuth} el=0\nspeeds {speeds}\nmarks {marks}\n{notes}end\n"
-}
-
 test "a beam comes back, however its line was split" with scenarios {
   with_server(() => {
-    start("a", west_wind: 25)
+    set_wind("a", "0:270:25")
     line = beam_line(90, "21.50 . -23")
     expect send("a", line[..20]) == ""
     expect send("a", line[20..]) == answer(90, "21.5 . 27", "L.L")
@@ -38,8 +23,8 @@ test "a beam comes back, however its line was split" with scenarios {
 test "a beam needs a profile, and goes by the latest" with scenarios {
   with_server(() => {
     expect send("a", beam_line(90, "-10")) == "error send wind before the first beam\n"
-    start("a")
-    start("a", west_wind: 40)
+    set_wind("a")
+    set_wind("a", "0:270:40")
     expect send("a", beam_line(90, "-10")) == answer(90, "40", "L")
   })
 }
@@ -47,9 +32,9 @@ test "a beam needs a profile, and goes by the latest" with scenarios {
 test "earlier beams correct a later one, through errors and profiles, until a reset"
     with scenarios {
   with_server(() => {
-    start("a", west_wind: 40)
+    set_wind("a", "0:270:40")
     expect send("a", beam_line(90, "-11 . -11")) == answer(90, "39 . 39", "L.L")
-    start("a")
+    set_wind("a")
     for _ in 0..3 { expect send("a", beam_line(90, "0 x")).starts_with("error ") }
 
     // The 23 keeps the echo from being adrift, and is too far from 41 to back it.
@@ -61,7 +46,7 @@ test "earlier beams correct a later one, through errors and profiles, until a re
 test "a wrapped rotation is restored and noted, where an ambiguous one is left alone"
     with scenarios {
   with_server(() => {
-    start("a", west_wind: 10)
+    set_wind("a", "0:270:10")
     _ = send("a", beam_line(90, "10 8 -2 -12 -2 8 10"))
     expect send("a", beam_line(91, "10 12 24 -14 24 12 10")) == answer(
       91,
@@ -70,27 +55,13 @@ test "a wrapped rotation is restored and noted, where an ambiguous one is left a
       "note counterclockwise first=2 last=4 from=-12 to=36 sure\n",
     )
 
-    start("b", west_wind: 4)
+    set_wind("b", "0:270:4")
     _ = send("b", beam_line(90, ". 22 ."))
     expect send("b", beam_line(91, ". -22 ."))
       == answer(91, ". -22 .", ".?.", "note clockwise first=1 last=1 from=22 to=-22 unsure\n")
     expect send("b", "reset\n" + beam_line(92, ". 22 .")) == "ok\n" + answer(92, ". 22 .", ".?.")
   })
 }
-
-// Sends beams a degree apart on a new connection, and returns the reply to each.
-fn sweep(connection: Str, beams: [Text], wind: Str = "0:0:0") -> List<Text> {
-  expect send(connection, "wind {wind}\n") == "ok\n"
-  var replies = List<Text>()
-  for turn, cells in beams {
-    line = "beam az={90 + turn} el=0 start=20000 step=250 limit=25 {cells}\n"
-    replies.push(send(connection, line))
-  }
-
-  replies
-}
-
-fn equal_cells(size: Size, speed: Int) -> Text { List.filled(size, "{speed}").join(" ") }
 
 const small_rotation: List<Text> = [
   "-12 -18 -20 -18 -12",
@@ -104,7 +75,8 @@ test "a rotation that fills a small echo is flagged and noted, and the calm afte
     with scenarios {
   with_server(() => {
     note = "note counterclockwise first=0 last=4 from=-20 to=20 unsure\n"
-    expect sweep("a", small_rotation) == [
+    set_wind("a")
+    expect send_beams("a", 90, small_rotation) == [
       answer(90, small_rotation[0], "LLLLL"),
       answer(91, small_rotation[1], "?????", note),
       answer(92, small_rotation[2], "LLLLL"),
@@ -119,7 +91,8 @@ test "a calm echo elsewhere in the beam doesn't vouch for one that's adrift" wit
     beams = small_rotation.map(cells => "0 0 0 {". ".repeat(100)}{cells}")
     gap = ".".repeat(100)
     note = "note counterclockwise first=103 last=107 from=-20 to=20 unsure\n"
-    expect sweep("a", beams) == [
+    set_wind("a")
+    expect send_beams("a", 90, beams) == [
       answer(90, beams[0], "LLL{gap}LLLLL"),
       answer(91, beams[1], "HHH{gap}?????", note),
       answer(92, beams[2], "HHH{gap}LLLLL"),
@@ -131,7 +104,8 @@ test "a calm echo elsewhere in the beam doesn't vouch for one that's adrift" wit
 
 test "a wrong guess in a wide echo ends once it's adrift" with scenarios {
   with_server(() => {
-    replies = sweep("a", [-15, 20, 9, 3, 0].map(speed => equal_cells(20, speed)))
+    set_wind("a")
+    replies = send_beams("a", 90, even_beams(20, [-15, 20, 9, 3, 0]))
     note = "note counterclockwise first=0 last=19 from=-30 to=9 unsure\n"
     expect replies[1..] == [
       answer(91, equal_cells(20, -30), "H".repeat(20)),
@@ -144,8 +118,11 @@ test "a wrong guess in a wide echo ends once it's adrift" with scenarios {
 
 test "one speed that's just the limit from the profile keeps a small echo" with scenarios {
   with_server(() => {
-    expect sweep("a", ["12 12 12", "22 22 22", "-25 -24 -23"])[2] == answer(92, "25 26 27", "HHH")
-    expect sweep("b", ["12 12 12", "22 22 22", "-24 -24 -23"])[2]
+    set_wind("a")
+    expect send_beams("a", 90, ["12 12 12", "22 22 22", "-25 -24 -23"])[2]
+      == answer(92, "25 26 27", "HHH")
+    set_wind("b")
+    expect send_beams("b", 90, ["12 12 12", "22 22 22", "-24 -24 -23"])[2]
       == answer(92, "-24 -24 -23", "???", "note clockwise first=0 last=2 from=22 to=-24 unsure\n")
   })
 }
@@ -161,22 +138,27 @@ test "an echo of more than 16 cells may be up to 4/3 of the limit from the profi
   }
 
   with_server(() => {
-    expect sweep("a", [12, 22, sent].map(speed => equal_cells(size, speed)))[2] == expected
+    set_wind("a")
+    expect send_beams("a", 90, even_beams(size, [12, 22, sent]))[2] == expected
   })
 }
 
 test "nine empty cells part two echoes, and eight don't" with scenarios {
   with_server(() => {
     near = "0 6 12 18 24{" .".repeat(8)}"
-    expect sweep("a", ["{near} -20 -20 -20"]) == [answer(90, "{near} 30 30 30", "LLLLL........LLL")]
-    expect sweep("b", ["{near} . -20 -20 -20"])
+    set_wind("a")
+    expect send_beams("a", 90, ["{near} -20 -20 -20"])
+      == [answer(90, "{near} 30 30 30", "LLLLL........LLL")]
+    set_wind("b")
+    expect send_beams("b", 90, ["{near} . -20 -20 -20"])
       == [answer(90, "{near} . -20 -20 -20", "LLLLL.........???")]
   })
 }
 
 test "a small echo in a gale is restored if the profile has the gale too" with scenarios {
   with_server(() => {
-    expect sweep("a", ["-10 -9 -8", "-9 -8 -7"], wind: "0:270:40")
+    set_wind("a", "0:270:40")
+    expect send_beams("a", 90, ["-10 -9 -8", "-9 -8 -7"])
       == [answer(90, "40 41 42", "LLL"), answer(91, "41 42 43", "HHH")]
   })
 }
@@ -212,7 +194,7 @@ test "the README's example gets its answer" with scenarios {
 test "radars that stream at once don't affect each other" with scenarios {
   with_server(() => {
     replies = simulate(only: [], () => tasks.map_index(3, i => {
-      start("radar-{i}", west_wind: 50 * i)
+      set_wind("radar-{i}", "0:270:{50 * i}")
       send("radar-{i}", beam_line(90, "1")) + send("radar-{i}", beam_line(91, "2"))
     }))
 
@@ -224,12 +206,12 @@ test "radars that stream at once don't affect each other" with scenarios {
 
 // Each of these is a line that would change later answers, but for one mistake.
 table Mistake | line: Str {
-  last_cell   | "beam az=91 el=0 start=1000 step=250 limit=25 -20 -20 x"
-  past_limit  | "beam az=91 el=0 start=1000 step=250 limit=25 20 20 26.1"
-  decimals    | "beam az=91 el=0 start=1000 step=250 limit=25 5 5 5.0000001"
-  no_cells    | "beam az=91 el=0 start=1000 step=250 limit=25"
-  no_limit    | "beam az=91 el=0 start=1000 step=250 limit=0 0 0 0"
-  wrong_field | "beam az=91 el=0 begin=1000 step=250 limit=25 -9 -9 -9"
+  last_cell   | "beam az=91 el=0.5 start=20000 step=250 limit=25 -20 -20 x"
+  past_limit  | "beam az=91 el=0.5 start=20000 step=250 limit=25 20 20 26.1"
+  decimals    | "beam az=91 el=0.5 start=20000 step=250 limit=25 5 5 5.0000001"
+  no_cells    | "beam az=91 el=0.5 start=20000 step=250 limit=25"
+  no_limit    | "beam az=91 el=0.5 start=20000 step=250 limit=0 0 0 0"
+  wrong_field | "beam az=91 el=0.5 begin=20000 step=250 limit=25 -9 -9 -9"
   no_levels   | "wind"
   last_level  | "wind 0:90:45 100:90:151"
   level_order | "wind 100:90:45 0:90:45"
@@ -239,7 +221,7 @@ type Measured = Int where -25 <= it <= 25
 type Step = beam([Measured; 3]) | wind(Measured) | reset | mistake(Mistake)
 type Steps = List<Step> where it.size <= 12
 
-fn line_for(step: Step, azimuth: Int) -> Text {
+fn line_for(step: Step, azimuth: F64) -> Text {
   match step {
     :beam([a, b, c]) => beam_line(azimuth, "{a} {b} {c}")
     :wind(change) => "wind 0:270:{25 + change}\n"
@@ -259,7 +241,7 @@ test "neither refused lines nor other radars change a radar's answers" (steps: S
   whole: List<Step> = [Step.beam([9, 9, 9]), :wind(15), :beam([-10, -9, -8])]
     + steps
     + [Step.beam([-10, 20, 5]), :beam([15, 15, -15])]
-  lines = List.filled_by(whole.size, at => line_for(whole[at], 90 + at % 3))
+  lines = List.filled_by(whole.size, at => line_for(whole[at], F64(90 + at % 3)))
   var proper = List<Text>()
   for at in 1..whole.size {
     if whole[at] is not :mistake(_) { proper.push(lines[at]) }
@@ -277,7 +259,7 @@ test "neither refused lines nor other radars change a radar's answers" (steps: S
 
 test "a wrong beam is refused, and the stream goes on" with scenarios {
   with_server(() => {
-    start("a")
+    set_wind("a")
     expect send("a", beam_line(90, "99") + "\r\n" + beam_line(91, "."))
       == "error cell 0 is beyond the limit\n" + answer(91, ".", ".")
   })
@@ -285,7 +267,7 @@ test "a wrong beam is refused, and the stream goes on" with scenarios {
 
 test "a degree sign in Latin-1 gets its line refused, and the stream goes on" with scenarios {
   with_server(() => {
-    start("a", west_wind: 40)
+    set_wind("a", "0:270:40")
     expect send("a", beam_line(90, "-10")) == answer(90, "40", "L")
     reply = write_bytes("a", concat(["wind 0:270", [0xb0], ":5\n"]), 1s)
     expect reply.bytes().starts_with("error a level must be ")
@@ -308,7 +290,7 @@ test "quit, an unknown command and an endless line close the connection" with sc
 
 test "a radar may pause for up to 15 minutes" with scenarios {
   with_server(() => {
-    start("a")
+    set_wind("a")
     wait(14m)
     expect send("a", "") == ""
     wait(1m)
@@ -318,7 +300,7 @@ test "a radar may pause for up to 15 minutes" with scenarios {
 
 test "half a line is given a minute" with scenarios {
   with_server(() => {
-    start("a")
+    set_wind("a")
     expect send("a", "beam az=90") == ""
     wait(55s)
     expect send("a", "") == ""
@@ -329,29 +311,12 @@ test "half a line is given a minute" with scenarios {
 
 test "a shutdown doesn't wait for an idle client" with scenarios {
   with_server(() => {
-    start("a")
+    set_wind("a")
     since = checkpoint()
     send_sigterm()
     expect since.exit_codes() == [0]
     expect checkpoint().at - since.at < 1000
   })
-}
-
-fn begin_sweep(connection: Str, wind: Str = "0:0:0") {
-  expect send(connection, "wind {wind}\nsweep\n") == "ok\nok\n"
-}
-
-const usual_fields = "el=0.5 start=20000 step=250 limit=25"
-
-fn send_beam(connection: Str, azimuth: F64, cells: Str, fields: Str = usual_fields) -> Text {
-  send(connection, "beam az={azimuth.to_fixed(1)} {fields} {cells}\n")
-}
-
-// Sends beams a degree apart.
-fn send_beams(connection: Str, from: F64, beams: [Text]) {
-  for turn, cells in beams {
-    expect send_beam(connection, from + F64(turn), cells).starts_with("beam ")
-  }
 }
 
 fn ask(connection: Str, delta: F64, width: Int) -> Text {
@@ -376,11 +341,12 @@ const storm_core = "counterclockwise az=90.5 range=20750 width=362 left=-22 righ
 
 test "a storm has one rotation, which is sure once the beams beside it have come" with scenarios {
   with_server(() => {
+    set_wind("a")
     begin_sweep("a")
-    send_beams("a", 88, storm[..4])
+    _ = send_beams("a", 88, storm[..4])
     expect ask("a", 30, 2000) == listing(4, [storm_core.replace("sure", "unsure")])
 
-    send_beams("a", 92, storm[4..])
+    _ = send_beams("a", 92, storm[4..])
     expect ask("a", 30, 2000) == listing(6, [storm_core])
     expect ask("a", 15, 2000) == listing(6, [storm_core])
     expect ask("a", 36, 362) == listing(6, [storm_core])
@@ -393,21 +359,24 @@ test "a storm has one rotation, which is sure once the beams beside it have come
 
 test "a rotation is found whichever way the radar turns, and across north" with scenarios {
   with_server(() => {
+    set_wind("a")
     begin_sweep("a")
-    for turn, cells in reverse storm { _ = send_beam("a", F64(88 + turn), cells) }
+    for turn, cells in reverse storm { _ = send("a", beam_line(F64(88 + turn), cells)) }
     expect ask("a", 30, 2000) == listing(6, [storm_core])
 
+    set_wind("b")
     begin_sweep("b")
-    send_beams("b", 0.5, storm[3..])
-    send_beams("b", 357.5, storm[..3])
+    _ = send_beams("b", 0.5, storm[3..])
+    _ = send_beams("b", 357.5, storm[..3])
     expect ask("b", 30, 2000) == listing(6, [storm_core.replace("az=90.5", "az=0")])
   })
 }
 
 test "flagged values make no rotation, but one can span them" with scenarios {
   with_server(() => {
+    set_wind("a")
     begin_sweep("a")
-    send_beams("a", 90, small_rotation[..3])
+    _ = send_beams("a", 90, small_rotation[..3])
     expect ask("a", 30, 2000) == listing(3, [])
     expect ask("a", 25, 2000) == listing(3, [
       "counterclockwise az=91 range=20500 width=716 left=-20 right=10 delta=30 unsure",
@@ -417,9 +386,10 @@ test "flagged values make no rotation, but one can span them" with scenarios {
 
 test "a broad rotation is found, though it gets no note" with scenarios {
   with_server(() => {
+    set_wind("a")
     begin_sweep("a")
     for turn, speed in [10, 20, 20, 10, 0, -10, -20, -10] {
-      expect not send_beam("a", F64(86 + turn), equal_cells(3, speed)).contains("note")
+      expect not send("a", beam_line(F64(86 + turn), equal_cells(3, speed))).contains("note")
     }
 
     expect ask("a", 30, 2000)
@@ -431,8 +401,9 @@ test "a broad rotation is found, though it gets no note" with scenarios {
 
 test "a stronger rival hides a rotation, whichever way it turns" with scenarios {
   with_server(() => {
+    set_wind("a")
     begin_sweep("a")
-    send_beams("a", 89, [
+    _ = send_beams("a", 89, [
       equal_cells(15, 0),
       "0 -10 -20 -20 -10 0 0 0 0 0 8 16 18 8 0",
       "0 10 20 20 10 0 0 0 0 0 -8 -16 -18 -8 0",
@@ -447,22 +418,23 @@ test "a stronger rival hides a rotation, whichever way it turns" with scenarios 
 
 test "a skipped beam is answered as usual, and a refused one isn't counted" with scenarios {
   with_server(() => {
+    set_wind("a")
     begin_sweep("a")
-    start("no sweep")
+    set_wind("no sweep")
     replies = ["a", "no sweep"].map(radar => {
-      send_beams(radar, 88, storm)
-      send_beam(radar, 90, storm[0])
-        + send_beam(radar, 94, storm[0], usual_fields.replace("el=0.5", "el=0.9"))
-        + send_beam(radar, 95, storm[0], usual_fields.replace("step=250", "step=500"))
-        + send_beam(radar, 96, storm[0], usual_fields.replace("el=0.5", "el=0.8"))
+      _ = send_beams(radar, 88, storm)
+      send(radar, beam_line(90, storm[0]))
+        + send(radar, beam_line(94, storm[0], el: 0.9))
+        + send(radar, beam_line(95, storm[0], step: 500))
+        + send(radar, beam_line(96, storm[0], el: 0.8))
     })
 
     expect replies[0] == replies[1] and replies[0].count("end\n") == 4
-    expect send_beam("a", 97, "999").starts_with("error ")
+    expect send("a", beam_line(97, "999")).starts_with("error ")
     expect ask("a", 30, 2000) == listing(7, [storm_core], skipped: 3)
 
-    expect send("no wind", "sweep\n") == "ok\n"
-    expect send_beam("no wind", 90, "0").starts_with("error ")
+    begin_sweep("no wind")
+    expect send("no wind", beam_line(90, "0")).starts_with("error ")
     expect ask("no wind", 30, 2000) == listing(0, [])
   })
 }
@@ -470,8 +442,9 @@ test "a skipped beam is answered as usual, and a refused one isn't counted" with
 test "a sweep lasts through errors and profiles, until another or a reset" with scenarios {
   with_server(() => {
     expect ask("a", 30, 2000) == "error send sweep before rotations\n"
+    set_wind("a")
     begin_sweep("a")
-    send_beams("a", 88, storm)
+    _ = send_beams("a", 88, storm)
     for line in [
       "rotations",
       "rotations delta=0.5 width=2000",
@@ -481,12 +454,13 @@ test "a sweep lasts through errors and profiles, until another or a reset" with 
       expect send("a", "{line}\n").starts_with("error ")
     }
 
-    start("a", west_wind: 40)
+    set_wind("a", "0:270:40")
     expect ask("a", 30, 2000) == listing(6, [storm_core])
 
+    set_wind("a")
     begin_sweep("a")
     expect ask("a", 30, 2000) == listing(0, [])
-    expect send_beam("a", 94, storm[0]).contains("marks HHHHHHH\n")
+    expect send("a", beam_line(94, storm[0])).contains("marks HHHHHHH\n")
     expect send("a", "reset\n") == "ok\n"
     expect ask("a", 30, 2000) == "error send sweep before rotations\n"
   })
@@ -494,10 +468,10 @@ test "a sweep lasts through errors and profiles, until another or a reset" with 
 
 test "all the rotations are counted, and the best 100 are listed" with scenarios {
   with_server(() => {
+    set_wind("a")
     begin_sweep("a")
-    fields = usual_fields.replace("limit=25", "limit=60")
-    _ = send_beam("a", 90, "0 -10 -20 -20 -10 0 ".repeat(101), fields)
-    _ = send_beam("a", 90.1, "0 10 20 20 10 0 ".repeat(101), fields)
+    _ = send("a", beam_line(90, "0 -10 -20 -20 -10 0 ".repeat(101), limit: 60))
+    _ = send("a", beam_line(90.1, "0 10 20 20 10 0 ".repeat(101), limit: 60))
     reply = ask("a", 30, 500)
     lines = reply.lines()
     expect lines.size == 102 and lines[0] == "rotations beams=2 skipped=0 found=101"
@@ -508,8 +482,9 @@ test "all the rotations are counted, and the best 100 are listed" with scenarios
 
 test "the beam after the 1,500th is skipped" with scenarios {
   with_server(() => {
+    set_wind("a")
     begin_sweep("a")
-    for turn in 0..1501 { _ = send_beam("a", 0.2 * F64(turn), "0") }
+    for turn in 0..1501 { _ = send("a", beam_line(F64(turn) / 5.0, "0")) }
     expect ask("a", 30, 2000) == listing(1500, [], skipped: 1)
   })
 }
@@ -517,8 +492,9 @@ test "the beam after the 1,500th is skipped" with scenarios {
 test "radars that sweep at once each get their own rotations" with scenarios {
   with_server(() => {
     replies = simulate(only: [], () => tasks.map_index(3, i => {
+      set_wind("radar-{i}")
       begin_sweep("radar-{i}")
-      send_beams("radar-{i}", F64(88 + i), storm)
+      _ = send_beams("radar-{i}", F64(88 + i), storm)
       ask("radar-{i}", 30, 2000)
     }))
 
@@ -529,73 +505,69 @@ test "radars that sweep at once each get their own rotations" with scenarios {
 }
 
 test "sweeps and searches change no other reply" (steps: Steps, restart: u8) with scenarios {
-  lines = List.filled_by(steps.size, at => line_for(steps[at], 90 + at % 5))
+  lines = List.filled_by(steps.size, at => line_for(steps[at], F64(90 + at % 5)))
   with_server(() => {
-    start("no sweep")
+    set_wind("no sweep")
+    set_wind("a")
     begin_sweep("a")
     for at, line in lines {
-      if at == restart % 12 { expect send("a", "sweep\n") == "ok\n" }
+      if at == restart % 12 { begin_sweep("a") }
       _ = ask("a", 1, 20_000)
       expect send("a", line) == send("no sweep", line)
     }
   })
 }
 
-// The reply to a beam with the usual fields and no notes.
-fn usual_answer(azimuth: Int, speeds: Str, marks: Str) -> Text {
-  answer(azimuth, speeds, marks).replace("el=0", "el=0.5")
-}
-
 test "the codes for an empty cell come back as dots" with scenarios {
   codes = each("-999 -9999 -32768 -64.5 -64", "-999.0 -64.500000 nan NaN .")
   with_server(() => {
-    start("a")
-    expect send_beam("a", 90, "5 6 7 {codes} 7 6 5")
-      == usual_answer(90, "5 6 7 . . . . . 7 6 5", "LLL.....LLL")
+    set_wind("a")
+    expect send("a", beam_line(90, "5 6 7 {codes} 7 6 5"))
+      == answer(90, "5 6 7 . . . . . 7 6 5", "LLL.....LLL")
   })
 }
 
 test "a code is empty to its own beam and to the next" with scenarios {
   with_server(() => {
-    start("a", west_wind: 24)
-    expect send_beam("a", 90, "22 23 24 -64 -24 -23 -22")
-      == usual_answer(90, "22 23 24 . 26 27 28", "LLL.LLL")
-    expect send_beam("a", 91, "22 23 24 25 -24 -9999 -22")
-      == usual_answer(91, "22 23 24 25 26 . 28", "HHHHH.H")
+    set_wind("a", "0:270:24")
+    expect send("a", beam_line(90, "22 23 24 -64 -24 -23 -22"))
+      == answer(90, "22 23 24 . 26 27 28", "LLL.LLL")
+    expect send("a", beam_line(91, "22 23 24 25 -24 -9999 -22"))
+      == answer(91, "22 23 24 25 26 . 28", "HHHHH.H")
   })
 }
 
 test "other wrong cells are refused by their place, and change nothing" with scenarios {
   with_server(() => {
-    start("a")
+    set_wind("a")
     for cell in ["999", "64.5", "-64.4", "-998"] {
-      expect send_beam("a", 90, "5 6 {cell}") == "error cell 2 is beyond the limit\n"
+      expect send("a", beam_line(90, "5 6 {cell}")) == "error cell 2 is beyond the limit\n"
     }
 
     for cell in ["-nan", "inf"] {
-      expect send_beam("a", 90, "5 6 {cell}")
+      expect send("a", beam_line(90, "5 6 {cell}"))
         == "error cell 2 must be . or a number with at most 6 decimals\n"
     }
 
-    expect send_beam("a", 90, "5 6 -999 27") == "error cell 3 is beyond the limit\n"
-    expect send_beam("a", 91, "5 6 7") == usual_answer(91, "5 6 7", "LLL")
+    expect send("a", beam_line(90, "5 6 -999 27")) == "error cell 3 is beyond the limit\n"
+    expect send("a", beam_line(91, "5 6 7")) == answer(91, "5 6 7", "LLL")
   })
 }
 
 test "an elevation is never a code" with scenarios {
   with_server(() => {
-    start("a")
-    expect send_beam("a", 90, "5 6 7", usual_fields.replace("el=0.5", "el=nan"))
+    set_wind("a")
+    expect send("a", "beam az=90 el=nan start=20000 step=250 limit=25 5 6 7\n")
       == "error el must be a number with at most 6 decimals\n"
-    expect send_beam("a", 90, "5 6 7", usual_fields.replace("el=0.5", "el=-64"))
-      == "beam az=90 el=-64\nspeeds 5 6 7\nmarks LLL\nend\n"
+    expect send("a", beam_line(90, "5 6 7", el: -64)) == answer(90, "5 6 7", "LLL", el: -64)
   })
 }
 
 test "a code is empty in a sweep" with scenarios {
   with_server(() => {
+    set_wind("a")
     begin_sweep("a")
-    send_beams("a", 88, storm.map(cells => cells.replace("-20", "-64")))
+    _ = send_beams("a", 88, storm.map(cells => cells.replace("-20", "-64")))
     expect ask("a", 30, 2000) == listing(6, [])
     expect ask("a", 18, 2000) == listing(6, [
       "counterclockwise az=90.5 range=20500 width=358 left=-16 right=20 delta=36 unsure",
@@ -605,20 +577,20 @@ test "a code is empty in a sweep" with scenarios {
 
 test "the longest beam may have nothing but the longest code" with scenarios {
   with_server(() => {
+    set_wind("a")
     begin_sweep("a")
-    expect send_beam("a", 90, "-32768.000000 ".repeat(4096))
-      == usual_answer(90, ". ".repeat(4096).trim(), ".".repeat(4096))
+    expect send("a", beam_line(90, "-32768.000000 ".repeat(4096)))
+      == answer(90, ". ".repeat(4096).trim(), ".".repeat(4096))
     expect ask("a", 30, 2000) == listing(1, [])
   })
 }
 
 test "a real wind of -64 or -64.5 isn't dropped, whether it's measured or restored" with scenarios {
-  (limit, cells) =
-    each(("limit=70", "-63 -64 -64.5 -65 -999"), ("limit=25", "-13 -14 -14.5 -15 -64"))
+  (limit, cells) = each((70, "-63 -64 -64.5 -65 -999"), (25, "-13 -14 -14.5 -15 -64"))
   with_server(() => {
-    expect send("a", "wind 0:90:64\n") == "ok\n"
-    expect send_beam("a", 90, cells, usual_fields.replace("limit=25", limit))
-      == usual_answer(90, "-63 -64 -64.5 -65 .", "LLLL.")
+    set_wind("a", "0:90:64")
+    expect send("a", beam_line(90, cells, limit: limit))
+      == answer(90, "-63 -64 -64.5 -65 .", "LLLL.")
   })
 }
 
@@ -646,15 +618,16 @@ fn cells_text(cells: [Written], with_codes: Bool) -> Text {
 
 test "an empty cell gives the same results, however it's written" (scan: Scan) with scenarios {
   with_server(() => {
+    set_wind("codes")
     begin_sweep("codes")
+    set_wind("dots")
     begin_sweep("dots")
     for turn, cells in scan {
       // The storm gives the replies some notes and rotations to compare.
-      expect send_beam(
-        "codes",
-        F64(88 + turn),
-        "{storm[turn]} {cells_text(cells, with_codes: true)}",
-      ) == send_beam("dots", F64(88 + turn), "{storm[turn]} {cells_text(cells, with_codes: false)}")
+      codes = "{storm[turn]} {cells_text(cells, with_codes: true)}"
+      dots = "{storm[turn]} {cells_text(cells, with_codes: false)}"
+      expect send("codes", beam_line(F64(88 + turn), codes))
+        == send("dots", beam_line(F64(88 + turn), dots))
     }
 
     rotations = ask("codes", 1, 500)
@@ -663,24 +636,19 @@ test "an empty cell gives the same results, however it's written" (scan: Scan) w
   })
 }
 
-// The reply to a beam that points east, with no notes.
-fn tilted_answer(elevation: F64, speeds: Str, marks: Str) -> Text {
-  answer(90, speeds, marks).replace("el=0", "el={elevation}")
-}
-
 const wind_aloft = "2000:270:0 4000:270:45"
 
 test "a beam that tilts up into a gale isn't folded to match the calm below" with scenarios {
   with_server(() => {
-    begin_sweep("a", wind_aloft)
-    fields = "start=70000 step=500 limit=25"
+    set_wind("a", wind_aloft)
     for azimuth in 87..90 {
-      _ = send_beam("a", F64(azimuth), equal_cells(68, 0), "el=0.5 {fields}")
+      _ = send("a", beam_line(F64(azimuth), equal_cells(68, 0), start: 70_000, step: 500))
     }
 
     near = "{equal_cells(20, 0)} 5 10 15 20 25"
-    expect send_beam("a", 90, "{near} -20 -15 -10 {equal_cells(40, -5)}", "el=2.5 {fields}")
-      == tilted_answer(2.5, "{near} 30 35 40 {equal_cells(40, 45)}", "L".repeat(68))
+    sent = "{near} -20 -15 -10 {equal_cells(40, -5)}"
+    expect send("a", beam_line(90, sent, el: 2.5, start: 70_000, step: 500))
+      == answer(90, "{near} 30 35 40 {equal_cells(40, 45)}", "L".repeat(68), el: 2.5)
   })
 }
 
@@ -700,12 +668,13 @@ test "the sweep after a tilt is all trusted and right, with no reset" with scena
   sim.allow_panics(4)  // Each search is moved to another lane, which stops two tasks.
   with_server(() => {
     for elevation in [0.5, 2.5] {
-      begin_sweep("a", wind_aloft)
+      set_wind("a", wind_aloft)
+      begin_sweep("a")
       for turn in 0..360 {
         azimuth = F64((90 + turn) % 360)
         truth = speeds_aloft(azimuth, elevation)
         sent = truth.map(speed => "{speed - 50.0 * (speed / 50.0).round()}").join(" ")
-        reply = send_beam("a", azimuth, sent, "el={elevation} start=1000 step=250 limit=25")
+        reply = send("a", beam_line(azimuth, sent, el: elevation, start: 1000))
         expect reply.lines()[1] == "speeds {truth.map(speed => "{speed}").join(" ")}"
         expect not reply.has('?')
       }
@@ -719,28 +688,19 @@ test "a beam at another elevation counts if the profile is within a third of the
     with scenarios {
   (aloft, marks) = each((8, "HHH"), (9, "LLL"))
   with_server(() => {
-    begin_sweep("a", "500:270:0 1000:270:{aloft}")
-    fields = "start=40000 step=250 limit=25"
-    _ = send_beam("a", 90, "4 4 4", "el=0 {fields}")
-    expect send_beam("a", 90, "4 4 4", "el=2 {fields}") == tilted_answer(2, "4 4 4", marks)
+    set_wind("a", "500:270:0 1000:270:{aloft}")
+    _ = send("a", beam_line(90, "4 4 4", el: 0, start: 40_000))
+    expect send("a", beam_line(90, "4 4 4", el: 2, start: 40_000))
+      == answer(90, "4 4 4", marks, el: 2)
   })
-}
-
-// Sends beams of equal cells a degree apart from az=88, and returns the reply to the last.
-fn send_even_beams(connection: Str, size: Size, speeds: [Int]) -> Text {
-  var reply = ""
-  for turn, speed in speeds {
-    reply = send_beam(connection, F64(88 + turn), equal_cells(size, speed))
-  }
-
-  reply
 }
 
 test "a gentle rotation that never wrapped isn't turned around" with scenarios {
   with_server(() => {
+    set_wind("a")
     begin_sweep("a")
-    expect send_even_beams("a", 17, [-10, -21, -7, 7, 21])
-      == usual_answer(92, equal_cells(17, 21), "H".repeat(17))
+    expect send_beams("a", 88, even_beams(17, [-10, -21, -7, 7, 21]))[4]
+      == answer(92, equal_cells(17, 21), "H".repeat(17))
     expect ask("a", 30, 2000) == listing(5, [
       "counterclockwise az=90.5 range=20000 width=1047 left=-21 right=21 delta=42 unsure",
     ])
@@ -749,21 +709,22 @@ test "a gentle rotation that never wrapped isn't turned around" with scenarios {
 
 test "an older beam doesn't fold a value far from the latest beam's speed" with scenarios {
   with_server(() => {
-    begin_sweep("a")
-    expect send_even_beams("a", 17, [-16, 1, 18])
-      == usual_answer(90, equal_cells(17, 18), "?".repeat(17))
+    set_wind("a")
+    expect send_beams("a", 88, even_beams(17, [-16, 1, 18]))[2]
+      == answer(90, equal_cells(17, 18), "?".repeat(17))
 
-    begin_sweep("b", "0:90:5")
-    expect send_even_beams("b", 5, [-21, -7, 7, 21])
-      == usual_answer(91, equal_cells(5, 21), "?????")
+    set_wind("b", "0:90:5")
+    expect send_beams("b", 88, even_beams(5, [-21, -7, 7, 21]))[3]
+      == answer(91, equal_cells(5, 21), "?????")
   })
 }
 
 test "an older beam still backs a reading that the profile backs" with scenarios {
   with_server(() => {
-    begin_sweep("a")
-    expect send_even_beams("a", 17, [-14, 0, 14, -14])
-      .starts_with("beam az=91 el=0.5\nspeeds {equal_cells(17, -14)}\nmarks {"H".repeat(17)}\n")
+    set_wind("a")
+    note = "note clockwise first=0 last=16 from=14 to=-14 sure\n"
+    expect send_beams("a", 88, even_beams(17, [-14, 0, 14, -14]))[3]
+      == answer(91, equal_cells(17, -14), "H".repeat(17), note)
   })
 }
 
@@ -776,25 +737,25 @@ fn two_echoes(near: Int, far: Int) -> Text {
 
 test "calm air isn't folded across a gap by a shear that's only in the profile" with scenarios {
   with_server(() => {
-    begin_sweep("a", false_shear)
-    expect send_beam("a", 90, two_echoes(0, 0), "el=10 start=250 step=250 limit=25")
-      == tilted_answer(10, two_echoes(0, 0), "L".repeat(20) + ".".repeat(30) + "?".repeat(20))
+    set_wind("a", false_shear)
+    expect send("a", beam_line(90, two_echoes(0, 0), el: 10, start: 250))
+      == answer(90, two_echoes(0, 0), "L".repeat(20) + ".".repeat(30) + "?".repeat(20), el: 10)
   })
 }
 
 test "a wind that has the profile's shear is trusted on both sides of a gap" with scenarios {
   with_server(() => {
-    begin_sweep("a", false_shear)
-    expect send_beam("a", 90, two_echoes(-15, 20), "el=10 start=250 step=250 limit=25")
-      == tilted_answer(10, two_echoes(-15, 20), "L".repeat(20) + ".".repeat(30) + "L".repeat(20))
+    set_wind("a", false_shear)
+    expect send("a", beam_line(90, two_echoes(-15, 20), el: 10, start: 250))
+      == answer(90, two_echoes(-15, 20), "L".repeat(20) + ".".repeat(30) + "L".repeat(20), el: 10)
   })
 }
 
 test "calm air isn't folded between touching cells by a sharp shear in the profile" with scenarios {
   with_server(() => {
-    begin_sweep("a", "1000:90:15 1050:270:20")
-    expect send_beam("a", 90, equal_cells(40, 0), "el=15 start=100 step=250 limit=25")
-      == tilted_answer(15, equal_cells(40, 0), "L".repeat(16) + "?".repeat(24))
+    set_wind("a", "1000:90:15 1050:270:20")
+    expect send("a", beam_line(90, equal_cells(40, 0), el: 15, start: 100))
+      == answer(90, equal_cells(40, 0), "L".repeat(16) + "?".repeat(24), el: 15)
   })
 }
 
@@ -816,7 +777,7 @@ fn send_and_finish(text: [u8]) -> Text {
 const no_newline = "error the last line has no newline\n"
 
 test "a last line with no newline gets an error, and isn't carried out" with scenarios {
-  line = each("beam az=88 {usual_fields} 5 6 7", "rotations delta=30 width=2000", "quit\r")
+  line = each(beam_line(88, "5 6 7").trim(), "rotations delta=30 width=2000", "quit\r")
   with_server(() => {
     expect send_and_finish("wind 0:0:0\n{line}") == "ok\n{no_newline}"
   })
@@ -859,21 +820,20 @@ test "a note needs the very last beam, and H needs one of the last three" with s
     (3, "LLL", ""),
   )
   with_server(() => {
-    start("a")
-    _ = send_beam("a", 90, "0 -12 0")
-    for _ in 0..between { _ = send_beam("a", 200, "0 0 0") }
-    expect send_beam("a", 91, "0 12 0")
-      == "beam az=91 el=0.5\nspeeds 0 12 0\nmarks {marks}\n{notes}end\n"
+    set_wind("a")
+    _ = send("a", beam_line(90, "0 -12 0"))
+    for _ in 0..between { _ = send("a", beam_line(200, "0 0 0")) }
+    expect send("a", beam_line(91, "0 12 0")) == answer(91, "0 12 0", marks, notes)
   })
 }
 
 test "a beam that points elsewhere doesn't take the latest neighbor's place" with scenarios {
   with_server(() => {
-    start("a")
-    _ = send_even_beams("a", 17, [-16, 1])
-    _ = send_beam("a", 200, equal_cells(17, 0))
-    expect send_beam("a", 90, equal_cells(17, 18))
-      == usual_answer(90, equal_cells(17, 18), "?".repeat(17))
+    set_wind("a")
+    _ = send_beams("a", 88, even_beams(17, [-16, 1]))
+    _ = send("a", beam_line(200, equal_cells(17, 0)))
+    expect send("a", beam_line(90, equal_cells(17, 18)))
+      == answer(90, equal_cells(17, 18), "?".repeat(17))
   })
 }
 
@@ -881,44 +841,43 @@ test "the profile in force judges a tilt" with scenarios {
   (sheared, calm) = ("500:270:0 1000:270:9", "0:0:0")
   (before, after, marks) = each((sheared, calm, "HHH"), (calm, sheared, "LLL"))
   with_server(() => {
-    fields = "start=40000 step=250 limit=25"
-    expect send("a", "wind {before}\n") == "ok\n"
-    _ = send_beam("a", 90, "4 4 4", "el=0 {fields}")
-    expect send("a", "wind {after}\n") == "ok\n"
-    expect send_beam("a", 90, "4 4 4", "el=2 {fields}") == tilted_answer(2, "4 4 4", marks)
+    set_wind("a", before)
+    _ = send("a", beam_line(90, "4 4 4", el: 0, start: 40_000))
+    set_wind("a", after)
+    expect send("a", beam_line(90, "4 4 4", el: 2, start: 40_000))
+      == answer(90, "4 4 4", marks, el: 2)
   })
 }
 
 test "a beam that's sent twice confirms itself, as far as it reached" with scenarios {
   with_server(() => {
-    start("a")
-    _ = send_beam("a", 90, equal_cells(3, -10))
-    expect send_beam("a", 90, equal_cells(5, -10)) == usual_answer(90, equal_cells(5, -10), "HHHLL")
+    set_wind("a")
+    _ = send("a", beam_line(90, equal_cells(3, -10)))
+    expect send("a", beam_line(90, equal_cells(5, -10))) == answer(90, equal_cells(5, -10), "HHHLL")
   })
 }
 
 test "a note takes no account of how far apart its cells are" with scenarios {
-  (elevation, start_at, azimuth) = each(("90", 20_000, 91), ("0.5", 200_000, 95))
+  (el, start, azimuth) = each<(F64, Int, F64)>((90, 20_000, 91), (0.5, 200_000, 95))
   with_server(() => {
-    start("a")
-    fields = "el={elevation} start={start_at} step=250 limit=25"
+    set_wind("a")
     note = "note counterclockwise first=1 last=1 from=-12 to=12 sure\n"
-    _ = send_beam("a", 90, "0 -12 0", fields)
-    expect send_beam("a", F64(azimuth), "0 12 0", fields)
-      == "beam az={azimuth} el={elevation}\nspeeds 0 12 0\nmarks HHH\n{note}end\n"
+    _ = send("a", beam_line(90, "0 -12 0", el: el, start: start))
+    expect send("a", beam_line(azimuth, "0 12 0", el: el, start: start))
+      == answer(azimuth, "0 12 0", "HHH", note, el: el)
   })
 }
 
 test "the two wrong guesses that README.md gives are made" with scenarios {
   with_server(() => {
-    start("a")
-    expect send_even_beams("a", 17, [15, 0, -15, 19])
-      == usual_answer(91, equal_cells(17, -31), "H".repeat(17))
+    set_wind("a")
+    expect send_beams("a", 88, even_beams(17, [15, 0, -15, 19]))[3]
+      == answer(91, equal_cells(17, -31), "H".repeat(17))
 
-    start("b")
+    set_wind("b")
     note = "note clockwise first=0 last=16 from=18 to=-32 unsure\n"
-    expect send_even_beams("b", 17, [-16, 1, 18, 18])
-      == "beam az=91 el=0.5\nspeeds {equal_cells(17, -32)}\nmarks {"H".repeat(17)}\n{note}end\n"
+    expect send_beams("b", 88, even_beams(17, [-16, 1, 18, 18]))[3]
+      == answer(91, equal_cells(17, -32), "H".repeat(17), note)
   })
 }
 
@@ -926,13 +885,13 @@ test "carriage returns and odd spellings of numbers are read, and aren't sent ba
   with_server(() => {
     expect send("a", "wind 0:0:0\r\n") == "ok\n"
     expect send("a", "beam az=360.0 el=-0 start=20000 step=250 limit=25 -0 1e1 5.50\r\n")
-      == "beam az=360 el=0\nspeeds 0 10 5.5\nmarks LLL\nend\n"
+      == answer(360, "0 10 5.5", "LLL", el: 0)
   })
 }
 
 test "a line of 64 KiB is carried out, and nothing is after an unknown command" with scenarios {
   with_server(() => {
-    start("a")
+    set_wind("a")
     expect send("a", "{"sweep".pad_end(65_536)}\n") == "ok\n"
     reply = write_bytes("a", "reset now\nsweep\n", 1s)
     expect reply.bytes() == "error unknown command\n" and reply.is_closed()
