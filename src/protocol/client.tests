@@ -46,3 +46,12 @@ pub fn equal_cells(size: Size, speed: Int) -> Text { List.filled(size, "{speed}"
 pub fn even_beams(size: Size, speeds: [Int]) -> List<Text> {
   speeds.map(speed => equal_cells(size, speed))
 }
+
+pub fn ask(connection: Str, delta: F64, width: Int) -> Text {
+  send(connection, "rotations delta={delta} width={width}\n")
+}
+
+pub fn listing(beams: Int, rotations: [Str], skipped: Int = 0) -> Text {
+  lines = rotations.map(rotation => "rotation {rotation}\n").join("")
+  "rotations beams={beams} skipped={skipped} found={rotations.size}\n{lines}end\n"
+}
