@@ -2,18 +2,31 @@
 import ./beam { Aim, Beam, Bearing, Cell, Limit, Number, Speed }
 import ./profile { Level, Profile, Strength }
 
+pub fn aim_at(azimuth: Bearing) -> Aim { Aim { azimuth, elevation: 0, start: 1000, step: 250 } }
+
 // Cells are written as they are on the wire, as in "1.5 . -3".
 pub fn beam_of(azimuth: Bearing, cells: Str, limit: Limit = 25) -> Beam {
-  Beam {
-    aim: Aim { azimuth, elevation: 0, start: 1000, step: 250 },
-    limit,
-    speeds: cells.words().map(word => speed_of(word)),
-  }
+  Beam { aim: aim_at(azimuth), limit, speeds: cells.words().map(word => speed_of(word)) }
+}
+
+// Beams a degree apart.
+pub fn beams_of(from: Int, lines: [Str], limit: Limit = 25) -> List<Beam> {
+  List.filled_by(lines.size, turn => beam_of(Number(from + turn), lines[turn], limit))
 }
 
 fn speed_of(word: Str) -> Speed? {
   if word == "." { return none }
   Number.read(word) else panic("{word} isn't a speed")
+}
+
+// What a radar measures of a wind. This is kept apart from the arithmetic that it checks.
+pub fn wrap(wind: Number, limit: Limit) -> Speed {
+  Number.units((wind + limit).units.floor_mod(2 * limit.units) - limit.units)
+}
+
+// The beam that a radar would send for these winds.
+pub fn measure(aim: Aim, limit: Limit, winds: [Speed?]) -> Beam {
+  Beam { aim, limit, speeds: winds.map(cell => cell.map(wind => wrap(wind, limit))) }
 }
 
 // This blows straight out along a beam that points east.
@@ -42,7 +55,7 @@ pub fn judged(words: Str) -> (Beam, List<Cell>) {
     }
 
     cells.push(if word.ends_with("?") { :flagged(speed) } else { :trusted(speed, :low) })
-    beam.speeds[at] = Number.units((speed + 25).units.floor_mod(50_000_000) - 25_000_000)
+    beam.speeds[at] = wrap(speed, beam.limit)
   }
 
   (beam, cells)

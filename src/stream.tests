@@ -1,19 +1,75 @@
 // Streams made-up storms through a radar that wraps them, and compares the result with the truth.
 import random
 import ./beam { Aim, Limit, Number, Speed }
-import ./helpers { beam_of, shown, west_wind }
+import ./helpers { aim_at, beam_of, beams_of, measure, shown, west_wind, wrap }
 import ./profile { Level, Strength }
 
-fn stream_in(profile: Profile) -> Stream {
-  var stream = Stream()
+// Sends the beams through a new stream, and returns the answer to each.
+fn answers_to(profile: Profile, beams: [Beam]) -> List<Answer> {
+  var stream = Stream(), answers = List<Answer>()
   stream.set_profile(profile)
-  stream
+  for beam in beams {
+    answers.push(stream.add(beam) else panic("it has a profile"))
+  }
+
+  answers
 }
 
-fn Stream.answer(edit self, beam: Beam) -> Answer { @add(beam) else panic("it has a profile") }
+// A made-up scan, with the true speeds along each beam. A cell that has none isn't scored.
+data Scan { profile: Profile, beams: List<Beam> = [], truths: List<List<Speed?>> = [] }
 
-fn wrap(speed: Speed, limit: Limit) -> Speed {
-  Number.units((speed + limit).units.floor_mod(2 * limit.units) - limit.units)
+fn Scan.add(edit self, take beam: Beam, take truth: List<Speed?>) {
+  @beams.push(beam)
+  @truths.push(truth)
+}
+
+data Score {
+  right: Int = 0,
+  flagged: Int = 0,
+  wrong: Int = 0,
+  notes: List<Note> = [],
+  spoiled: List<Number> = [],  // how far from the radar each wrong speed lies
+  steepest: Number = 0,        // the largest true step between touching cells of a beam
+  real: Span = Span {},
+  kept: Span = Span {},  // of the speeds that came back trusted and right
+}
+
+// The two sides of a rotation are the slowest and the fastest speed in a scan.
+data Span { low: Speed = 200, high: Speed = -200 }
+
+fn Span.add(edit self, speed: Speed) {
+  self = Span { low: min(@low, speed), high: max(@high, speed) }
+}
+
+fn Scan.score(self) -> Score {
+  var score = Score {}
+  for turn, answer in answers_to(@profile, @beams) {
+    truth = @truths[turn]
+    score.notes += answer.notes
+    for at, cell in answer.cells {
+      expect (cell is :empty) == (@beams[turn].speeds[at] is none)
+      real = truth[at] else continue
+      score.real.add(real)
+      if truth.get(at - 1) is some(some(before)) {
+        score.steepest = max(score.steepest, (real - before).abs())
+      }
+
+      match cell {
+        :empty => {}
+        :flagged(_) => score.flagged += 1
+        :trusted(speed, _) if speed == real => {
+          score.right += 1
+          score.kept.add(speed)
+        }
+        :trusted(_, _) => {
+          score.wrong += 1
+          score.spoiled.push(@beams[turn].aim.range_of(at))
+        }
+      }
+    }
+  }
+
+  score
 }
 
 // A Rankine vortex `center` meters east of the radar and `north` meters north, in a west wind of
@@ -39,65 +95,25 @@ fn Storm.speed(self, azimuth: F64, range: F64) -> F64 {
   wind * east + spin * (x * north - y * east) / distance
 }
 
-// Junk isn't counted here, since it has no true speed.
-data Score {
-  right: Int = 0,
-  flagged: Int = 0,
-  wrong: Int = 0,
-  rotations: List<Note> = [],
-  steepest: Number = 0,  // the largest true step between touching cells of a beam
-  spoiled: F64 = 0.0,    // how far along a beam from the vortex a wrong speed lies, in meters
-  real: Span = Span {},
-  kept: Span = Span {},  // of the speeds that came back trusted and right
-}
-
-// The two sides of a rotation are the slowest and the fastest speed in a scan.
-data Span { low: Speed = 200, high: Speed = -200 }
-
-fn Span.add(edit self, speed: Speed) {
-  self = Span { low: min(@low, speed), high: max(@high, speed) }
-}
-
-// Scans 30° of the storm, with a profile that is 5 m/s too weak.
-fn scan(storm: Storm, limit: Limit, is_empty: fn(Int, Int) -> Bool) -> Score {
-  var stream = stream_in(west_wind(25)), rng = random.new(storm.seed), score = Score {}
+// Scans 30° of the storm, with a profile that is 5 m/s too weak. Junk has no true speed.
+fn Storm.scan(self, limit: Limit, is_empty: fn(Int, Int) -> Bool) -> Scan {
+  var scan = Scan { profile: west_wind(25) }, rng = random.new(@seed)
   for turn in 0..60 {
-    aim = Aim { azimuth: 75 + Number.units(500_000 * turn), elevation: 0, start: 1000, step: 250 }
-    var beam = Beam { aim, limit, speeds: [] }, truth = List<Speed?>()
+    aim = aim_at(75 + Number.units(500_000 * turn))
+    var winds = List<Speed?>(), truth = List<Speed?>()
     for at in 0..300 {
-      is_junk = rng.chance(storm.junk)
-      noise = if is_junk { 100.0 * rng.float() } else { storm.jitter * rng.normal() }
-      exact = storm.speed(F64(aim.azimuth), F64(aim.range_of(at))) + noise
+      is_junk = rng.chance(@junk)
+      noise = if is_junk { 100.0 * rng.float() } else { @jitter * rng.normal() }
+      exact = @speed(F64(aim.azimuth), F64(aim.range_of(at))) + noise
       speed: Speed = Number.from_float(exact, :half_even) else panic("it's a wind")
-      beam.speeds.push(if is_empty(turn, at) { none } else { wrap(speed, limit) })
+      winds.push(if is_empty(turn, at) { none } else { speed })
       truth.push(if is_junk { none } else { speed })
     }
 
-    answer = stream.answer(beam)
-    score.rotations += answer.notes.filter(note => note.is_sure and note.kind is :counterclockwise)
-    for at, cell in answer.cells {
-      real = truth[at] else continue
-      score.real.add(real)
-      if truth.get(at - 1) is some(some(before)) {
-        score.steepest = max(score.steepest, (real - before).abs())
-      }
-
-      match cell {
-        :empty => {}
-        :flagged(_) => score.flagged += 1
-        :trusted(speed, _) if speed == real => {
-          score.right += 1
-          score.kept.add(speed)
-        }
-        :trusted(_, _) => {
-          score.wrong += 1
-          score.spoiled = max(score.spoiled, (F64(aim.range_of(at)) - storm.center).abs())
-        }
-      }
-    }
+    scan.add(measure(aim, limit, winds), truth)
   }
 
-  score
+  scan
 }
 
 test "a clean storm is restored exactly, from a tornado to a mesocyclone" {
@@ -108,21 +124,23 @@ test "a clean storm is restored exactly, from a tornado to a mesocyclone" {
     (1000.0, 25.0, 12),
     (2500.0, 25.0, 8),
   )
-  score = scan(Storm { radius, peak }, limit, (_, _) => false)
+  score = Storm { radius, peak }.scan(limit, (_, _) => false).score()
   expect (score.right, score.flagged, score.wrong) == (18_000, 0, 0)
 }
 
 test "a tornado is noted where it is, and an even wind has no notes" {
-  notes = scan(Storm { radius: 300.0, peak: 35.0 }, 25, (_, _) => false).rotations
-  expect notes.size > 0 and notes.all(note => 113 <= note.first and note.last <= 119)
-  expect scan(Storm { radius: 300.0, peak: 0.0 }, 25, (_, _) => false).rotations.is_empty()
+  peak = each(35.0, 0.0)
+  notes = Storm { radius: 300.0, peak }.scan(25, (_, _) => false).score().notes
+  rotations = notes.filter(note => note.is_sure and note.kind is :counterclockwise)
+  expect rotations.is_empty() == (peak == 0.0)
+  expect rotations.all(note => 113 <= note.first and note.last <= 119)
 }
 
 test "a violent tornado is never trusted with a wrong speed, wherever it is" {
   var flagged = 0
   for place in 0..30 {
     storm = Storm { radius: 300.0, peak: 60.0, center: 10_000.0 + 1030.0 * F64(place) }
-    score = scan(storm, 32, (_, _) => false)
+    score = storm.scan(32, (_, _) => false).score()
     expect score.wrong == 0
     flagged += score.flagged
   }
@@ -152,8 +170,8 @@ test "tornadoes of all kinds survive, at any limit and in noise" {
   var readable = 0, whole = 0, flagged = 0
   for seed in 0..200 {
     (storm, limit) = draw_tornado(u32(seed))
-    score = scan(storm, limit, (_, _) => false)
-    expect score.spoiled < 1000.0
+    score = storm.scan(limit, (_, _) => false).score()
+    expect score.spoiled.all(range => (F64(range) - storm.center).abs() < 1000.0)
     if score.steepest >= limit { continue }
     expect score.wrong == 0
     readable += 1
@@ -169,57 +187,58 @@ test "tornadoes of all kinds survive, at any limit and in noise" {
 
 test "a noisy, patchy storm is restored, with few flags" {
   storm = Storm { radius: 1500.0, peak: 30.0, front: 8.0, jitter: 1.5, junk: 0.03 }
-  score =
-    scan(storm, each<Limit>(15, 25), (turn, at) => (at + turn) % 50 < 12 or at * turn % 11 == 3)
+  limit = each<Limit>(15, 25)
+  score = storm.scan(limit, (turn, at) => (at + turn) % 50 < 12 or at * turn % 11 == 3).score()
   expect score.wrong == 0
   expect 100 * score.flagged < score.right
+}
+
+// Each beam comes back with the speeds that were sent, whether they're trusted or flagged.
+fn expect_unchanged(beams: [Beam]) {
+  for turn, answer in answers_to(west_wind(0), beams) {
+    expect answer.cells.map(cell => cell.speed()) == beams[turn].speeds
+  }
 }
 
 // This is the harm that a plain unfolder does: it makes one side of a couplet match the other.
 test "a small couplet that was never wrapped is never changed" {
   (peak, length, width) = (each(10..=25), each(1, 2, 4, 8), each(1..=3))
   edge = each(0, peak / 2)
-  var stream = stream_in(west_wind(0))
+  var beams = List<Beam>()
   for turn, sign in [0, 0, 0] + List.filled(width, -1) + List.filled(width, 1) + [0] {
     couplet = "{sign * edge} {"{sign * peak} ".repeat(length)}{sign * edge}"
-    beam = beam_of(Number(turn), "{"0 ".repeat(12)}{couplet}{" 0".repeat(12)}")
-    expect stream.answer(beam).cells.map(cell => cell.speed()) == beam.speeds
+    beams.push(beam_of(Number(turn), "{"0 ".repeat(12)}{couplet}{" 0".repeat(12)}"))
   }
+
+  expect_unchanged(beams)
 }
 
 // With no wind around it to hold it, such an echo may be flagged. But it mustn't be turned around.
 test "a small echo that never wrapped is never changed, however its wind swings" (seed: u32) {
-  var rng = random.new(seed), stream = stream_in(west_wind(0))
+  var rng = random.new(seed), beams = List<Beam>()
   (limit, size) = (rng.between(8, 35), rng.between(1, 16))
   for turn in 0..8 {
     wind = rng.between(2 - limit, limit - 2)
     cells = List.filled_by(size, _ => "{wind + rng.between(-1, 1)}").join(" ")
-    beam = beam_of(Number(90 + turn), cells, Number(limit))
-    expect stream.answer(beam).cells.map(cell => cell.speed()) == beam.speeds
+    beams.push(beam_of(Number(90 + turn), cells, Number(limit)))
   }
+
+  expect_unchanged(beams)
 }
 
 test "the limit may change from beam to beam" {
-  var stream = stream_in(west_wind(40))
   limits: List<Limit> = [25, 8.3, 30, 12]
-  for turn, limit in limits {
-    beam = Beam {
-      ..beam_of(Number(90 + turn), "", limit),
-      speeds: [wrap(41, limit), wrap(43, limit)],
-    }
-
-    expect shown(stream.answer(beam).cells) == "41 43"
-  }
+  beams = List.filled_by(4, turn => measure(aim_at(Number(90 + turn)), limits[turn], [41, 43]))
+  for answer in answers_to(west_wind(40), beams) { expect shown(answer.cells) == "41 43" }
 }
 
 // The generated aims, limits and speeds reach the ends of their ranges.
-test "any stream is answered with whole folds" (level: Level, beams: List<Beam>, is_steady: Bool) {
-  var stream = stream_in(Profile { levels: [level] })
-  for drawn in beams {
-    beam = if is_steady { Beam { ..drawn, aim: beams[0].aim } } else { drawn }
-    cells = stream.answer(beam).cells
-    expect cells.map(cell => cell is :empty) == beam.speeds.map(speed => speed is none)
-    for at, cell in cells {
+test "any stream is answered with whole folds" (level: Level, drawn: List<Beam>, is_steady: Bool) {
+  beams = drawn.map(beam => if is_steady { Beam { ..beam, aim: drawn[0].aim } } else { beam })
+  for turn, answer in answers_to(Profile { levels: [level] }, beams) {
+    beam = beams[turn]
+    expect answer.cells.map(cell => cell is :empty) == beam.speeds.map(speed => speed is none)
+    for at, cell in answer.cells {
       sent = beam.speeds[at] else continue
       expect cell.speed().map(speed => wrap(speed, beam.limit)) == some(wrap(sent, beam.limit))
     }
@@ -232,32 +251,28 @@ test "a smooth wind near the profile is all trusted, at any limit and through ga
   wind: Strength,
   seed: u32,
 ) {
-  var rng = random.new(seed), stream = stream_in(west_wind(wind))
+  var rng = random.new(seed), scan = Scan { profile: west_wind(wind) }
   leeway = min(limit.units * 6 / 10, (200 - wind).units)
   for _ in 0..4 {
-    var beam = beam_of(90, "", limit), truth = List<Speed?>(), departure = 0
+    var truth = List<Speed?>(), departure = 0
     for _ in 0..30 {
       departure = (departure + rng.between(-leeway / 2, leeway / 2)).clamp(-leeway, leeway)
       speed: Speed = wind + Number.units(departure)
       truth.push(if rng.chance(0.1) { none } else { speed })
     }
 
-    beam.speeds = truth.map(cell => cell.map(speed => wrap(speed, limit)))
-    expect stream.answer(beam).cells.map(cell => cell.trusted_speed()) == truth
+    scan.add(measure(aim_at(90), limit, truth), truth)
   }
+
+  score = scan.score()
+  expect score.flagged == 0 and score.wrong == 0
 }
 
-// Sends three beams of a steady west wind, and then the given ones, a degree apart.
-fn after_steady(wind: Strength, limit: Limit, beams: [Str]) -> List<Answer> {
-  steady = "{wind} ".repeat(beams[0].words().count())
-  var stream = stream_in(west_wind(wind)), answers = List<Answer>()
-  for turn in 0..3 + beams.size {
-    var beam = beam_of(Number(87 + turn), if turn < 3 { steady } else { beams[turn - 3] }, limit)
-    beam.aim.start = 20_000
-    answers.push(stream.answer(beam))
-  }
-
-  answers.split_off(3)
+// Three beams of a steady wind, and then the given ones, a degree apart.
+fn steady_then(wind: Strength, limit: Limit, lines: [Str]) -> List<Beam> {
+  steady = "{wind} ".repeat(lines[0].words().count())
+  beams = beams_of(87, List<Str>.filled(3, steady) + lines, limit)
+  beams.map(beam => Beam { ..beam, aim: Aim { ..beam.aim, start: 20_000 } })
 }
 
 // Each cell has its true speed or is flagged as it was sent, and both ends are trusted.
@@ -287,12 +302,14 @@ test "a steep core isn't trusted a whole fold wrong" {
       "0 1 2 4 8 14 18 40 41 42 43 44 45 45 44 43 42 41 40 18 14 8 4 2 1 0",
     ),
   )
-  expect_right_or_flagged(after_steady(wind, limit, [sent])[0].cells, sent, truth)
+  answer = answers_to(west_wind(wind), steady_then(wind, limit, [sent]))[3]
+  expect_right_or_flagged(answer.cells, sent, truth)
 }
 
 test "a steep core that never wrapped isn't turned around" {
   sent = "20 18 15 12 8 3 -18 -22 -18 3 8 12 15 18 20"
-  expect shown(after_steady(20, 25, [sent])[0].cells).replace("?", "") == sent
+  answer = answers_to(west_wind(20), steady_then(20, 25, [sent]))[3]
+  expect shown(answer.cells).replace("?", "") == sent
 }
 
 test "a counterclockwise tornado gets no sure clockwise note" {
@@ -301,16 +318,17 @@ test "a counterclockwise tornado gets no sure clockwise note" {
     "10 10 10 10 10 12 15 16 15 12 10 10 10 10 10",
     "10 11 12 14 18 26 -14 -2 -14 26 18 14 12 11 10",
   ]
-  answers = after_steady(10, 32, sent)
-  expect shown(answers[0].cells) == sent[0]
-  expect shown(answers[1].cells) == sent[1]
+  answers = answers_to(west_wind(10), steady_then(10, 32, sent))
+  expect shown(answers[3].cells) == sent[0]
+  expect shown(answers[4].cells) == sent[1]
   truth = "10 11 12 14 18 26 50 62 50 26 18 14 12 11 10"
-  expect_right_or_flagged(answers[2].cells, sent[2], truth)
-  expect not answers[2].notes.any(note => note.is_sure and note.kind is :clockwise)
+  expect_right_or_flagged(answers[5].cells, sent[2], truth)
+  expect not answers[5].notes.any(note => note.is_sure and note.kind is :clockwise)
 }
 
 test "a gentle core is restored, with no flags and no notes" {
-  answer = after_steady(0, 25, ["0 0 0 0 8 16 24 -18 -12 -18 24 16 8 0 0 0 0"])[0]
+  sent = "0 0 0 0 8 16 24 -18 -12 -18 24 16 8 0 0 0 0"
+  answer = answers_to(west_wind(0), steady_then(0, 25, [sent]))[3]
   expect shown(answer.cells) == "0 0 0 0 8 16 24 32 38 32 24 16 8 0 0 0 0"
   expect answer.notes.is_empty()
 }
@@ -344,7 +362,8 @@ fn try_core(seed: u32) -> Trial {
   wind = Number(rng.between(0, 7))
   truth = draw_core(edit rng, wind, limit)
   sent = written(truth.map(speed => wrap(speed, limit)))
-  Trial { truth, sent, cells: after_steady(wind, limit, [sent])[0].cells }
+  answer = answers_to(west_wind(wind), steady_then(wind, limit, [sent]))[3]
+  Trial { truth, sent, cells: answer.cells }
 }
 
 fn Trial.core_size(self) -> Int { @truth.size - 2 * margin }
@@ -394,37 +413,30 @@ test "few drawn cores may be a guess, fewer are wrong, and many are restored in 
 }
 
 test "a steep core is restored, and marked low since the earlier beams dissent" {
-  answer = after_steady(0, 32, ["0 2 5 10 16 22 -18 -12 -18 22 16 10 5 2 0"])[0]
+  sent = "0 2 5 10 16 22 -18 -12 -18 22 16 10 5 2 0"
+  answer = answers_to(west_wind(0), steady_then(0, 32, [sent]))[3]
   expect shown(answer.cells) == "0 2 5 10 16 22 46 52 46 22 16 10 5 2 0"
   expect answer.cells[6..9].all(cell => cell is :trusted(_, :low))
   expect answer.notes.is_empty()
 }
 
-// Sends beams a degree apart in a calm profile, and returns what came back for the last.
-fn last_of(beams: [Str]) -> Text {
-  var stream = stream_in(west_wind(0)), last = ""
-  for turn, cells in beams {
-    last = shown(stream.answer(beam_of(Number(90 + turn), cells)).cells)
-  }
-
-  last
-}
-
 test "a small echo isn't folded to match a larger one in the beams before" {
   before = "-15 -15 -15 . . . 15 15 15 15 15 15"
   sent = each("-20 -20 -20 . . . 15 15 15 15 15 15", ". . -20 -20 . . 15 15 15 15 15 15")
-  expect last_of([before, before, before, sent]).replace("?", "") == sent
+  answer = answers_to(west_wind(0), beams_of(90, [before, before, before, sent]))[3]
+  expect shown(answer.cells).replace("?", "") == sent
 }
 
 test "a wind behind a front isn't turned around when it's seen again" {
   sent = "0 0 0 0 0 0 0 0 5 10 15 15 15 15 15 15 15 15 -5 -12 -20"
-  expect last_of([sent, sent, sent]) == sent
+  expect shown(answers_to(west_wind(0), beams_of(90, [sent, sent, sent]))[2].cells) == sent
 }
 
 test "a couplet beside a gap or the beam's end isn't folded to match its other side" {
   (peak, edge, rest) = (each(17..=25), each("0", "."), each("", " . 0 0 0"))
   sides = [-peak, peak].map(speed => "0 0 0 0 0 {edge} {speed} {speed}{rest}")
-  expect last_of([sides[0], sides[1]]).replace("?", "") == sides[1]
+  answer = answers_to(west_wind(0), beams_of(90, [sides[0], sides[1]]))[1]
+  expect shown(answer.cells).replace("?", "") == sides[1]
 }
 
 // A few small echoes, each with its own wind.
@@ -447,11 +459,10 @@ test "a beam that was all trusted keeps its speeds when it's seen again" {
   for _ in 0..3000 {
     limit = Number(rng.between(10, 35))
     beam = draw_echoes(edit rng, limit)
-    var stream = stream_in(west_wind(0))
-    first = shown(stream.answer(beam).cells)
-    if first.has('?') { continue }
+    replies = answers_to(west_wind(0), List.filled(4, beam)).map(answer => shown(answer.cells))
+    if replies[0].has('?') { continue }
     tried += 1
-    for _ in 0..3 { expect shown(stream.answer(beam).cells) == first }
+    expect replies.all(reply => reply == replies[0])
   }
 
   expect tried > 1500
@@ -459,43 +470,37 @@ test "a beam that was all trusted keeps its speeds when it's seen again" {
 
 test "scattered random cells don't lead a calm echo a fold away" {
   speckle = "2 . -12 . 3 . -10 . 4 . -9 . 1 . -12 . 0 . -11 . 1 . -13 . 1 . 15 . -20 . -5"
-  expect last_of(["{speckle} . 0 0 0"]).replace("?", "") == "{speckle} . 0 0 0"
+  answer = answers_to(west_wind(0), [beam_of(90, "{speckle} . 0 0 0")])[0]
+  expect shown(answer.cells).replace("?", "") == "{speckle} . 0 0 0"
 }
 
 // Scans a round echo in a steady wind, with a profile that is 3 m/s too weak. Around the echo, the
 // share `speckle` of the cells is random, and the rest are empty.
-fn scan_in_clear_air(seed: u32, speckle: F64) -> Score {
-  var rng = random.new(seed), score = Score {}
-  (limit, wind) = (rng.between(12, 32), rng.between(3, 30))
-  var stream = stream_in(west_wind(Number(wind - 3)))
+fn scan_in_clear_air(seed: u32, speckle: F64) -> Scan {
+  var rng = random.new(seed)
+  (limit, wind) = (Number(rng.between(12, 32)), Number(rng.between(3, 30)))
+  var scan = Scan { profile: west_wind(wind - 3) }
   for turn in -20..10 {
-    var beam = beam_of(Number(90 + turn), "", Number(limit)), truth = List<Speed?>()
+    var winds = List<Speed?>(), truth = List<Speed?>()
     for out in -120..120 {
       is_echo = turn * turn + out * out < 100
-      spread = if is_echo { 2_000_000 } else { beam.limit.units }
-      speed: Speed = Number(wind) + Number.units(rng.between(-spread, spread))
-      beam.speeds.push(if is_echo or rng.chance(speckle) { wrap(speed, beam.limit) } else { none })
+      spread = if is_echo { 2_000_000 } else { limit.units }
+      speed: Speed = wind + Number.units(rng.between(-spread, spread))
+      winds.push(if is_echo or rng.chance(speckle) { speed } else { none })
       truth.push(if is_echo { speed } else { none })
     }
 
-    for at, cell in stream.answer(beam).cells {
-      real = truth[at] else continue
-      match cell.trusted_speed() {
-        none => score.flagged += 1
-        some(speed) if speed == real => score.right += 1
-        some(_) => score.wrong += 1
-      }
-    }
+    scan.add(measure(aim_at(Number(90 + turn)), limit, winds), truth)
   }
 
-  score
+  scan
 }
 
 // A handful of random cells may happen to run smoothly, so the thinnest speckle can still mislead.
 test "speckle of any thickness seldom leads an echo astray, or gets it flagged" {
   set_time_limit(120s)
   scores = [0.05, 0.1, 0.15, 0.3, 0.5, 0.7].flat_map(speckle => {
-    List.filled_by(50, seed => scan_in_clear_air(u32(seed), speckle))
+    List.filled_by(50, seed => scan_in_clear_air(u32(seed), speckle).score())
   })
 
   expect scores.count(score => score.wrong > 0) <= 2  // 0 today
@@ -504,7 +509,7 @@ test "speckle of any thickness seldom leads an echo astray, or gets it flagged" 
 
 test "a real wind near the profile is all trusted, however patchy and gusty it is" {
   cells = "2 . -12 . 3 . -10 . 4 . -9 . 1 . -12 . 0 . -11 . 1 . 15"
-  expect last_of([cells]) == cells
+  expect shown(answers_to(west_wind(0), [beam_of(90, cells)])[0].cells) == cells
 }
 
 // Levels of any direction and strength, far enough apart that the wind changes smoothly.
@@ -519,16 +524,10 @@ fn draw_profile(edit rng: random.Rng) -> Profile {
   Profile { levels }
 }
 
-// Streams the true speeds as the radar would wrap them.
-fn Stream.observe(edit self, aim: Aim, limit: Limit, truth: [Speed?]) -> List<Cell> {
-  speeds = truth.map(cell => cell.map(speed => wrap(speed, limit)))
-  @answer(Beam { aim, limit, speeds }).cells
-}
-
 test "a wind that the profile has exactly is all trusted, however the radar tilts" (seed: u32) {
   var rng = random.new(seed), tenths = rng.between(0, 80)
   (profile, azimuth) = (draw_profile(edit rng), rng.below(350))
-  var stream = stream_in(profile)
+  var scan = Scan { profile }
   for turn in 0..8 {
     if rng.chance(0.5) { tenths = (tenths + rng.between(-20, 20)).clamp(0, 80) }
     aim = Aim {
@@ -539,9 +538,10 @@ test "a wind that the profile has exactly is all trusted, however the radar tilt
     }
 
     truth = List<Speed?>.filled_by(100, at => profile.speed_at(aim, at))
-    cells = stream.observe(aim, Number(rng.between(8, 35)), truth)
-    expect cells.map(cell => cell.trusted_speed()) == truth
+    scan.add(measure(aim, Number(rng.between(8, 35)), truth), truth)
   }
+
+  expect scan.score().right == 800
 }
 
 // The echo is wide, and stays near enough to the profile that it's never adrift.
@@ -551,14 +551,16 @@ test "a wind that changes gently from beam to beam is all confirmed, however far
   var rng = random.new(seed), departure = 0
   (wind, limit, size) = (rng.between(0, 40), rng.between(8, 35), rng.between(17, 30))
   (max_step, leeway) = (666_000 * limit, 1_333_000 * limit)
-  var stream = stream_in(west_wind(Number(wind)))
-  aim = beam_of(90, "").aim
-  _ = stream.observe(aim, Number(limit), List<Speed?>.filled(size, Number(wind)))
+  var speeds: List<Speed> = [Number(wind)]
   for _ in 0..40 {
     departure = (departure + rng.between(-max_step, max_step)).clamp(-leeway, leeway)
-    speed: Speed = Number(wind) + Number.units(departure)
-    expect stream.observe(aim, Number(limit), List<Speed?>.filled(size, speed))
-      == List.filled(size, Cell.trusted(speed, :high))
+    speeds.push(Number(wind) + Number.units(departure))
+  }
+
+  beams = speeds.map(speed => measure(aim_at(90), Number(limit), List<Speed?>.filled(size, speed)))
+  answers = answers_to(west_wind(Number(wind)), beams)
+  for turn in 1..speeds.size {
+    expect answers[turn].cells == List.filled(size, Cell.trusted(speeds[turn], :high))
   }
 }
 
@@ -580,7 +582,7 @@ test "a steady wind is never trusted a fold wrong, whatever shears a rough profi
 
   aim = Aim { azimuth: 90, elevation: 5, start: 250, step: 500 }
   speed: Speed = Number(wind)
-  var stream = stream_in(Profile { levels })
+  var scan = Scan { profile: Profile { levels } }
   for _ in 0..3 {
     var truth = List<Speed?>()
     while truth.size < 100 {
@@ -588,8 +590,8 @@ test "a steady wind is never trusted a fold wrong, whatever shears a rough profi
       truth.grow_by(rng.below(20), none)
     }
 
-    for cell in stream.observe(aim, Number(limit), truth) {
-      if cell is :trusted(restored, _) { expect restored == speed }
-    }
+    scan.add(measure(aim, Number(limit), truth), truth)
   }
+
+  expect scan.score().wrong == 0
 }

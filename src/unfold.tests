@@ -1,6 +1,6 @@
 import random
 import ./beam { Limit, Number, Speed }
-import ./helpers { beam_of, shown, west_wind }
+import ./helpers { beam_of, shown, west_wind, wrap }
 import ./profile { Level, Strength }
 
 fn alone(cells: Str, wind: Strength, limit: Limit = 25) -> Text {
@@ -116,8 +116,7 @@ fn rough_beam(edit rng: random.Rng, azimuth: Int, limit: Limit) -> Beam {
   var wind = rng.between(-20, 20), beam = beam_of(Number(azimuth), "", limit)
   for _ in 0..40 {
     wind += if rng.chance(0.15) { rng.between(-30, 30) } else { rng.between(-3, 3) }
-    wrapped = (Number(wind) + limit).units.floor_mod(2 * limit.units) - limit.units
-    beam.speeds.push(if rng.chance(0.2) { none } else { Number.units(wrapped) })
+    beam.speeds.push(if rng.chance(0.2) { none } else { wrap(Number(wind), limit) })
   }
 
   beam
