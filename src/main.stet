@@ -7,6 +7,7 @@ import net
 import semaphore
 import tasks
 import server/listener
+import ./lanes
 import ./talk
 
 data Options is cli.Cli {
@@ -16,9 +17,9 @@ data Options is cli.Cli {
 // The exit code is 2 for a bad option, and 1 for any other failure.
 fn main() {
   Options { listen: address } = cli.read<Options>("unfold")
-  with talk.SlowLane = semaphore.Semaphore.new(1),
-      talk.SearchLane = semaphore.Semaphore.new(1),
-      talk.ExpressLane = semaphore.Semaphore.new(1) {
+  with lanes.SlowLane = semaphore.Semaphore.new(1),
+      lanes.SearchLane = semaphore.Semaphore.new(1),
+      lanes.ExpressLane = semaphore.Semaphore.new(1) {
     has_listened = listener.serve(
       address.host,
       address.port,

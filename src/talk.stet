@@ -1,11 +1,10 @@
 // Handles one connection, which is one radar's stream. Connections share no data.
-import cores
 import net
-import semaphore
 import tasks
 import server/listener
 import ./beam { Beam, Cell }
 import ./history { Trace }
+import ./lanes { ExpressLane, SearchLane, SlowLane }
 import ./pairs { Query }
 import ./reply
 import ./request
@@ -26,24 +25,6 @@ pub const options: listener.Options = listener.Options {
   // A search takes up to 50 MB more, if the sweep has the most beams and one of the longest.
   limits: tasks.Limits { cpu: :per_slice(10s), memory: 96 << 20 },
 }
-
-// Beams that need more processor time than this take turns, so that they can't fill the helper
-// threads. The largest ordinary beam takes about 30 ms.
-const quick_cpu = 100ms
-
-pub shared port SlowLane = semaphore.Semaphore
-
-// Searching an ordinary sweep takes up to 1.1 s on a slow machine, so those searches take turns
-// too. They have a lane of their own, or they'd wait behind all the slow beams.
-const ordinary_search_cpu = 2s
-
-pub shared port SearchLane = semaphore.Semaphore
-
-// While that lane is busy, a search first gets a shorter turn in this one. So one that needs no
-// more than this waits no longer for each search ahead of it.
-const short_search_cpu = 1s
-
-pub shared port ExpressLane = semaphore.Semaphore
 
 pub fn handle_connection(edit connection: listener.Connection) {
   // The sweep is kept out of the stream, since that's copied for each beam.
@@ -142,8 +123,6 @@ spec fn lists_rotations(text: [u8], sweep: Sweep?, query: Query) -> Bool {
     or text == reply.rotations_text(rotations.find(open, query)).bytes
 }
 
-// A beam usually takes milliseconds, but one whose flags spread a few cells in each round can take
-// seconds. That one starts again in the slow lane.
 fn answer_beam(
   edit stream: Stream,
   edit sweep: Sweep?,
@@ -158,12 +137,8 @@ fn answer_beam(
 
   claim if succeeds { answers(result, old stream, stream, beam) }
 
-  var outcome = advance_within(quick_cpu, stream, beam)
-  if outcome is none {
-    outcome = in_turn(SlowLane, () => advance_within(max_cpu, stream, beam))
-  }
-
-  advanced = outcome else return "error the beam took too long\n"
+  advanced = lanes.run_beam(max_cpu, () => advance(copy stream, beam))
+    else return "error the beam took too long\n"
   stream = advanced.stream
   if edit sweep is some(open) and advanced.cells is some(cells) { open.add(beam, cells) }
   advanced.text
@@ -177,16 +152,6 @@ spec fn has_cells(advanced: Advanced, before: Stream, beam: Beam) -> Bool {
   advanced.text.starts_with("beam ")
     and before.profile is some(wind)
     and cells == unfold(beam, wind, before.history)
-}
-
-fn advance_within(cpu: Duration, stream: Stream, beam: Beam) -> Advanced? {
-  claim if succeeds and result is some(advanced) {
-    answers(advanced.text, stream, advanced.stream, beam)
-      and has_cells(advanced, stream, beam)
-      and if advanced.text.starts_with("error") { identical(advanced.stream, stream) }
-  }
-
-  compute_within(cpu, () => advance(copy stream, beam))
 }
 
 fn advance(take stream: Stream, beam: Beam) -> Advanced {
@@ -204,50 +169,8 @@ fn answer_rotations(sweep: Sweep?, query: Query, max_cpu: Duration = 10s) -> Tex
   claim if succeeds { lists_rotations(result, sweep, query) }
 
   open = sweep else return "error send sweep before rotations\n"
-  report = in_search_lanes(max_cpu, cpu => search_within(cpu, open, query))
+  report = lanes.run_search(max_cpu, () => rotations.find(open, query))
   reply.rotations_text(report else return "error the search took too long\n")
-}
-
-// Starts a search again with more processor time, until it gives a result.
-fn in_search_lanes<R: Any>(
-  max_cpu: Duration,
-  search: fn(Duration) -> R? fails listener.EndReason,
-) -> R? {
-  var found = search(quick_cpu)
-  if found is none and not SearchLane.is_idle() {
-    found = in_turn(ExpressLane, () => search(min(short_search_cpu, max_cpu)))
-  }
-
-  found
-    else in_turn(SearchLane, () => search(min(ordinary_search_cpu, max_cpu)))
-    else in_turn(SlowLane, () => search(max_cpu))
-}
-
-fn search_within(cpu: Duration, sweep: Sweep, query: Query) -> rotations.Report? {
-  claim if succeeds and result is some(report) { report == rotations.find(sweep, query) }
-
-  compute_within(cpu, () => rotations.find(sweep, query))
-}
-
-fn in_turn<R: Any>(lane: port semaphore.Semaphore, work: fn() -> R fails listener.EndReason) -> R {
-  semaphore.with_permit(lane, () => work()) catch tasks.CancelReason(_) {
-    fail listener.EndReason.aborted
-  }
-}
-
-// Works on a helper thread, and returns none if time runs out. The listener's limit on each time
-// slice doesn't reach that thread, so the work has its own.
-fn compute_within<R: Copy + Owned>(cpu: Duration, work: pure fn() -> R) -> R? {
-  outcome = tasks.isolated(
-    limits: tasks.Limits { cpu: :total(cpu) },
-    () => cores.compute(() => work()),
-  ) catch stop {
-    if stop.reason is :cpu { return none }
-    fail listener.EndReason.stopped(stop.reason)
-  }
-
-  if outcome is none { fail listener.EndReason.aborted }  // The connection was canceled.
-  outcome
 }
 
 pub fn send_goodbye(socket: net.Conn, reason: listener.EndReason) {
