@@ -3,6 +3,41 @@ import ./beam { Aim, Cell, Number }
 import ./rotations { Report, Rotation }
 import ./shear { Note }
 
+pub const ok = "ok\n"
+pub const bye = "bye\n"
+
+// Why a line was refused, or a connection is being closed.
+pub type Problem =
+  | invalid(Text)
+  | unknown_command
+  | no_profile
+  | no_sweep
+  | slow_beam
+  | slow_search
+  | no_newline
+  | long_line
+  | silence
+  | full
+
+pub fn error_text(problem: Problem) -> Text {
+  claim result.starts_with("error ")
+
+  reason: Str = match problem {
+    :invalid(mistake) => mistake
+    :unknown_command => "unknown command"
+    :no_profile => "send wind before the first beam"
+    :no_sweep => "send sweep before rotations"
+    :slow_beam => "the beam took too long"
+    :slow_search => "the search took too long"
+    :no_newline => "the last line has no newline"
+    :long_line => "the line is too long"
+    :silence => "silent for too long"
+    :full => "the server is full"
+  }
+
+  "error {reason}\n"
+}
+
 // The second and third lines of this reply have each cell's speed and mark, in order.
 pub spec fn reports(reply: [u8], cells: [Cell]) -> Bool {
   lines = reply.parts('\n')
