@@ -2,8 +2,8 @@
 //
 // A cell's fold is how many times twice the limit has to be added to it. A choice of folds for the
 // whole row earns the weight of each vote and link that it agrees with. The best choice for each
-// cell is found exactly, in one sweep outward and one back, as in the Viterbi algorithm.
-part proofs/settling, proofs/sweeps
+// cell is found exactly, in one pass outward and one back, as in the Viterbi algorithm.
+part proofs/settling, proofs/passes
 
 // Backs one fold of one cell.
 pub data Vote { fold: Int, weight: Size }
@@ -190,7 +190,7 @@ fn winners(row: [Evidence], reach: Reach) -> List<Int?> {
   claim every at in 0..row.size, fold: Int {
     (result[at] == some(fold)) == wins(row, reach, at, fold)
   } by {
-    wins_by_the_sweeps(row, reach, at, fold)
+    wins_by_the_passes(row, reach, at, fold)
   }
 
   width = 2 * reach + 1

@@ -7,23 +7,23 @@ const max_beams = 3
 // speck of noise doesn't speak for the next beam, where the wind may really be the opposite.
 pub const window = 8
 
-// `speeds` are the trusted ones, and `winds` are their medians.
-pub data Trace { aim: Aim, speeds: List<Speed?>, winds: List<Speed?> }
+// `speeds` are the trusted ones, and `medians` has the median of those around each cell.
+pub data Trace { aim: Aim, speeds: List<Speed?>, medians: List<Speed?> }
 
-// The wind is the middle one of the speeds within 8 cells of `at`, or none if there are none.
-spec fn is_median(wind: Speed?, speeds: [Speed?], at: Int) -> Bool {
+// The median is the middle one of the speeds within 8 cells of `at`, or none if there are none.
+spec fn is_median(median: Speed?, speeds: [Speed?], at: Int) -> Bool {
   if not 0 <= at < speeds.size { return false }
   around = speeds[max(at - 8, 0)..min(at + 9, speeds.size)].filter_map(speed => speed)
-  wind == around.sorted().get(around.size / 2)
+  median == around.sorted().get(around.size / 2)
 }
 
 pub fn Trace.of(aim: Aim, cells: [Cell]) -> Trace {
-  claim result.aim == aim and result.winds.size == cells.size
+  claim result.aim == aim and result.medians.size == cells.size
   claim result.speeds == cells.map(cell => cell.trusted_speed())
-  claim every at, wind in result.winds { is_median(wind, result.speeds, at) }
+  claim every at, median in result.medians { is_median(median, result.speeds, at) }
 
   speeds = cells.map(cell => cell.trusted_speed())
-  Trace { aim, winds: medians(speeds), speeds }
+  Trace { aim, medians: medians_of(speeds), speeds }
 }
 
 // A beam is remembered just as it would be if its flagged cells were empty.
@@ -58,11 +58,11 @@ pub fn Trace.speed_at(self, range: Number) -> Speed? {
   @speeds[try @aim.cell_at(range, @speeds.size)]
 }
 
-fn medians(speeds: [Speed?]) -> List<Speed?> {
+fn medians_of(speeds: [Speed?]) -> List<Speed?> {
   claim result.size == speeds.size
-  claim every at, wind in result { is_median(wind, speeds, at) }
+  claim every at, median in result { is_median(median, speeds, at) }
 
-  var around = List<Speed>(), winds = List<Speed?>()
+  var around = List<Speed>(), medians = List<Speed?>()
   for at in 0..speeds.size {
     around.clear()
     nearby = speeds[max(at - window, 0)..min(at + window + 1, speeds.size)]
@@ -73,8 +73,8 @@ fn medians(speeds: [Speed?]) -> List<Speed?> {
     }
 
     around.sort()
-    winds.push(around.get(around.size / 2))
+    medians.push(around.get(around.size / 2))
   }
 
-  winds
+  medians
 }

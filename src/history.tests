@@ -20,5 +20,5 @@ test "beams are neighbors across north, but not when they point far apart" {
 test "flagged values aren't remembered" {
   var history = History()
   history.remember(aim(0), [:flagged(5), :empty, :flagged(5)])
-  expect history.near(aim(0))[0].winds == [none, none, none]
+  expect history.near(aim(0))[0].medians == [none, none, none]
 }

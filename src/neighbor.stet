@@ -43,8 +43,8 @@ pub fn line_up(traces: [Trace], beam: Beam, profile: Profile) -> List<Neighbor> 
 
 // Returns the trusted wind around a distance from the radar, where a later beam measured `sent`.
 fn wind_at(trace: Trace, range: Number, sent: Speed, limit: Limit) -> Speed? {
-  at = try trace.aim.cell_at(range, trace.winds.size)
-  median = try trace.winds[at]
+  at = try trace.aim.cell_at(range, trace.medians.size)
+  median = try trace.medians[at]
   local = try nearest(trace.speeds, at)
   if is_close(median.units, local.units, limit) { return median }
 

@@ -126,9 +126,9 @@ fn random_stretches(beam: Beam) -> List<Bool> {
   claim result.size == beam.speeds.size
   claim if has_gentle_steps(beam) { not result.has(true) }
 
-  steps = List.filled_by(beam.speeds.size, at => step_to(beam, at))
+  phases = List.filled_by(beam.speeds.size, at => phase_at(beam, at))
   List.filled_by(beam.speeds.size, at => {
-    is_incoherent(steps[max(at + 1 - window, 0)..min(at + 1 + window, steps.size)])
+    is_incoherent(phases[max(at + 1 - window, 0)..min(at + 1 + window, phases.size)])
   })
 }
 
@@ -169,31 +169,31 @@ fn is_gentle(from: Speed, to: Speed, limit: Limit) -> Bool {
 
 expect (0.3 * pi).cos() > min_coherence
 
-// The change from the cell before, as a point on a circle whose full turn is twice the limit. So a
+// The step from the cell before, as a point on a circle whose full turn is twice the limit. So a
 // wrap makes no difference to it.
-data Step { x: F64, y: F64, is_gentle: Bool }
+data Phase { x: F64, y: F64, is_gentle: Bool }
 
-fn step_to(beam: Beam, at: Size) -> Step? {
-  claim if result is some(step) and has_gentle_steps(beam) { step.is_gentle }
+fn phase_at(beam: Beam, at: Size) -> Phase? {
+  claim if result is some(phase) and has_gentle_steps(beam) { phase.is_gentle }
 
   // A speck says nothing about the stretch around it.
   if at == 0 or is_speck(beam, at - 1) or is_speck(beam, at) { return none }
   (from, to) = (try beam.speeds[at - 1], try beam.speeds[at])
   angle = pi * (F64(to) - F64(from)) / F64(beam.limit)
-  Step { x: angle.cos(), y: angle.sin(), is_gentle: is_gentle(from, to, beam.limit) }
+  Phase { x: angle.cos(), y: angle.sin(), is_gentle: is_gentle(from, to, beam.limit) }
 }
 
-fn is_incoherent(steps: [Step?]) -> Bool {
+fn is_incoherent(phases: [Phase?]) -> Bool {
   claim if result {
-    any known in steps { known is some(step) and not step.is_gentle }
+    any known in phases { known is some(phase) and not phase.is_gentle }
   }
 
-  if steps.all(known => known?.is_gentle else true) { return false }
+  if phases.all(known => known?.is_gentle else true) { return false }
   var x = 0.0, y = 0.0, count = 0
-  for known in steps {
-    step = known else continue
-    x += step.x
-    y += step.y
+  for known in phases {
+    phase = known else continue
+    x += phase.x
+    y += phase.y
     count += 1
   }
 

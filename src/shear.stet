@@ -21,16 +21,17 @@ pub fn notes(beam: Unfolded, previous: Unfolded?, profile: Profile) -> List<Note
     is_to_the_right = beam.aim.turn_from(before.aim) > 0
     for at in 0..beam.cells.size {
       beside = before.aim.cell_at(beam.aim.range_of(at), before.cells.size) else continue
-      pair = opposing(before.cells[beside], beam, at, profile) else continue
-      is_faster_here = pair.to > pair.from
+      opposition = opposing(before.cells[beside], beam, at, profile) else continue
+      is_faster_here = opposition.to > opposition.from
       kind: Kind = if is_faster_here == is_to_the_right { :counterclockwise } else { :clockwise }
-      add(edit found, kind, at, at, pair)
+      add(edit found, kind, at, at, opposition)
     }
   }
 
   for at in 1..beam.cells.size {
-    pair = opposing(beam.cells[at - 1], beam, at, profile) else continue
-    add(edit found, if pair.to > pair.from { :diverging } else { :converging }, at - 1, at, pair)
+    opposition = opposing(beam.cells[at - 1], beam, at, profile) else continue
+    kind: Kind = if opposition.to > opposition.from { :diverging } else { :converging }
+    add(edit found, kind, at - 1, at, opposition)
   }
 
   found
@@ -41,22 +42,23 @@ fn is_beside(aim: Aim, other: Aim) -> Bool {
   aim.is_near(other) and aim.turn_from(other).abs() > (aim.elevation - other.elevation).abs()
 }
 
-data Pair { from: Speed, to: Speed, is_sure: Bool }
+// Two winds that oppose each other.
+data Opposition { from: Speed, to: Speed, is_sure: Bool }
 
 // Winds oppose each other if they lie on both sides of calm, or of the profile's wind. The second
 // finds a rotation that a strong wind is carrying along.
-fn opposing(other: Cell, beam: Unfolded, at: Size, profile: Profile) -> Pair? {
+fn opposing(other: Cell, beam: Unfolded, at: Size, profile: Profile) -> Opposition? {
   from = try other.speed()
   to = try beam.cells[at].speed()
   (low, high) = (min(from, to), max(from, to))
   if high - low < min_difference { return none }
   if not (low < 0 < high or low < profile.speed_at(beam.aim, at) < high) { return none }
-  Pair { from, to, is_sure: other is :trusted(_, _) and beam.cells[at] is :trusted(_, _) }
+  Opposition { from, to, is_sure: other is :trusted(_, _) and beam.cells[at] is :trusted(_, _) }
 }
 
 // A pair that continues the last note joins it.
-fn add(edit found: List<Note>, kind: Kind, first: Size, last: Size, pair: Pair) {
-  Pair { from, to, is_sure } = pair
+fn add(edit found: List<Note>, kind: Kind, first: Size, last: Size, opposition: Opposition) {
+  Opposition { from, to, is_sure } = opposition
   if edit found.last() is some(note)
       and note.kind == kind
       and note.is_sure == is_sure

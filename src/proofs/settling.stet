@@ -57,7 +57,7 @@ proof fn links_make_up_the_difference(
 
   claim backing(row[at].votes, rival) < backing(row[at].votes, fold) + linkage(row, at)
 
-  wins_by_the_sweeps(row, reach, at, fold)
+  wins_by_the_passes(row, reach, at, fold)
   prove best_through(row, reach, at)[rival + reach] < best_through(row, reach, at)[fold + reach]
   spec after = best_after(row, reach, at)
   prove after[fold + reach] <= after[rival + reach] + (row.get(at + 1)?.link.weight else 0)

@@ -91,7 +91,7 @@ table Code | word: Str {
 }
 
 type Written = speed(Measured) | empty(Code)
-type Scan = List<[Written; 8]> where it.size <= 6
+type Rows = List<[Written; 8]> where it.size <= 6
 
 fn cells_text(cells: [Written], with_codes: Bool) -> Text {
   words = cells.map(cell => match cell {
@@ -102,13 +102,13 @@ fn cells_text(cells: [Written], with_codes: Bool) -> Text {
   words.join(" ")
 }
 
-test "an empty cell gives the same results, however it's written" (scan: Scan) with scenarios {
+test "an empty cell gives the same results, however it's written" (rows: Rows) with scenarios {
   with_server(() => {
     set_wind("codes")
     begin_sweep("codes")
     set_wind("dots")
     begin_sweep("dots")
-    for turn, cells in scan {
+    for turn, cells in rows {
       // The storm gives the replies some notes and rotations to compare.
       codes = "{storm[turn]} {cells_text(cells, with_codes: true)}"
       dots = "{storm[turn]} {cells_text(cells, with_codes: false)}"
@@ -117,7 +117,7 @@ test "an empty cell gives the same results, however it's written" (scan: Scan) w
     }
 
     rotations = ask("codes", 1, 500)
-    expect rotations.starts_with("rotations beams={scan.size} skipped=0 ")
+    expect rotations.starts_with("rotations beams={rows.size} skipped=0 ")
     expect rotations == ask("dots", 1, 500)
   })
 }

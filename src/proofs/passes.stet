@@ -1,4 +1,4 @@
-// Why the two sweeps find the best of all choices. A list of scores has a slot for each fold, from
+// Why the two passes find the best of all choices. A list of scores has a slot for each fold, from
 // `-reach` up.
 part of ballot
 
@@ -112,7 +112,7 @@ spec fn traced(row: [Evidence], reach: Reach, at: Int, fold: Int) -> Choice {
   Choice { folds: range_list(0, row.size).map(cell => traced_fold(row, reach, at, fold, cell)) }
 }
 
-proof fn sweep_outward(row: [Evidence], reach: Reach, folds: [Int], at: Int) {
+proof fn pass_outward(row: [Evidence], reach: Reach, folds: [Int], at: Int) {
   require is_choice(folds, row, reach), 0 <= at < row.size
 
   spec best = best_up_to(row, reach, at)[folds[at] + reach]
@@ -123,10 +123,10 @@ proof fn sweep_outward(row: [Evidence], reach: Reach, folds: [Int], at: Int) {
     earned(row, folds, at + 1) == best
   }
 
-  if at > 0 { sweep_outward(row, reach, folds, at - 1) }
+  if at > 0 { pass_outward(row, reach, folds, at - 1) }
 }
 
-proof fn sweep_inward(row: [Evidence], reach: Reach, folds: [Int], at: Int) {
+proof fn pass_inward(row: [Evidence], reach: Reach, folds: [Int], at: Int) {
   require is_choice(folds, row, reach), 0 <= at < row.size
   decreases row.size - at
 
@@ -139,7 +139,7 @@ proof fn sweep_inward(row: [Evidence], reach: Reach, folds: [Int], at: Int) {
     rest == best
   }
 
-  if at + 1 < row.size { sweep_inward(row, reach, folds, at + 1) }
+  if at + 1 < row.size { pass_inward(row, reach, folds, at + 1) }
 }
 
 proof fn no_choice_earns_more(row: [Evidence], reach: Reach, folds: [Int], at: Int) {
@@ -147,8 +147,8 @@ proof fn no_choice_earns_more(row: [Evidence], reach: Reach, folds: [Int], at: I
 
   claim earned(row, folds, row.size) <= best_through(row, reach, at)[folds[at] + reach]
 
-  sweep_outward(row, reach, folds, at)
-  sweep_inward(row, reach, folds, at)
+  pass_outward(row, reach, folds, at)
+  pass_inward(row, reach, folds, at)
 }
 
 proof fn some_choice_earns_it(row: [Evidence], reach: Reach, at: Int, fold: Int) {
@@ -158,8 +158,8 @@ proof fn some_choice_earns_it(row: [Evidence], reach: Reach, at: Int, fold: Int)
   claim is_choice(folds, row, reach) and folds[at] == fold
   claim earned(row, folds, row.size) == best_through(row, reach, at)[fold + reach]
 
-  sweep_outward(row, reach, folds, at)
-  sweep_inward(row, reach, folds, at)
+  pass_outward(row, reach, folds, at)
+  pass_inward(row, reach, folds, at)
 }
 
 proof fn unbeaten_is_sole_best(best: [Int], row: [Evidence], reach: Reach, at: Int) {
@@ -192,7 +192,7 @@ proof fn sole_best_is_unbeaten(row: [Evidence], reach: Reach, at: Int, fold: Int
   }
 }
 
-proof fn wins_by_the_sweeps(row: [Evidence], reach: Reach, at: Int, fold: Int) {
+proof fn wins_by_the_passes(row: [Evidence], reach: Reach, at: Int, fold: Int) {
   require 0 <= at < row.size
 
   spec is_best = is_sole_best(best_through(row, reach, at), fold + reach)
