@@ -171,11 +171,13 @@ fn check_that_a_long_search_holds_up_a_short_one_briefly(port: net.Port, edit sl
   if beside - alone > 1.5s { panic("the short search waited too long") }
 }
 
-// The slow sweep has a billion pairs to try. That takes about 4 s, or too long on a slow machine,
-// so the server is stopped without waiting for it.
-fn check_that_slow_searches_hold_nobody_up(port: net.Port, edit ordinary: Client) {
-  var slow = send_sweep(port, List.filled(1500, 1000), 0.01), quick = connect(port, "0:0:0")
-  check_that_a_long_search_holds_up_a_short_one_briefly(port, edit slow)
+// The slow client hangs up without waiting for its searches.
+fn check_that_slow_searches_hold_nobody_up(
+  port: net.Port,
+  take slow: Client,
+  edit ordinary: Client,
+) {
+  var quick = connect(port, "0:0:0")
   for _ in 0..10 { slow.ask() }
 
   for _ in 0..20 {
@@ -203,7 +205,11 @@ fn main() {
   check_that_a_full_sweep_fits(port)
 
   var ordinary = send_sweep(port, List.filled(720, 1840), 0.5)
-  check_that_slow_searches_hold_nobody_up(port, edit ordinary)
+
+  // This sweep has a billion pairs to try. That takes about 4 s, or too long on a slow machine.
+  var slow = send_sweep(port, List.filled(1500, 1000), 0.01)
+  check_that_a_long_search_holds_up_a_short_one_briefly(port, edit slow)
+  check_that_slow_searches_hold_nobody_up(port, slow, edit ordinary)
   check_that_many_slow_beams_hold_nobody_up(port)
   ordinary.check_that_search_is_quick("80 slow beams")
 
