@@ -20,10 +20,6 @@ None.
 14. A full sweep fits on every connection at once. The owner accepts about 40 radars for each GB.
 
 ## Other rules
-- The profile is sent once and stays in force, and a beam before the first profile is refused.
-- A measured speed that's more than 1 m/s past the limit gets the beam refused, unless it's a code for an empty cell.
-- Only those of the last three beams that point within 5° in azimuth and 2° in elevation are neighbors. They're matched by distance, so the spacing and the limit may change from beam to beam.
-- In rule 10, the latest beam is the last of those neighbors, and its speed is that of its one cell at that distance. If that cell is empty or flagged, or counts as empty by rule 9, no other beam takes its place.
 - A rotation is only noted if the radar turned more than it tilted. Each cell is compared with just the one at its center in the last beam, so a coarse beam after a fine one can miss a small rotation.
 - Two specks may count as steps of a short run. If the way through them joins the wind at both ends a fold away, the smooth cells between them are flagged.
 - All the echoes that are adrift in a reading are flagged together, even if one led another there.
@@ -35,6 +31,5 @@ None.
 - A beam at 360° is kept as one at 0°, so it has the smallest left azimuth in a tie.
 - After a beam is skipped for having too many cells, a shorter one that fits is still kept.
 - Beams don't slow down as a sweep fills.
-- A beam that takes 10 seconds of processor time gets an error, and changes nothing.
-- A beam or a search that's moved to another lane is logged as a stopped task, but is still answered. Its wait there has no limit.
-- A search that needs from 1 to 2 seconds can wait about 2 seconds for each long search, and lose a second in the express lane. Only slow beams and searches of over 2 seconds wait for all of a long search.
+- A beam or a search that's moved to another lane is logged as a stopped task, but is still answered.
+- A search that needs from 1 to 2 seconds can wait about 2 seconds for each long search, and lose a second in the express lane.
