@@ -101,6 +101,7 @@ fn beam_votes(scene: Scene, at: Size, speed: Speed) -> List<Vote> {
   limit = scene.beam.limit
   var votes = List<Vote>()
   for k, earlier in scene.neighbors {
+    // The votes so far are for just the readings that the neighbors so far back.
     invariant every fold: Int {
       has_vote_for(votes, fold)
         == any done in 0..k { has_a_say(scene, done, at, folded(speed, fold, limit)) }

@@ -63,8 +63,6 @@ fn speckle(beam: Beam, profile: Profile) -> List<Bool> {
 fn is_backed(speed: Speed, wind: Speed, limit: Limit) -> Bool {
   claim every fold: Int {
     if backs(wind.units, folded(speed, fold, limit), limit) { result }
-  } by {
-    small_step_is_the_distance(wind, speed, fold, limit)
   }
 
   is_close(wind.units, wind.units + shortest_step(wind, speed, limit), limit)

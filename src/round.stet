@@ -49,7 +49,6 @@ pub fn settled_folds(scene: Scene) -> List<Int?> {
   prove every choice: Choice {
     if is_plain(scene, choice.folds) { identical(voters, scene) and is_plain(voters, choice.folds) }
   } by {
-    prove identical(voters, scene)
     stays_plain(scene, voters, choice.folds)
   }
 

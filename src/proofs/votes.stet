@@ -56,6 +56,8 @@ proof fn confirmed_by_votes(
       and an_earlier_beam_backs(scene, at, folded(real, cast.fold - fold, limit))
   } by {
     prove an_earlier_beam_backs(scene, at, folded(sent, cast.fold, limit))
+
+    // No wind is near a huge reading, so the fold is small.
     backed_reading_is_bounded(scene, at, folded(sent, cast.fold, limit))
   }
 
